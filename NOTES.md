@@ -1,0 +1,16 @@
+# Notes
+
+## Open questions about the spec
+- **Where shadows overlap, which blocker is named?** The spec doesn't say. It's the one that comes first in the caller's list, which needn't be the one nearest the light.
+- **How close is "coplanar"?** Floats can't put two tilted panels exactly in one plane, so each scene has a tolerance, which the caller may set.
+- **Which side of a panel is its front?** The one from which its corners run counterclockwise. Both sides block light.
+- **What is weighted in the totals?** Area, by the caller's weight for each light. The angle at which the light arrives isn't counted.
+
+## Rules that must always hold
+1. A panel's pieces cover it once: no gap, and no place counted twice, however shadows overlap.
+2. A place that's called lit can see the light.
+3. Every shaded piece on a panel that faces the light names a panel that really is between it and the light.
+4. A panel never shades itself or a coplanar neighbor.
+5. A panel that faces away from the light is wholly unlit.
+6. The totals are the weighted sums of the pieces' areas, with no light left out or counted twice.
+7. Input that makes no geometric sense is refused, and never given a plausible answer.
