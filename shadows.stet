@@ -2,3 +2,57 @@
 // shaded parts of each as polygons with areas.
 
 pub module
+
+import ./bounds { Bounds }
+import ./face { Face }
+import ./polygon
+import ./problem { is_in_range, largest_number }
+
+// A position or a direction, with the fields x, y and z. It's std's `vectors.Vec3<F64>`.
+pub type Point = polygon.Point
+
+// Why some input was refused.
+pub type Problem = problem.Problem
+
+pub fn point(x: F64, y: F64, z: F64) -> Point { Point { x, y, z } }
+
+// A flat, convex polygon. Its front is the side from which its corners run counterclockwise. Only
+// the front can be lit, but both sides block light.
+pub data Panel { label: Text, corners: List<Point> }
+
+// Panels that have been checked, and are ready for any number of lights.
+pub type Scene {
+  faces: List<Face>,
+  // A distance up to this counts as 0.
+  pub readonly tolerance: F64,
+}
+
+// Checks the panels. The default tolerance is a billionth of the scene's size, which suits
+// coordinates that were computed. For ones that were rounded, pass a few times the rounding step.
+pub fn Scene.new(panels: [Panel], tolerance: F64? = none) -> Scene fails Problem {
+  for panel in panels {
+    if not panel.corners.all(is_in_range) { fail :corner_out_of_range(panel.label) }
+  }
+
+  corners = panels.flat_map(panel => panel.corners)
+  least = rounding_error(corners)
+  size = if corners.is_empty() { 0.0 } else { Bounds.around(corners).diagonal() }
+  chosen = tolerance else max(size * 1e-9, least)
+  if not (least <= chosen <= largest_number) { fail :bad_tolerance(least) }
+
+  var faces = List<Face>(), labels = Set<Text>()
+  for panel in panels {
+    if labels.has(panel.label) { fail :duplicate_label(panel.label) }
+    labels.add(panel.label)
+    faces.push(Face.new(panel.label, panel.corners, chosen))
+  }
+
+  Scene { faces, tolerance: chosen }
+}
+
+// Returns a generous bound on how far rounding moves a point that's computed from these corners.
+fn rounding_error(corners: [Point]) -> F64 {
+  var error = 1.0 / largest_number
+  for corner in corners { error = max(error, corner.max_abs_component() * 1e-13) }
+  error
+}

@@ -1,0 +1,116 @@
+// A panel that has been checked to be flat and convex, with the measurements that shading needs.
+
+import math { pi }
+
+import ./bounds { Bounds }
+import ./polygon { Plane, Point, Polygon }
+import ./problem { Problem }
+
+pub type Face {
+  pub readonly label: Text,
+  pub readonly outline: Polygon,
+  // Its normal has a length of 1, and points out of the front.
+  pub readonly plane: Plane,
+  pub readonly bounds: Bounds,
+}
+
+// The corners have to be in range. They may be off by `tolerance` from a flat, convex shape.
+pub fn Face.new(label: Str, corners: [Point], tolerance: F64) -> Face fails Problem {
+  distinct = without_repeats(corners, tolerance)
+  if distinct.size < 3 { fail :no_area(label) }
+
+  given = Polygon { corners: distinct }
+  bounds = Bounds.around(given.corners)
+  area_vector = given.area_vector()
+  area = area_vector.length()
+  if area <= tolerance * bounds.diagonal() / 2.0 { fail :no_area(label) }
+
+  plane = Plane { anchor: middle(given), normal: area_vector / area }
+  var warp = 0.0
+  for corner in given.corners { warp = max(warp, plane.height(corner).abs()) }
+  if warp > tolerance { fail :not_flat(label, warp) }
+
+  outline = convex_outline(given, plane, tolerance) else fail :not_convex(label)
+  Face { label, outline, plane, bounds }
+}
+
+// Returns the area of a part of this face.
+pub fn Face.area_of(self, part: Polygon) -> F64 { part.area_vector().dot(@plane.normal) }
+
+// Drops each corner that repeats the one before it. Many formats repeat the first one at the end.
+fn without_repeats(corners: [Point], tolerance: F64) -> List<Point> {
+  var kept = List<Point>()
+  for corner in corners {
+    if kept.last() is some(last) and (corner - last).length() <= tolerance { continue }
+    kept.push(corner)
+  }
+
+  while kept.size > 1 and (kept[kept.size - 1] - kept[0]).length() <= tolerance { _ = kept.pop() }
+  kept
+}
+
+// Returns the mean of the corners.
+fn middle(given: Polygon) -> Point {
+  first = given.corners[0]
+  var offsets = Point.zero()
+  for corner in given.corners { offsets += corner - first }
+  first + offsets / F64(given.corners.size)
+}
+
+// Returns the polygon without the corners where it doesn't turn left, or none if it isn't convex.
+// Even a dent that's within the tolerance has to go, because a shadow is bounded by the whole line
+// through each edge, and the line through a short, crooked edge would cut across the panel.
+fn convex_outline(given: Polygon, plane: Plane, tolerance: F64) -> Polygon? {
+  // The corner that's furthest from the middle can't be in a dent.
+  start = try given.corners.find_max_by(corner => (corner - plane.anchor).length())
+  var kept = List<Int>()
+  for at in start..=start + given.corners.size {
+    while kept is [.., before, last] {
+      decreases kept.size
+
+      if turn(given.corner(before), given.corner(last), given.corner(at), plane) > 0.0 { break }
+      _ = kept.pop()
+    }
+
+    kept.push(at)
+  }
+
+  for edge in 1..kept.size {
+    (from, to) = (kept[edge - 1], kept[edge])
+    for dropped in from + 1..to {
+      gap = distance_to_edge(given.corner(dropped), given.corner(from), given.corner(to), plane)
+      if not (gap <= tolerance) { return none }
+    }
+  }
+
+  // The list ends with its first corner again.
+  if kept.size < 4 { return none }
+  outline = Polygon { corners: kept[..kept.size - 1].map(at => given.corner(at)) }
+  if goes_around_once(outline, plane) { outline } else { none }
+}
+
+// A star turns left at every corner too, but goes around twice or more.
+fn goes_around_once(outline: Polygon, plane: Plane) -> Bool {
+  var turned = 0.0
+  for at, corner in outline.corners {
+    turned += turn(outline.corner(at - 1), corner, outline.corner(at + 1), plane)
+  }
+
+  turned < 3.0 * pi
+}
+
+// Returns the angle by which a path turns left at `corner`, as seen from above the plane.
+fn turn(before: Point, corner: Point, after: Point, plane: Plane) -> F64 {
+  (arriving, leaving) = (along(plane, corner - before), along(plane, after - corner))
+  arriving.cross(leaving).dot(plane.normal).atan2(arriving.dot(leaving))
+}
+
+// Returns the distance from a point to an edge, as seen from above the plane.
+fn distance_to_edge(point: Point, from: Point, to: Point, plane: Plane) -> F64 {
+  (edge, offset) = (along(plane, to - from), along(plane, point - from))
+  if offset.dot(edge) <= 0.0 { return offset.length() }
+  (offset - edge * min(offset.dot(edge) / edge.length_squared(), 1.0)).length()
+}
+
+// Returns the part of a vector that's parallel to a plane whose normal has a length of 1.
+fn along(plane: Plane, vector: Point) -> Point { vector - plane.normal * plane.normal.dot(vector) }

@@ -1,0 +1,35 @@
+// The reasons that input is refused.
+
+import ./polygon { Point }
+
+// The geometry multiplies up to four lengths together, so they're kept within this factor of 1.
+// Any further out, a product could overflow or vanish.
+pub const largest_number = 1e50
+
+// This is false for a NaN.
+pub fn is_in_range(point: Point) -> Bool {
+  [point.x, point.y, point.z].all(number => number.abs() <= largest_number)
+}
+
+// A Text is the label of the panel at fault.
+pub type Problem =
+  | duplicate_label(Text)
+  | corner_out_of_range(Text)
+  | no_area(Text)
+  | not_flat(Text, F64)  // It holds the distance of the corner that's furthest from the plane.
+  | not_convex(Text)
+  | bad_tolerance(F64)  // It holds the least tolerance that these panels allow.
+
+Problem is Shown {
+  fn text(self) -> Text {
+    match self {
+      :duplicate_label(label) => "two panels are labeled '{label}'"
+      :corner_out_of_range(label) => "panel '{label}' has a coordinate that isn't within ±1e50"
+      :no_area(label) => "panel '{label}' encloses no area, or is thinner than the tolerance"
+      :not_flat(label, distance) =>
+        "panel '{label}' has a corner {distance} from its plane, which is over the tolerance"
+      :not_convex(label) => "panel '{label}' isn't convex, or its corners are out of order"
+      :bad_tolerance(least) => "the tolerance has to be from {least} to 1e50"
+    }
+  }
+}

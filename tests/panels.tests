@@ -1,0 +1,72 @@
+// Which panels make a scene, and which are refused.
+
+import shadows { Panel, Scene, point }
+
+import ./shapes { level, tile }
+
+fn scene_of(corners: [(F64, F64)]) -> Scene { Scene.new([level("a", 0, corners)]) }
+
+test "the default tolerance is a billionth of the scene's size" {
+  expect Scene.new([tile("a", (0, 300), (0, 400), 0)]).tolerance.is_near(5e-7, 1e-20)
+}
+
+test "a scene may be empty" { _ = Scene.new([]) }
+
+test "repeated corners and corners along an edge are accepted" {
+  _ = scene_of([(0, 0), (0, 0), (2, 0), (4, 0), (4, 4), (0, 4), (0, 0)])
+  _ = scene_of([(2, 0), (4, 0), (4, 4), (0, 4), (0, 0)])
+}
+
+test "two panels can't share a label" {
+  panel = tile("a", (0, 1), (0, 1), 0)
+  expect Scene.new([panel, tile("b", (0, 1), (0, 1), 1), panel]) fails :duplicate_label("a")
+}
+
+test "a coordinate has to be a number in range" {
+  bad = each(F64.nan(), F64.infinity(), -1.1e50)
+  expect Scene.new([tile("a", (0, 1), (0, 1), bad)]) fails :corner_out_of_range("a")
+}
+
+test "a panel needs an area" {
+  expect scene_of([]) fails :no_area("a")
+  expect scene_of([(0, 0), (1, 1)]) fails :no_area("a")
+  expect scene_of([(1, 1), (1, 1), (1, 1)]) fails :no_area("a")
+  expect scene_of([(0, 0), (1, 1), (3, 3)]) fails :no_area("a")
+  expect scene_of([(0, 0), (1, 0), (0, 1e-12)]) fails :no_area("a")
+}
+
+test "a dent, a crossing, a spike, a star and a second lap aren't convex" {
+  expect scene_of([(0, 0), (4, 0), (1, 1), (0, 4)]) fails :not_convex("a")
+  expect scene_of([(0, 0), (4, 0), (1, 2), (2, 2)]) fails :not_convex("a")
+  expect scene_of([(0, 0), (6, 0), (4, 0), (4, 4), (0, 4)]) fails :not_convex("a")
+  expect scene_of([(0, 5), (-3, -4), (5, 2), (-5, 2), (3, -4)]) fails :not_convex("a")
+  expect scene_of([(0, 0), (4, 0), (0, 4), (0, 0), (4, 0), (0, 4)]) fails :not_convex("a")
+}
+
+test "a warp or a dent is accepted if it's within the tolerance" {
+  warped = Panel {
+    label: "a",
+    corners: [point(0, 0, 0), point(4, 0, 0), point(4, 4, 0.004), point(0, 4, 0)],
+  }
+
+  expect Scene.new([warped], 0.0009) fails :not_flat("a", _)
+  _ = Scene.new([warped], 0.0011)
+
+  dented = level("a", 0, [(0, 0), (2, 0.001), (4, 0), (4, 4), (0, 4)])
+  expect Scene.new([dented], 0.0009) fails :not_convex("a")
+  _ = Scene.new([dented], 0.0011)
+}
+
+test "a tolerance can't be finer than the coordinates' own rounding" {
+  tolerance = each(0.0, -1.0, 1e-15, F64.nan(), F64.infinity())
+  expect Scene.new([tile("a", (0, 1), (0, 1), 0)], tolerance) fails :bad_tolerance(_)
+}
+
+test "a problem's message names the panel" {
+  _ = scene_of([]) catch problem {
+    expect "{problem}" == "panel 'a' encloses no area, or is thinner than the tolerance"
+    return
+  }
+
+  expect false
+}
