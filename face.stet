@@ -83,9 +83,10 @@ fn convex_outline(given: Polygon, plane: Plane, tolerance: F64) -> Polygon? {
     }
   }
 
-  // The list ends with its first corner again.
-  if kept.size < 4 { return none }
-  outline = Polygon { corners: kept[..kept.size - 1].map(at => given.corner(at)) }
+  // The walk passed its first corner twice. The outline begins where the caller's did.
+  positions = kept[1..].map(at => at.floor_mod(given.corners.size)).sorted()
+  if positions.size < 3 { return none }
+  outline = Polygon { corners: positions.map(at => given.corners[at]) }
   if goes_around_once(outline, plane) { outline } else { none }
 }
 

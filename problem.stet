@@ -19,6 +19,7 @@ pub type Problem =
   | not_flat(Text, F64)  // It holds the distance of the corner that's furthest from the plane.
   | not_convex(Text)
   | bad_tolerance(F64)  // It holds the least tolerance that these panels allow.
+  | bad_light
 
 Problem is Shown {
   fn text(self) -> Text {
@@ -30,6 +31,7 @@ Problem is Shown {
         "panel '{label}' has a corner {distance} from its plane, which is over the tolerance"
       :not_convex(label) => "panel '{label}' isn't convex, or its corners are out of order"
       :bad_tolerance(least) => "the tolerance has to be from {least} to 1e50"
+      :bad_light => "a light has a coordinate that isn't within ±1e50, or a direction of no length"
     }
   }
 }

@@ -5,11 +5,26 @@ pub module
 
 import ./bounds { Bounds }
 import ./face { Face }
+import ./light as lights
 import ./polygon
 import ./problem { is_in_range, largest_number }
+import ./shading { shade_face }
 
 // A position or a direction, with the fields x, y and z. It's std's `vectors.Vec3<F64>`.
 pub type Point = polygon.Point
+
+// `:toward_sun(direction)` is a distant light. The direction points at it, and may have any length.
+// `:lamp_at(position)` is a point that shines in all directions.
+pub type Light = lights.Light
+
+// What one light does to one panel: its `label`, its `area` and the `pieces` that cover it once.
+pub type Shading = shading.Shading
+
+// A convex part of a panel, with its `exposure`, `corners` and `area`.
+pub type Piece = shading.Piece
+
+// `:lit` or `:facing_away`.
+pub type Exposure = shading.Exposure
 
 // Why some input was refused.
 pub type Problem = problem.Problem
@@ -48,6 +63,12 @@ pub fn Scene.new(panels: [Panel], tolerance: F64? = none) -> Scene fails Problem
   }
 
   Scene { faces, tolerance: chosen }
+}
+
+// Divides every panel into lit and unlit pieces. The results are in the order of the panels.
+pub fn Scene.shade(self, light: Light) -> List<Shading> fails Problem {
+  light.check()
+  @faces.map(receiver => shade_face(receiver, light, @tolerance))
 }
 
 // Returns a generous bound on how far rounding moves a point that's computed from these corners.

@@ -1,6 +1,6 @@
-// Panels that several tests use.
+// Panels and lights that several tests use.
 
-import shadows { Panel, point }
+import shadows { Light, Panel, point }
 
 // Returns a level panel at the height z.
 pub fn level(label: Str, z: F64, corners: [(F64, F64)]) -> Panel {
@@ -11,3 +11,11 @@ pub fn level(label: Str, z: F64, corners: [(F64, F64)]) -> Panel {
 pub fn tile(label: Str, x: (F64, F64), y: (F64, F64), z: F64) -> Panel {
   level(label, z, [(x.0, y.0), (x.1, y.0), (x.1, y.1), (x.0, y.1)])
 }
+
+pub fn turned_over(panel: Panel) -> Panel { Panel { ..panel, corners: panel.corners.reversed() } }
+
+pub fn floor() -> Panel { tile("floor", (0, 10), (0, 10), 0) }
+
+pub fn sun(x: F64, y: F64, z: F64) -> Light { :toward_sun(point(x, y, z)) }
+
+pub fn lamp(x: F64, y: F64, z: F64) -> Light { :lamp_at(point(x, y, z)) }

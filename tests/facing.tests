@@ -1,0 +1,35 @@
+// Which lights can reach a panel's front.
+
+import shadows { Piece, Scene }
+
+import ./shapes { floor, lamp, level, sun, turned_over }
+
+test "a lone panel that faces the light is one lit piece" {
+  light = each(sun(0, 0, 1), sun(1e-40, 0, 1e-40), sun(1, 0, 1e-6), lamp(50, 5, 0.001))
+  shading = Scene.new([floor()]).shade(light)[0]
+  expect shading.label == "floor" and shading.area == 100.0 and shading.lit_area() == 100.0
+  expect shading.pieces == [Piece { exposure: :lit, corners: floor().corners, area: 100.0 }]
+}
+
+test "a light that's behind a panel or in its plane leaves it wholly unlit" {
+  light = each(sun(1, 1, -1), sun(1, 0, 0), sun(1, 0, 1e-12), lamp(5, 5, -1), lamp(5, 5, 1e-12))
+  shading = Scene.new([floor()]).shade(light)[0]
+  expect shading.lit_area() == 0.0
+  expect shading.pieces == [Piece { exposure: :facing_away, corners: floor().corners, area: 100.0 }]
+}
+
+test "the order of the corners decides which side is the front" {
+  expect Scene.new([turned_over(floor())]).shade(sun(0, 0, 1))[0].lit_area() == 0.0
+  expect Scene.new([turned_over(floor())]).shade(sun(0, 0, -1))[0].lit_area() == 100.0
+}
+
+test "corners where the outline doesn't turn are left out" {
+  panel = level("a", 0, [(0, 0), (0, 0), (5, 0), (10, 0), (10, 10), (0, 10), (0, 0)])
+  expect Scene.new([panel]).shade(sun(0, 0, 1))[0].pieces[0].corners == floor().corners
+}
+
+test "a light needs numbers in range, and the sun needs a direction" {
+  light = each(sun(0, 0, 0), sun(0, F64.nan(), 1), sun(0, 0, 1e51), lamp(F64.infinity(), 0, 1))
+  expect Scene.new([floor()]).shade(light) fails :bad_light
+  expect Scene.new([]).shade(light) fails :bad_light
+}
