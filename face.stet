@@ -37,6 +37,18 @@ pub fn Face.new(label: Str, corners: [Point], tolerance: F64) -> Face fails Prob
 // Returns the area of a part of this face.
 pub fn Face.area_of(self, part: Polygon) -> F64 { part.area_vector().dot(@plane.normal) }
 
+// Whether every corner is within the tolerance of a plane whose normal has a length of 1.
+pub fn Face.lies_in(self, plane: Plane, tolerance: F64) -> Bool {
+  @outline.corners.all(corner => plane.height(corner).abs() <= tolerance)
+}
+
+// Returns an edge's middle and its direction. The direction is kept in the face's plane, since a
+// warp that's within the tolerance could point a short edge almost anywhere.
+pub fn Face.edge(self, at: Int) -> (Point, Point) {
+  (from, to) = (@outline.corner(at), @outline.corner(at + 1))
+  ((from + to) / 2, along(@plane, to - from))
+}
+
 // Drops each corner that repeats the one before it. Many formats repeat the first one at the end.
 fn without_repeats(corners: [Point], tolerance: F64) -> List<Point> {
   var kept = List<Point>()

@@ -2,31 +2,68 @@
 
 import ./face { Face }
 import ./light { Light }
+import ./mosaic { subtract }
 import ./polygon { Point, Polygon }
+import ./shadow { Shadow, beam_to, cast }
 
 pub type Exposure =
   | lit
-  | facing_away  // The light is behind the panel, or in its plane.
+  | shaded_by(Text)  // It holds the blocker's label.
+  | facing_away      // The light is behind the panel, or in its plane.
 
 // A convex part of a panel. Its corners run the same way around as the panel's.
 pub data Piece { exposure: Exposure, corners: List<Point>, area: F64 }
 
-// What one light does to one panel. The pieces cover the panel once.
+// What one light does to one panel. The pieces cover the panel once. The lit ones come first, and
+// then the shaded ones in the order of their blockers.
 pub data Shading { label: Text, area: F64, pieces: List<Piece> }
 
 pub fn Shading.lit_area(self) -> F64 {
   @pieces.sum(piece => if piece.exposure is :lit { piece.area } else { 0.0 })
 }
 
-pub fn shade_face(receiver: Face, light: Light, tolerance: F64) -> Shading {
-  exposure: Exposure = if light.side_of(receiver, tolerance) is :front {
-    :lit
+// Returns the area that other panels shade, which is 0 if the panel faces away.
+pub fn Shading.shaded_area(self) -> F64 {
+  @pieces.sum(piece => if piece.exposure is :shaded_by(_) { piece.area } else { 0.0 })
+}
+
+pub fn shade_face(faces: [Face], receiver: Face, light: Light, tolerance: F64) -> Shading {
+  var pieces = List<Piece>()
+  if light.side_of(receiver, tolerance) is :front {
+    shadows = shadows_on(faces, receiver, light, tolerance)
+    mosaic = subtract(receiver, shadows, tolerance)
+    add_pieces(edit pieces, receiver, mosaic.lit, :lit)
+    for at, shadow in shadows {
+      add_pieces(edit pieces, receiver, mosaic.shaded[at], :shaded_by(faces[shadow.blocker].label))
+    }
   } else {
-    :facing_away
+    pieces.push(piece_of(receiver, receiver.outline, :facing_away))
   }
 
-  pieces: List<Piece> = [piece_of(receiver, receiver.outline, exposure)]
   Shading { label: receiver.label, area: receiver.area_of(receiver.outline), pieces }
+}
+
+// Returns the shadows that fall on a face that's turned toward the light, in their blockers' order.
+fn shadows_on(faces: [Face], receiver: Face, light: Light, tolerance: F64) -> List<Shadow> {
+  beam = beam_to(receiver, light)
+  var shadows = List<Shadow>()
+  for blocker, face in faces {
+    if face.label == receiver.label { continue }
+    if cast(faces, blocker, receiver, beam, light, tolerance) is some(shadow) {
+      shadows.push(shadow)
+    }
+  }
+
+  shadows
+}
+
+fn add_pieces(edit pieces: List<Piece>, receiver: Face, tiles: [Polygon], exposure: Exposure) {
+  for tile in tiles {
+    piece = piece_of(receiver, tile, exposure)
+
+    // The tip of a needle can be so thin that its corners are rounded onto one line.
+    if piece.area > 0.0 { pieces.push(piece) }
+  }
 }
 
 fn piece_of(receiver: Face, part: Polygon, take exposure: Exposure) -> Piece {

@@ -23,7 +23,7 @@ pub type Shading = shading.Shading
 // A convex part of a panel, with its `exposure`, `corners` and `area`.
 pub type Piece = shading.Piece
 
-// `:lit` or `:facing_away`.
+// `:lit`, `:shaded_by(label)` or `:facing_away`.
 pub type Exposure = shading.Exposure
 
 // Why some input was refused.
@@ -68,7 +68,7 @@ pub fn Scene.new(panels: [Panel], tolerance: F64? = none) -> Scene fails Problem
 // Divides every panel into lit and unlit pieces. The results are in the order of the panels.
 pub fn Scene.shade(self, light: Light) -> List<Shading> fails Problem {
   light.check()
-  @faces.map(receiver => shade_face(receiver, light, @tolerance))
+  @faces.map(receiver => shade_face(@faces, receiver, light, @tolerance))
 }
 
 // Returns a generous bound on how far rounding moves a point that's computed from these corners.

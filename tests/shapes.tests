@@ -19,3 +19,11 @@ pub fn floor() -> Panel { tile("floor", (0, 10), (0, 10), 0) }
 pub fn sun(x: F64, y: F64, z: F64) -> Light { :toward_sun(point(x, y, z)) }
 
 pub fn lamp(x: F64, y: F64, z: F64) -> Light { :lamp_at(point(x, y, z)) }
+
+// Returns an upright rectangle at x, which faces toward larger x.
+pub fn wall(label: Str, x: F64, y: (F64, F64), z: (F64, F64)) -> Panel {
+  Panel {
+    label,
+    corners: [point(x, y.0, z.0), point(x, y.1, z.0), point(x, y.1, z.1), point(x, y.0, z.1)],
+  }
+}

@@ -1,0 +1,92 @@
+// Subtracts shadows from a face's lit area.
+//
+// The face is only ever cut in two, and each half ends up in exactly one tile. That's why the tiles
+// cover it once, however the shadows overlap.
+
+import ./face { Face }
+import ./polygon { Plane, Polygon }
+import ./shadow { Shadow }
+
+// Convex tiles that cover a face. `shaded[i]` has those that are put down to shadow i.
+pub data Mosaic { lit: List<Polygon>, shaded: List<List<Polygon>> }
+
+// A part of the face that's lit so far, and the positions of the shadows that may yet fall on it.
+data Region { polygon: Polygon, pending: List<Size> }
+
+// Where shadows overlap, the first of them gets the tile.
+pub fn subtract(receiver: Face, shadows: [Shadow], tolerance: F64) -> Mosaic {
+  var mosaic = Mosaic { lit: [], shaded: List.filled(shadows.size, List<Polygon>()) }
+  var regions: List<Region> = [
+    Region { polygon: receiver.outline, pending: List.filled_by(shadows.size, at => at) },
+  ]
+
+  while regions.pop() is some(region) {
+    (at, carving) = first_carving(region, shadows, receiver, tolerance) else {
+      mosaic.lit.push(region.polygon)
+      continue
+    }
+
+    mosaic.shaded[region.pending[at]].push(carving.shaded)
+    hand_on(carving, region.pending[at + 1..], shadows, edit regions)
+  }
+
+  mosaic
+}
+
+// A polygon that has been cut along a shadow's outline.
+data Carving {
+  shaded: Polygon,
+  // What each of the shadow's sides cut off, in order, with that side.
+  beside: List<(Plane, Polygon)>,
+  // What was left on the light's side of the blocker.
+  before: Polygon?,
+}
+
+// Finds the first pending shadow that falls on a region, and cuts it out.
+fn first_carving(
+  region: Region,
+  shadows: [Shadow],
+  receiver: Face,
+  tolerance: F64,
+) -> (Size, Carving)? {
+  for at, pending in region.pending {
+    if carve(region.polygon, shadows[pending], receiver, tolerance) is some(carving) {
+      return (at, carving)
+    }
+  }
+
+  none
+}
+
+// Returns none if the shadow misses the polygon, which then stays in one piece.
+fn carve(polygon: Polygon, shadow: Shadow, receiver: Face, tolerance: F64) -> Carving? {
+  var inside = polygon, beside = List<(Plane, Polygon)>()
+  for side in shadow.sides {
+    halves = inside.split(side, slack(side, receiver, tolerance))
+    inside = try halves.above
+    if halves.below is some(offcut) { beside.push((side, offcut)) }
+  }
+
+  halves = inside.split(shadow.behind, slack(shadow.behind, receiver, tolerance))
+  Carving { shaded: try halves.above, beside, before: halves.below }
+}
+
+// Returns how much the height above a plane changes over one tolerance, measured along the
+// receiver. Measured straight from the plane, the tolerance would cover a wide strip in a low
+// light.
+fn slack(plane: Plane, receiver: Face, tolerance: F64) -> F64 {
+  tolerance * plane.normal.cross(receiver.plane.normal).length()
+}
+
+// Makes a region of each part that a carving left lit, with just the later shadows that can reach
+// it. A side passes through the light, so a blocker on one side of it shades only that side.
+fn hand_on(carving: Carving, later: [Size], shadows: [Shadow], edit regions: List<Region>) {
+  var inside = copy later
+  for (side, offcut) in carving.beside {
+    pending = inside.filter(at => shadows[at].in_the_way.rises_above(side.flipped(), 0.0))
+    regions.push(Region { polygon: offcut, pending })
+    inside.retain(at => shadows[at].in_the_way.rises_above(side, 0.0))
+  }
+
+  if carving.before is some(polygon) { regions.push(Region { polygon, pending: inside }) }
+}

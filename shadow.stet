@@ -1,0 +1,65 @@
+// The shadow that one face casts on another.
+
+import ./face { Face }
+import ./light { Light }
+import ./polygon { Plane, Polygon }
+
+// The shadow is the part of the receiver that's above all of `sides`, and above `behind`.
+//
+// A blocker is projected edge by edge, as planes, and not corner by corner. A corner that's close
+// to a lamp has no accurate projection, but a plane needs no division. And blockers that share an
+// edge share its plane, so no light leaks between their shadows.
+pub data Shadow {
+  // The blocker's position in the scene.
+  blocker: Size,
+  // The part of the blocker that's between the light and the receiver.
+  in_the_way: Polygon,
+  // The planes through the light and each of the blocker's edges.
+  sides: List<Plane>,
+  // The blocker's own plane, facing away from the light.
+  behind: Plane,
+}
+
+// Returns the planes that enclose the space between the light and a face that's turned toward it.
+pub fn beam_to(receiver: Face, light: Light) -> List<Plane> {
+  var planes = edge_planes(receiver, light)
+  planes.push(receiver.plane)
+  planes
+}
+
+// Returns the shadow that `faces[blocker]` casts within the receiver's beam, if it casts one.
+pub fn cast(
+  faces: [Face],
+  blocker: Size,
+  receiver: Face,
+  beam: [Plane],
+  light: Light,
+  tolerance: F64,
+) -> Shadow? {
+  face = faces[blocker]
+
+  // A coplanar neighbor, or one that only touches as the side of a box does its lid, may poke
+  // through by a rounding error, which a low light would draw out into a shadow.
+  if not face.outline.rises_above(receiver.plane, tolerance) { return none }
+
+  // A small receiver's plane is too uncertain to judge a large neighbor by, so ask the other way
+  // too.
+  if receiver.lies_in(face.plane, tolerance) { return none }
+
+  in_the_way = try face.outline.clip(beam)
+  (sides, behind) = match light.side_of(face, tolerance) {
+    :front => (edge_planes(face, light), face.plane.flipped())
+    :back => (edge_planes(face, light).map(side => side.flipped()), face.plane)
+    :edge_on => return none
+  }
+
+  Shadow { blocker, in_the_way, sides, behind }
+}
+
+// Returns the plane through the light and each edge. They face inward if the light is in front.
+fn edge_planes(face: Face, light: Light) -> List<Plane> {
+  List.filled_by(face.outline.corners.size, at => {
+    (middle, direction) = face.edge(at)
+    Plane { anchor: middle, normal: light.seen_from(middle).cross(direction) }
+  })
+}
