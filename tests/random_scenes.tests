@@ -1,0 +1,153 @@
+// Compares random scenes with the model in rays.tests.
+//
+// The corners and lights are on a small grid, so panels often touch, cross, share a plane or line
+// up with the light. The package gets the scene turned, scaled and moved, so that rounding spoils
+// all of those coincidences slightly.
+
+import random { Rng }
+import shadows { Light, Panel, Point, Scene, Shading, point }
+
+import ./rays { depth_inside, exposure_at, normal_of }
+
+fn grid_point(edit rng: Rng, reach: Int) -> Point {
+  [x, y, z] = List.filled_by(3, _ => F64(rng.between(-reach, reach))) else panic("three numbers")
+  point(x, y, z)
+}
+
+fn random_panel(edit rng: Rng, label: Str) -> Panel {
+  steps: List<(F64, F64)> = match rng.below(3) {
+    0 => [(0, 0), (2, 0), (0, 2)]
+    1 => [(-1, -1), (1, -1), (1, 1), (-1, 1)]
+    else => [(1, 0), (1, 1), (0, 1), (-1, 0), (-1, -1), (0, -1)]
+  }
+
+  reach = rng.between(1, 2)
+  loop {
+    (origin, u, v) =
+      (grid_point(edit rng, 2), grid_point(edit rng, reach), grid_point(edit rng, reach))
+    if u.cross(v) == Point.zero() { continue }
+    return Panel { label, corners: steps.map(((i, j)) => origin + u * i + v * j) }
+  }
+}
+
+fn random_light(edit rng: Rng) -> Light {
+  place = grid_point(edit rng, 3)
+  if place == Point.zero() or rng.chance(0.5) { :lamp_at(place) } else { :toward_sun(place) }
+}
+
+// Takes the grid to the coordinates that the package is given.
+data Placement { axes: [Point; 3], scale: F64, origin: Point }
+
+fn random_placement(edit rng: Rng) -> Placement {
+  if rng.chance(0.2) {
+    axes = [point(1, 0, 0), point(0, 1, 0), point(0, 0, 1)]
+    return Placement { axes, scale: 1.0, origin: Point.zero() }
+  }
+
+  x = point(rng.normal(), rng.normal(), rng.normal()).normalize_or_zero()
+  y = x.cross(point(rng.normal(), rng.normal(), rng.normal())).normalize_or_zero()
+  scale = rng.choice([1e-35, 0.001, 1.0, 1000.0, 1e40]) else panic("there are choices")
+  Placement { axes: [x, y, x.cross(y)], scale, origin: grid_point(edit rng, 100) * scale }
+}
+
+fn Placement.turn(self, way: Point) -> Point {
+  @axes[0] * way.x + @axes[1] * way.y + @axes[2] * way.z
+}
+
+fn Placement.place(self, on_grid: Point) -> Point { @origin + @turn(on_grid) * @scale }
+
+fn Placement.undo(self, placed: Point) -> Point {
+  offset = (placed - @origin) / @scale
+  point(offset.dot(@axes[0]), offset.dot(@axes[1]), offset.dot(@axes[2]))
+}
+
+// Shades the panels where the placement puts them, and brings the results back to the grid.
+fn Placement.shade(self, panels: [Panel], light: Light) -> List<Shading> {
+  scene =
+    Scene.new(panels.map(panel => Panel { ..panel, corners: panel.corners.map(c => @place(c)) }))
+  var shadings = scene.shade(match light {
+    :toward_sun(direction) => :toward_sun(@turn(direction))
+    :lamp_at(position) => :lamp_at(@place(position))
+  })
+
+  for edit shading in shadings {
+    shading.area /= @scale * @scale
+    for edit piece in shading.pieces {
+      piece.area /= @scale * @scale
+      for edit corner in piece.corners { corner = @undo(corner) }
+    }
+  }
+
+  shadings
+}
+
+// Returns a mean of the corners, with a weight for each.
+fn blend(corners: [Point], weight: fn() -> F64) -> Point {
+  var sum = Point.zero(), total = 0.0
+  for corner in corners {
+    share = weight()
+    sum += corner * share
+    total += share
+  }
+
+  sum / total
+}
+
+fn area_within(corners: [Point], normal: Point) -> F64 {
+  var doubled = 0.0
+  for at, corner in corners {
+    doubled += corner.cross(corners[(at + 1) % corners.size]).dot(normal)
+  }
+
+  doubled / normal.length() / 2.0
+}
+
+// Each piece is a convex part of the panel, with the right area and exposure. A sliver that
+// rounding made would fail too, since the model finds its middle too close to call.
+fn check_pieces(shading: Shading, panel: Panel, panels: [Panel], light: Light) {
+  normal = normal_of(panel)
+  expect shading.label == panel.label
+  expect shading.area.is_near(area_within(panel.corners, normal), 1e-9)
+  expect shading.pieces.sum(piece => piece.area).is_near(shading.area, 1e-9)
+  for piece in shading.pieces {
+    expect piece.area > 0.0 and piece.area.is_near(area_within(piece.corners, normal), 1e-9)
+    expect exposure_at(blend(piece.corners, () => 1.0), panel, panels, light) == piece.exposure
+    for corner in piece.corners {
+      expect normal.dot(corner - panel.corners[0]).abs() < 1e-9
+      expect depth_inside(panel.corners, normal, corner) > -1e-9
+      expect depth_inside(piece.corners, normal, corner) > -1e-7
+    }
+  }
+}
+
+// A place is in one piece, unless it's on a border between pieces, and the model agrees with it.
+fn check_place(place: Point, shading: Shading, panel: Panel, panels: [Panel], light: Light) {
+  depths = shading.pieces.map(piece => depth_inside(piece.corners, normal_of(panel), place))
+  expect depths.count(depth => depth > 1e-7) <= 1
+  holder = depths.find_max_by(depth => depth) else panic("a panel has pieces")
+  expect depths[holder] > -1e-7
+  if depths[holder] > 1e-7 {
+    expect exposure_at(place, panel, panels, light) == shading.pieces[holder].exposure
+  }
+}
+
+fn check_random_scene(seed: u64, count: Size) {
+  var rng = random.new(seed)
+  panels = List.filled_by(count, at => random_panel(edit rng, "panel {at}"))
+  light = random_light(edit rng)
+  shadings = random_placement(edit rng).shade(panels, light)
+  expect shadings.size == count
+  for at, panel in panels {
+    check_pieces(shadings[at], panel, panels, light)
+    for _ in 0..20 {
+      place = blend(panel.corners, () => rng.float().powi(3))
+      check_place(place, shadings[at], panel, panels, light)
+    }
+  }
+}
+
+test "a few panels are shaded as rays say" (seed: u64) { check_random_scene(seed, 6) }
+
+test "a thicket of panels is shaded as rays say" {
+  for seed in 0..40 { check_random_scene(u64(seed), 40) }
+}
