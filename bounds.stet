@@ -18,3 +18,8 @@ pub fn Bounds.around(points: [Point]) -> Bounds {
 }
 
 pub fn Bounds.diagonal(self) -> F64 { (@high - @low).length() }
+
+// Returns a generous bound on how far rounding moves a point that's computed inside the box.
+pub fn Bounds.rounding_error(self) -> F64 {
+  max(@low.max_abs_component(), @high.max_abs_component()) * 1e-13
+}

@@ -1,8 +1,9 @@
 // Subtracts shadows from a face's lit area.
 //
 // The face is only ever cut in two, and each half ends up in exactly one tile. That's why the tiles
-// cover it once, however the shadows overlap.
+// cover it once, however the shadows overlap. Tiles are only joined if that changes no area.
 
+import ./bounds { Bounds }
 import ./face { Face }
 import ./polygon { Plane, Polygon }
 import ./shadow { Shadow }
@@ -30,7 +31,18 @@ pub fn subtract(receiver: Face, shadows: [Shadow], tolerance: F64) -> Mosaic {
     hand_on(carving, region.pending[at + 1..], shadows, edit regions)
   }
 
+  for at, shadow in shadows { rejoin(edit mosaic.shaded[at], shadow, receiver, tolerance) }
   mosaic
+}
+
+// A cut runs on past the end of the edge that it follows, so it can divide a later shadow that
+// nothing overlaps. If a shadow's tiles add up to all of it, this makes them one again.
+fn rejoin(edit tiles: List<Polygon>, shadow: Shadow, receiver: Face, tolerance: F64) {
+  if tiles.size < 2 { return }
+  whole = carve(receiver.outline, shadow, receiver, tolerance)?.shaded else return
+  missing = receiver.area_of(whole) - tiles.sum(tile => receiver.area_of(tile))
+  allowance = receiver.bounds.rounding_error() * Bounds.around(whole.corners).diagonal()
+  if missing.abs() <= allowance { tiles = [whole] }
 }
 
 // A polygon that has been cut along a shadow's outline.

@@ -50,9 +50,9 @@ pub fn Scene.new(panels: [Panel], tolerance: F64? = none) -> Scene fails Problem
   }
 
   corners = panels.flat_map(panel => panel.corners)
-  least = rounding_error(corners)
-  size = if corners.is_empty() { 0.0 } else { Bounds.around(corners).diagonal() }
-  chosen = tolerance else max(size * 1e-9, least)
+  extent = if corners.is_empty() { Bounds.around([Point.zero()]) } else { Bounds.around(corners) }
+  least = max(extent.rounding_error(), 1.0 / largest_number)
+  chosen = tolerance else max(extent.diagonal() * 1e-9, least)
   if not (least <= chosen <= largest_number) { fail :bad_tolerance(least) }
 
   var faces = List<Face>(), labels = Set<Text>()
@@ -69,11 +69,4 @@ pub fn Scene.new(panels: [Panel], tolerance: F64? = none) -> Scene fails Problem
 pub fn Scene.shade(self, light: Light) -> List<Shading> fails Problem {
   light.check()
   @faces.map(receiver => shade_face(@faces, receiver, light, @tolerance))
-}
-
-// Returns a generous bound on how far rounding moves a point that's computed from these corners.
-fn rounding_error(corners: [Point]) -> F64 {
-  var error = 1.0 / largest_number
-  for corner in corners { error = max(error, corner.max_abs_component() * 1e-13) }
-  error
 }

@@ -107,3 +107,22 @@ test "a small panel that lies in a large one isn't shaded by it, though it's sli
   patch.corners[2].z = -0.0009
   expect Scene.new([patch, floor()], 0.001).shade(sun(0, 0, 1))[0].shaded_area() == 0.0
 }
+
+test "a shadow that no earlier one overlaps is one polygon" {
+  // The lines through the small shadow's edges run through both of the long ones.
+  blockers: List<Panel> = [
+    tile("small", (4, 6), (4, 6), 1),
+    tile("north", (1, 9), (7, 9), 1),
+    tile("west", (1, 3), (0.5, 6.5), 1),
+  ]
+
+  shading = on_floor(blockers, each(sun(0, 0, 1), sun(0.1, 0.3, 0.7), lamp(5.1, 4.7, 30)))
+  shaded = shading.pieces.filter(piece => piece.exposure is not :lit)
+  expect shaded.map(piece => piece.corners.size) == [4, 4, 4]
+  expect (shading.lit_area() + shading.shaded_area()).is_near(100.0, 1e-12)
+}
+
+test "a shadow that's overlapped even slightly isn't made whole" {
+  blockers: List<Panel> = [tile("a", (1, 4.001), (1, 4.001), 1), tile("b", (4, 8), (4, 8), 1)]
+  expect area_by(on_floor(blockers, sun(0, 0, 1)), "b").is_near(16.0 - 1e-6, 1e-12)
+}
