@@ -20,6 +20,10 @@ pub type Problem =
   | not_convex(Text)
   | bad_tolerance(F64)  // It holds the least tolerance that these panels allow.
   | bad_light
+  | bad_light_in_sample(Size)  // These two hold the sample's position in the series.
+  | bad_weight_in_sample(Size)
+
+const light_fault = "has a coordinate that isn't within ±1e50, or a direction of no length"
 
 Problem is Shown {
   fn text(self) -> Text {
@@ -31,7 +35,9 @@ Problem is Shown {
         "panel '{label}' has a corner {distance} from its plane, which is over the tolerance"
       :not_convex(label) => "panel '{label}' isn't convex, or its corners are out of order"
       :bad_tolerance(least) => "the tolerance has to be from {least} to 1e50"
-      :bad_light => "a light has a coordinate that isn't within ±1e50, or a direction of no length"
+      :bad_light => "the light {light_fault}"
+      :bad_light_in_sample(at) => "the light of sample {at} {light_fault}"
+      :bad_weight_in_sample(at) => "the weight of sample {at} isn't from 0 to 1e50"
     }
   }
 }

@@ -8,6 +8,7 @@ import ./face { Face }
 import ./light as lights
 import ./polygon
 import ./problem { is_in_range, largest_number }
+import ./series { check_samples }
 import ./shading { shade_face }
 
 // A position or a direction, with the fields x, y and z. It's std's `vectors.Vec3<F64>`.
@@ -25,6 +26,13 @@ pub type Piece = shading.Piece
 
 // `:lit`, `:shaded_by(label)` or `:facing_away`.
 pub type Exposure = shading.Exposure
+
+// A `light` and its `weight`, which is 1 by default.
+pub type Sample = series.Sample
+
+// A panel's `lit`, `shaded` and `facing_away` areas, weighted and summed over a series of lights,
+// and each blocker's share in `shaded_by`.
+pub type Totals = series.Totals
 
 // Why some input was refused.
 pub type Problem = problem.Problem
@@ -69,4 +77,19 @@ pub fn Scene.new(panels: [Panel], tolerance: F64? = none) -> Scene fails Problem
 pub fn Scene.shade(self, light: Light) -> List<Shading> fails Problem {
   light.check()
   @faces.map(receiver => shade_face(@faces, receiver, light, @tolerance))
+}
+
+// Adds up each panel's areas over a series of lights. The results are in the order of the panels.
+pub fn Scene.totals(self, samples: [Sample]) -> List<Totals> fails Problem {
+  check_samples(samples)
+  @faces.map(receiver => @totals_of_face(receiver, samples))
+}
+
+fn Scene.totals_of_face(self, receiver: Face, samples: [Sample]) -> Totals {
+  var totals = Totals { label: receiver.label, area: receiver.area_of(receiver.outline) }
+  for sample in samples {
+    totals.add(shade_face(@faces, receiver, sample.light, @tolerance), sample.weight)
+  }
+
+  totals
 }

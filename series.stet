@@ -1,0 +1,41 @@
+// Adds up a face's areas over a series of lights.
+
+import ./light { Light }
+import ./problem { Problem, largest_number }
+import ./shading { Shading }
+
+// One position of the light. The weight might be the hours that it stands for, or its power.
+pub data Sample { light: Light, weight: F64 = 1.0 }
+
+pub fn check_samples(samples: [Sample]) fails Problem {
+  for at, sample in samples {
+    sample.light.check() catch _ { fail :bad_light_in_sample(at) }
+    if not (0.0 <= sample.weight <= largest_number) { fail :bad_weight_in_sample(at) }
+  }
+}
+
+// Apart from `area`, each number is a sum of area times weight. So `lit`, `shaded` and
+// `facing_away` add up to `area` times the total weight.
+pub data Totals {
+  label: Text,
+  area: F64,
+  lit: F64 = 0.0,
+  shaded: F64 = 0.0,
+  facing_away: F64 = 0.0,
+  // Each blocker's share of `shaded`, by its label.
+  shaded_by: Map<Text, F64> = Map(),
+}
+
+internal fn Totals.add(edit self, shading: Shading, weight: F64) {
+  for piece in shading.pieces {
+    amount = piece.area * weight
+    match piece.exposure {
+      :lit => @lit += amount
+      :facing_away => @facing_away += amount
+      :shaded_by(blocker) => {
+        @shaded += amount
+        @shaded_by.get_or_insert(blocker, 0.0) += amount
+      }
+    }
+  }
+}
