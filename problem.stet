@@ -19,6 +19,7 @@ pub type Problem =
   | not_flat(Text, F64)  // It holds the distance of the corner that's furthest from the plane.
   | not_convex(Text)
   | bad_tolerance(F64)  // It holds the least tolerance that these panels allow.
+  | unknown_label(Text)
   | bad_light
   | bad_light_in_sample(Size)  // These two hold the sample's position in the series.
   | bad_weight_in_sample(Size)
@@ -35,6 +36,7 @@ Problem is Shown {
         "panel '{label}' has a corner {distance} from its plane, which is over the tolerance"
       :not_convex(label) => "panel '{label}' isn't convex, or its corners are out of order"
       :bad_tolerance(least) => "the tolerance has to be from {least} to 1e50"
+      :unknown_label(label) => "no panel is labeled '{label}'"
       :bad_light => "the light {light_fault}"
       :bad_light_in_sample(at) => "the light of sample {at} {light_fault}"
       :bad_weight_in_sample(at) => "the weight of sample {at} isn't from 0 to 1e50"

@@ -46,6 +46,8 @@ pub data Panel { label: Text, corners: List<Point> }
 // Panels that have been checked, and are ready for any number of lights.
 pub type Scene {
   faces: List<Face>,
+  // Each face's position, by its label.
+  positions: Map<Text, Size>,
   // A distance up to this counts as 0.
   pub readonly tolerance: F64,
 }
@@ -63,14 +65,14 @@ pub fn Scene.new(panels: [Panel], tolerance: F64? = none) -> Scene fails Problem
   chosen = tolerance else max(extent.diagonal() * 1e-9, least)
   if not (least <= chosen <= largest_number) { fail :bad_tolerance(least) }
 
-  var faces = List<Face>(), labels = Set<Text>()
+  var faces = List<Face>(), positions = Map<Text, Size>()
   for panel in panels {
-    if labels.has(panel.label) { fail :duplicate_label(panel.label) }
-    labels.add(panel.label)
+    if positions.has(panel.label) { fail :duplicate_label(panel.label) }
+    positions[panel.label] = faces.size
     faces.push(Face.new(panel.label, panel.corners, chosen))
   }
 
-  Scene { faces, tolerance: chosen }
+  Scene { faces, positions, tolerance: chosen }
 }
 
 // Divides every panel into lit and unlit pieces. The results are in the order of the panels.
@@ -79,10 +81,26 @@ pub fn Scene.shade(self, light: Light) -> List<Shading> fails Problem {
   @faces.map(receiver => shade_face(@faces, receiver, light, @tolerance))
 }
 
+// Like `shade`, for just one panel. The others only block the light, which is much less work.
+pub fn Scene.shade_panel(self, label: Str, light: Light) -> Shading fails Problem {
+  light.check()
+  shade_face(@faces, @faces[@position_of(label)], light, @tolerance)
+}
+
 // Adds up each panel's areas over a series of lights. The results are in the order of the panels.
 pub fn Scene.totals(self, samples: [Sample]) -> List<Totals> fails Problem {
   check_samples(samples)
   @faces.map(receiver => @totals_of_face(receiver, samples))
+}
+
+// Like `totals`, for just one panel.
+pub fn Scene.panel_totals(self, label: Str, samples: [Sample]) -> Totals fails Problem {
+  check_samples(samples)
+  @totals_of_face(@faces[@position_of(label)], samples)
+}
+
+fn Scene.position_of(self, label: Str) -> Size fails Problem {
+  @positions.get(label) else fail :unknown_label(label)
 }
 
 fn Scene.totals_of_face(self, receiver: Face, samples: [Sample]) -> Totals {

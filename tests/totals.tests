@@ -57,3 +57,17 @@ test "the totals agree with shading each light alone" (lamps: List<(Small, Small
     expect (totals.lit + totals.shaded + totals.facing_away).is_near(whole, 1e-6)
   }
 }
+
+test "one panel can be asked for by its label" {
+  (at, label) = each((0, "floor"), (1, "roof"), (2, "fence"))
+  light = lamp(12, 2, 5)
+  expect yard().shade_panel(label, light) == yard().shade(light)[at]
+  expect yard().panel_totals(label, [Sample { light }]) == yard().totals([Sample { light }])[at]
+}
+
+test "asking for one panel refuses an unknown label or a bad light" {
+  expect yard().shade_panel("gate", sun(0, 0, 1)) fails :unknown_label("gate")
+  expect yard().panel_totals("gate", []) fails :unknown_label("gate")
+  expect yard().shade_panel("roof", sun(0, 0, 0)) fails :bad_light
+  expect yard().panel_totals("roof", [Sample { light: sun(0, 0, 0) }]) fails :bad_light_in_sample(0)
+}
