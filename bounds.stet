@@ -1,6 +1,6 @@
 // Boxes whose sides are parallel to the axes.
 
-import ./polygon { Point }
+import ./polygon { Plane, Point }
 
 pub data Bounds { low: Point, high: Point }
 
@@ -17,9 +17,27 @@ pub fn Bounds.around(points: [Point]) -> Bounds {
   Bounds { low, high }
 }
 
+pub fn Bounds.union(self, other: Bounds) -> Bounds {
+  Bounds { low: @low.min(other.low), high: @high.max(other.high) }
+}
+
+pub fn Bounds.middle(self) -> Point { (@low + @high) / 2 }
+
 pub fn Bounds.diagonal(self) -> F64 { (@high - @low).length() }
 
 // Returns a generous bound on how far rounding moves a point that's computed inside the box.
 pub fn Bounds.rounding_error(self) -> F64 {
   max(@low.max_abs_component(), @high.max_abs_component()) * 1e-13
+}
+
+// Whether any of the box is above the plane. Rounding keeps numbers in order, so no point in the
+// box is computed to be higher than the corner that's tried here.
+pub fn Bounds.rises_above(self, plane: Plane) -> Bool {
+  highest = Point {
+    x: if plane.normal.x > 0.0 { @high.x } else { @low.x },
+    y: if plane.normal.y > 0.0 { @high.y } else { @low.y },
+    z: if plane.normal.z > 0.0 { @high.z } else { @low.z },
+  }
+
+  plane.height(highest) > 0.0
 }

@@ -1,10 +1,10 @@
 // Divides one face into its lit and shaded pieces.
 
 import ./face { Face }
+import ./layout { Layout }
 import ./light { Light }
 import ./mosaic { subtract }
 import ./polygon { Point, Polygon }
-import ./shadow { Shadow, beam_to, cast }
 
 pub type Exposure =
   | lit
@@ -27,34 +27,21 @@ pub fn Shading.shaded_area(self) -> F64 {
   @pieces.sum(piece => if piece.exposure is :shaded_by(_) { piece.area } else { 0.0 })
 }
 
-pub fn shade_face(faces: [Face], receiver: Face, light: Light, tolerance: F64) -> Shading {
+pub fn shade_face(layout: Layout, receiver: Face, light: Light) -> Shading {
   var pieces = List<Piece>()
-  if light.side_of(receiver, tolerance) is :front {
-    shadows = shadows_on(faces, receiver, light, tolerance)
-    mosaic = subtract(receiver, shadows, tolerance)
+  if light.side_of(receiver, layout.tolerance) is :front {
+    shadows = layout.shadows_on(receiver, light)
+    mosaic = subtract(receiver, shadows, layout.tolerance)
     add_pieces(edit pieces, receiver, mosaic.lit, :lit)
     for at, shadow in shadows {
-      add_pieces(edit pieces, receiver, mosaic.shaded[at], :shaded_by(faces[shadow.blocker].label))
+      blocker = layout.faces[shadow.blocker]
+      add_pieces(edit pieces, receiver, mosaic.shaded[at], :shaded_by(blocker.label))
     }
   } else {
     pieces.push(piece_of(receiver, receiver.outline, :facing_away))
   }
 
   Shading { label: receiver.label, area: receiver.area_of(receiver.outline), pieces }
-}
-
-// Returns the shadows that fall on a face that's turned toward the light, in their blockers' order.
-fn shadows_on(faces: [Face], receiver: Face, light: Light, tolerance: F64) -> List<Shadow> {
-  beam = beam_to(receiver, light)
-  var shadows = List<Shadow>()
-  for blocker, face in faces {
-    if face.label == receiver.label { continue }
-    if cast(faces, blocker, receiver, beam, light, tolerance) is some(shadow) {
-      shadows.push(shadow)
-    }
-  }
-
-  shadows
 }
 
 fn add_pieces(edit pieces: List<Piece>, receiver: Face, tiles: [Polygon], exposure: Exposure) {

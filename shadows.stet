@@ -5,6 +5,7 @@ pub module
 
 import ./bounds { Bounds }
 import ./face { Face }
+import ./layout { Layout }
 import ./light as lights
 import ./polygon
 import ./problem { is_in_range, largest_number }
@@ -45,11 +46,9 @@ pub data Panel { label: Text, corners: List<Point> }
 
 // Panels that have been checked, and are ready for any number of lights.
 pub type Scene {
-  faces: List<Face>,
+  layout: Layout,
   // Each face's position, by its label.
   positions: Map<Text, Size>,
-  // A distance up to this counts as 0.
-  pub readonly tolerance: F64,
 }
 
 // Checks the panels. The default tolerance is a billionth of the scene's size, which suits
@@ -72,41 +71,45 @@ pub fn Scene.new(panels: [Panel], tolerance: F64? = none) -> Scene fails Problem
     faces.push(Face.new(panel.label, panel.corners, chosen))
   }
 
-  Scene { faces, positions, tolerance: chosen }
+  Scene { layout: Layout.new(faces, chosen), positions }
 }
+
+// Returns the distance up to which two things count as touching.
+pub fn Scene.tolerance(self) -> F64 { @layout.tolerance }
 
 // Divides every panel into lit and unlit pieces. The results are in the order of the panels.
 pub fn Scene.shade(self, light: Light) -> List<Shading> fails Problem {
   light.check()
-  @faces.map(receiver => shade_face(@faces, receiver, light, @tolerance))
+  @layout.faces.map(receiver => shade_face(@layout, receiver, light))
 }
 
 // Like `shade`, for just one panel. The others only block the light, which is much less work.
 pub fn Scene.shade_panel(self, label: Str, light: Light) -> Shading fails Problem {
   light.check()
-  shade_face(@faces, @faces[@position_of(label)], light, @tolerance)
+  shade_face(@layout, @face_labeled(label), light)
 }
 
 // Adds up each panel's areas over a series of lights. The results are in the order of the panels.
 pub fn Scene.totals(self, samples: [Sample]) -> List<Totals> fails Problem {
   check_samples(samples)
-  @faces.map(receiver => @totals_of_face(receiver, samples))
+  @layout.faces.map(receiver => @totals_of_face(receiver, samples))
 }
 
 // Like `totals`, for just one panel.
 pub fn Scene.panel_totals(self, label: Str, samples: [Sample]) -> Totals fails Problem {
   check_samples(samples)
-  @totals_of_face(@faces[@position_of(label)], samples)
+  @totals_of_face(@face_labeled(label), samples)
 }
 
-fn Scene.position_of(self, label: Str) -> Size fails Problem {
-  @positions.get(label) else fail :unknown_label(label)
+fn Scene.face_labeled(self, label: Str) -> read Face fails Problem {
+  position = @positions.get(label) else fail :unknown_label(label)
+  @layout.faces[position]
 }
 
 fn Scene.totals_of_face(self, receiver: Face, samples: [Sample]) -> Totals {
   var totals = Totals { label: receiver.label, area: receiver.area_of(receiver.outline) }
   for sample in samples {
-    totals.add(shade_face(@faces, receiver, sample.light, @tolerance), sample.weight)
+    totals.add(shade_face(@layout, receiver, sample.light), sample.weight)
   }
 
   totals

@@ -7,7 +7,7 @@ import ./shapes { level, tile }
 fn scene_of(corners: [(F64, F64)]) -> Scene { Scene.new([level("a", 0, corners)]) }
 
 test "the default tolerance is a billionth of the scene's size" {
-  expect Scene.new([tile("a", (0, 300), (0, 400), 0)]).tolerance.is_near(5e-7, 1e-20)
+  expect Scene.new([tile("a", (0, 300), (0, 400), 0)]).tolerance().is_near(5e-7, 1e-20)
 }
 
 test "a scene may be empty" { _ = Scene.new([]) }

@@ -1,0 +1,27 @@
+// A scene's faces, arranged for finding those that shade one another.
+
+import ./box_tree { BoxTree }
+import ./face { Face }
+import ./light { Light }
+import ./shadow { Shadow, beam_to, cast }
+
+pub type Layout { pub readonly faces: List<Face>, pub readonly tolerance: F64, tree: BoxTree }
+
+pub fn Layout.new(take faces: List<Face>, tolerance: F64) -> Layout {
+  tree = BoxTree.new(faces.map(face => face.bounds))
+  Layout { faces, tolerance, tree }
+}
+
+// Returns the shadows that fall on a face that's turned toward the light, in their blockers' order.
+pub fn Layout.shadows_on(self, receiver: Face, light: Light) -> List<Shadow> {
+  beam = beam_to(receiver, light)
+  var shadows = List<Shadow>()
+  for blocker in @tree.above_all(beam) {
+    if @faces[blocker].label == receiver.label { continue }
+    if cast(@faces, blocker, receiver, beam, light, @tolerance) is some(shadow) {
+      shadows.push(shadow)
+    }
+  }
+
+  shadows
+}
