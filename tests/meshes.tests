@@ -1,0 +1,111 @@
+// Surfaces of many panels that meet edge to edge, where rounding could let light through a seam or
+// make a panel shade its neighbor.
+
+import math { pi, tau }
+import shadows { Panel, Point, Scene, Shading, point }
+
+import ./shapes { tile, turned_over }
+
+// Returns a closed, convex surface with a radius of 1, whose panels face outward.
+fn globe(center: Point) -> List<Panel> {
+  (bands, sectors) = (9, 14)
+  var panels = List<Panel>()
+  for band in 0..bands {
+    for sector in 0..sectors {
+      steps: List<(Int, Int)> = [(0, 0), (1, 0), (1, 1), (0, 1)]
+      corners = steps.map(((down, around)) => {
+        polar = pi * F64(band + down) / F64(bands)
+        azimuth = tau * F64(sector + around) / F64(sectors)
+        center + point(polar.sin() * azimuth.cos(), polar.sin() * azimuth.sin(), polar.cos())
+      })
+
+      panels.push(Panel { label: "{band}/{sector}", corners })
+    }
+  }
+
+  panels
+}
+
+fn to_millimeters(panels: [Panel]) -> List<Panel> {
+  panels.map(panel => Panel { ..panel, corners: panel.corners.map(c => c.map(x => x.round_to(3))) })
+}
+
+// Returns the lit area as it's seen from a direction.
+fn lit_cross_section(shading: Shading, direction: Point) -> F64 {
+  var doubled = Point.zero()
+  for piece in shading.pieces.filter(piece => piece.exposure is :lit) {
+    for at in 2..piece.corners.size {
+      doubled += (piece.corners[at - 1] - piece.corners[0]).cross(
+        piece.corners[at] - piece.corners[0]
+      )
+    }
+  }
+
+  doubled.dot(direction) / direction.length() / 2.0
+}
+
+// A place in a national map grid, where a coordinate's last bit is about a nanometer.
+const far_away = point(512_345.678, 5_432_109.876, 321.0)
+
+type Small = Int where -5 <= it <= 5
+
+test "a convex surface never shades itself" (x: Small, y: Small, z: Small, is_far: Bool) {
+  center = if is_far { far_away } else { Point.zero() }
+  way = point(F64(x), F64(y), F64(z) + 0.5)
+  scene = Scene.new(globe(center))
+  for shading in scene.shade(:toward_sun(way)) + scene.shade(:lamp_at(center + way * 3)) {
+    expect shading.pieces.size == 1 and shading.shaded_area() == 0.0
+  }
+}
+
+test "no light gets out of a closed surface" (x: Small, y: Small, z: Small, is_far: Bool) {
+  center = if is_far { far_away } else { Point.zero() }
+  (low, high) = (center - 9, center + 9)
+  floor = tile("floor", (low.x, high.x), (low.y, high.y), center.z - 2.0)
+  scene = Scene.new([floor] + globe(center).map(turned_over))
+  shadings = scene.shade(:lamp_at(center + point(F64(x), F64(y), F64(z)) / 10))
+  expect shadings[0].lit_area() == 0.0
+  expect shadings[1..].all(shading => shading.lit_area() == shading.area)
+}
+
+test "the light that the ground loses is what the blockers catch" (x: Small, y: Small) {
+  way = point(F64(x), F64(y), 4)
+  globes = globe(point(0, 0, 0.5))
+    + globe(point(0.7, 0.4, 1.6)).map(panel => { Panel { ..panel, label: "upper {panel.label}" } })
+
+  shadings = Scene.new([tile("ground", (-9, 9), (-9, 9), 0)] + globes).shade(:toward_sun(way))
+  caught = shadings.sum(shading => lit_cross_section(shading, way))
+  expect caught.is_near(18.0 * 18.0 * 4.0 / way.length(), 1e-7)
+}
+
+test "rounded coordinates give nearly the same shadow, with no light in its seams" (
+  x: Small,
+  y: Small,
+) {
+  panels = [tile("ground", (-9, 9), (-9, 9), 0)] + globe(point(0, 0, 2))
+  way = point(F64(x), F64(y), 4)
+  exact = Scene.new(panels).shade_panel("ground", :toward_sun(way))
+  shadings = Scene.new(to_millimeters(panels), 0.003).shade(:toward_sun(way))
+  expect shadings[0].shaded_area().is_near(exact.shaded_area(), 0.05)
+  expect (shadings[0].shaded_area() + shadings[0].lit_area()).is_near(18.0 * 18.0, 1e-9)
+
+  // The ray from a lit corner to the sun has to pass outside the globe's panels.
+  for piece in shadings[0].pieces.filter(piece => piece.exposure is :lit) {
+    for corner in piece.corners {
+      expect (corner - point(0, 0, 2)).cross(way).length() / way.length() > 0.9
+    }
+  }
+}
+
+test "the tiles of a sloping roof don't shade one another in a grazing light" {
+  origin = each(Point.zero(), far_away)
+  (u, v) = (point(0.3, 0.1, 0.17), point(-0.1, 0.3, 0))
+  tiles = List.filled_by(100, at => {
+    corner = origin + u * F64(at / 10) + v * F64(at % 10)
+    Panel { label: "{at}", corners: [corner, corner + u, corner + u + v, corner + v] }
+  })
+
+  for shading in Scene.new(tiles).shade(:toward_sun(u + v * 0.3 + u.cross(v) * 1e-4)) {
+    expect shading.pieces.map(piece => piece.exposure) == [:lit]
+  }
+}
