@@ -3,6 +3,7 @@
 import ./box_tree { BoxTree }
 import ./face { Face }
 import ./light { Light }
+import ./rules { may_shade }
 import ./shadow { Shadow, beam_to, cast }
 
 pub type Layout { pub readonly faces: List<Face>, pub readonly tolerance: F64, tree: BoxTree }
@@ -14,6 +15,10 @@ pub fn Layout.new(take faces: List<Face>, tolerance: F64) -> Layout {
 
 // Returns the shadows that fall on a face that's turned toward the light, in their blockers' order.
 pub fn Layout.shadows_on(self, receiver: Face, light: Light) -> List<Shadow> {
+  claim every shadow in result {
+    shadow.blocker < @faces.size and may_shade(@faces[shadow.blocker], receiver, @tolerance)
+  }
+
   beam = beam_to(receiver, light)
   var shadows = List<Shadow>()
   for blocker in @tree.above_all(beam) {

@@ -2,17 +2,16 @@
 
 import ./face { Face }
 import ./polygon { Point }
-import ./problem { Problem, is_in_range, largest_number }
+import ./problem { is_in_range, largest_number }
+import ./rules { faces_away }
 
 pub type Light = toward_sun(Point) | lamp_at(Point)
 
-internal fn Light.check(self) fails Problem {
-  is_usable = match self {
+internal fn Light.is_usable(self) -> Bool {
+  match self {
     :toward_sun(way) => is_in_range(way) and way.max_abs_component() >= 1.0 / largest_number
     :lamp_at(lamp) => is_in_range(lamp)
   }
-
-  if not is_usable { fail :bad_light }
 }
 
 // Returns a vector that points from a place to the light.
@@ -28,6 +27,8 @@ pub type Side = front | back | edge_on
 // Says which side of a face the light is on. It's on neither if moving the face's corners by the
 // tolerance could put it in the face's plane.
 internal fn Light.side_of(self, face: Face, tolerance: F64) -> Side {
+  claim if faces_away(face, self) { result is not :front }
+
   way = @seen_from(face.plane.anchor)
   height = face.plane.normal.dot(way)
   by_tilting = tolerance * way.length() / face.bounds.diagonal()

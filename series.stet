@@ -9,7 +9,7 @@ pub data Sample { light: Light, weight: F64 = 1.0 }
 
 pub fn check_samples(samples: [Sample]) fails Problem {
   for at, sample in samples {
-    sample.light.check() catch _ { fail :bad_light_in_sample(at) }
+    if not sample.light.is_usable() { fail :bad_light_in_sample(at) }
     if not (0.0 <= sample.weight <= largest_number) { fail :bad_weight_in_sample(at) }
   }
 }

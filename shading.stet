@@ -5,6 +5,7 @@ import ./layout { Layout }
 import ./light { Light }
 import ./mosaic { subtract }
 import ./polygon { Point, Polygon }
+import ./rules { keeps_the_rules, names_a_blocker }
 
 pub type Exposure =
   | lit
@@ -28,12 +29,20 @@ pub fn Shading.shaded_area(self) -> F64 {
 }
 
 pub fn shade_face(layout: Layout, receiver: Face, light: Light) -> Shading {
+  claim keeps_the_rules(result, receiver, light, layout.faces, layout.tolerance)
+
   var pieces = List<Piece>()
   if light.side_of(receiver, layout.tolerance) is :front {
     shadows = layout.shadows_on(receiver, light)
     mosaic = subtract(receiver, shadows, layout.tolerance)
     add_pieces(edit pieces, receiver, mosaic.lit, :lit)
     for at, shadow in shadows {
+      invariant every piece in pieces {
+        piece.exposure is :lit
+          or (piece.exposure is :shaded_by(label)
+            and names_a_blocker(label, receiver, layout.faces, layout.tolerance))
+      }
+
       blocker = layout.faces[shadow.blocker]
       add_pieces(edit pieces, receiver, mosaic.shaded[at], :shaded_by(blocker.label))
     }
@@ -45,6 +54,10 @@ pub fn shade_face(layout: Layout, receiver: Face, light: Light) -> Shading {
 }
 
 fn add_pieces(edit pieces: List<Piece>, receiver: Face, tiles: [Polygon], exposure: Exposure) {
+  claim every piece in pieces {
+    piece.exposure == exposure or any earlier in old pieces { earlier.exposure == piece.exposure }
+  }
+
   for tile in tiles {
     piece = piece_of(receiver, tile, exposure)
 

@@ -9,6 +9,7 @@ import ./layout { Layout }
 import ./light as lights
 import ./polygon
 import ./problem { is_in_range, largest_number }
+import ./rules { keeps_the_rules }
 import ./series { check_samples }
 import ./shading { shade_face }
 
@@ -50,10 +51,19 @@ pub type Scene {
   // Each face's position, by its label.
   positions: Map<Text, Size>,
 }
+  claim every label, at in @positions {
+    at < @layout.faces.size and @layout.faces[at].label == label
+  }
+  claim every at, face in @layout.faces { @positions.get(face.label) == at }
 
 // Checks the panels. The default tolerance is a billionth of the scene's size, which suits
 // coordinates that were computed. For ones that were rounded, pass a few times the rounding step.
 pub fn Scene.new(panels: [Panel], tolerance: F64? = none) -> Scene fails Problem {
+  claim if succeeds {
+    result.layout.faces.size == panels.size
+      and every at, panel in panels { result.layout.faces[at].label == panel.label }
+  }
+
   for panel in panels {
     if not panel.corners.all(is_in_range) { fail :corner_out_of_range(panel.label) }
   }
@@ -79,13 +89,31 @@ pub fn Scene.tolerance(self) -> F64 { @layout.tolerance }
 
 // Divides every panel into lit and unlit pieces. The results are in the order of the panels.
 pub fn Scene.shade(self, light: Light) -> List<Shading> fails Problem {
-  light.check()
+  spec faces = @layout.faces
+
+  claim fails == not light.is_usable()
+  claim if succeeds {
+    result.size == faces.size and every at, shading in result {
+      keeps_the_rules(shading, faces[at], light, faces, @tolerance())
+    }
+  }
+
+  if not light.is_usable() { fail :bad_light }
   @layout.faces.map(receiver => shade_face(@layout, receiver, light))
 }
 
 // Like `shade`, for just one panel. The others only block the light, which is much less work.
 pub fn Scene.shade_panel(self, label: Str, light: Light) -> Shading fails Problem {
-  light.check()
+  spec faces = @layout.faces
+
+  claim fails == not (light.is_usable() and @positions.has(label))
+  claim if succeeds {
+    result.label == label and any receiver in faces {
+      keeps_the_rules(result, receiver, light, faces, @tolerance())
+    }
+  }
+
+  if not light.is_usable() { fail :bad_light }
   shade_face(@layout, @face_labeled(label), light)
 }
 
