@@ -42,7 +42,7 @@ pub data Halves { above: Polygon?, below: Polygon? }
 //
 // The cut is always one chord, whose ends both halves share. So the halves cover the polygon once,
 // even if rounding puts a corner on the wrong side.
-pub fn Polygon.split(self, plane: Plane, slack: F64) -> Halves {
+pub fn Polygon.split(take self, plane: Plane, slack: F64) -> Halves {
   if not @rises_above(plane, slack) { return Halves { above: none, below: self } }
   if not @rises_above(plane.flipped(), slack) { return Halves { above: self, below: none } }
 
