@@ -1,7 +1,7 @@
 // Subtracts shadows from a face's lit area.
 //
 // The face is only ever cut in two, and each half ends up in exactly one tile. That's why the tiles
-// cover it once, however the shadows overlap. Tiles are only joined if that changes no area.
+// cover it once, however the shadows overlap. Afterward, a shadow's tiles may be joined into one.
 
 import ./bounds { Bounds }
 import ./face { Face }
@@ -17,6 +17,7 @@ data Region { polygon: Polygon, pending: List<Size> }
 // Where shadows overlap, the first of them gets the tile.
 pub fn subtract(receiver: Face, shadows: [Shadow], tolerance: F64) -> Mosaic {
   var mosaic = Mosaic { lit: [], shaded: List.filled(shadows.size, List<Polygon>()) }
+  var is_overlapped = List.filled(shadows.size, false)
   var regions: List<Region> = [
     Region { polygon: receiver.outline, pending: List.filled_by(shadows.size, at => at) },
   ]
@@ -27,16 +28,24 @@ pub fn subtract(receiver: Face, shadows: [Shadow], tolerance: F64) -> Mosaic {
       continue
     }
 
+    for later in hand_on(carving, region.pending[at + 1..], shadows, edit regions) {
+      if is_overlapped[later] { continue }
+      is_overlapped[later] = carve(carving.shaded, shadows[later], receiver, tolerance) is not none
+    }
+
     mosaic.shaded[region.pending[at]].push(carving.shaded)
-    hand_on(carving, region.pending[at + 1..], shadows, edit regions)
   }
 
-  for at, shadow in shadows { rejoin(edit mosaic.shaded[at], shadow, receiver, tolerance) }
+  for at, shadow in shadows {
+    if not is_overlapped[at] { rejoin(edit mosaic.shaded[at], shadow, receiver, tolerance) }
+  }
+
   mosaic
 }
 
 // A cut runs on past the end of the edge that it follows, so it can divide a later shadow that
-// nothing overlaps. If a shadow's tiles add up to all of it, this makes them one again.
+// nothing overlaps. This makes such a shadow's tiles one again, unless the tolerance has moved
+// their borders, in which case the whole wouldn't fit the hole that they leave.
 fn rejoin(edit tiles: List<Polygon>, shadow: Shadow, receiver: Face, tolerance: F64) {
   if tiles.size < 2 { return }
   whole = carve(receiver.outline, shadow, receiver, tolerance)?.shaded else return
@@ -92,7 +101,13 @@ fn slack(plane: Plane, receiver: Face, tolerance: F64) -> F64 {
 
 // Makes a region of each part that a carving left lit, with just the later shadows that can reach
 // it. A side passes through the light, so a blocker on one side of it shades only that side.
-fn hand_on(carving: Carving, later: [Size], shadows: [Shadow], edit regions: List<Region>) {
+// Returns the later shadows that may reach the shaded part.
+fn hand_on(
+  carving: Carving,
+  later: [Size],
+  shadows: [Shadow],
+  edit regions: List<Region>,
+) -> List<Size> {
   var inside = copy later
   for (side, offcut) in carving.beside {
     pending = inside.filter(at => shadows[at].in_the_way.rises_above(side.flipped(), 0.0))
@@ -101,4 +116,5 @@ fn hand_on(carving: Carving, later: [Size], shadows: [Shadow], edit regions: Lis
   }
 
   if carving.before is some(polygon) { regions.push(Region { polygon, pending: inside }) }
+  inside
 }

@@ -2,6 +2,7 @@
 
 import shadows { Light, Panel, Scene, Shading, point }
 
+import ./rays { depth_inside }
 import ./shapes { floor, lamp, sun, tile, turned_over, wall }
 
 fn on_floor(blockers: List<Panel>, light: Light) -> Shading {
@@ -125,4 +126,24 @@ test "a shadow that no earlier one overlaps is one polygon" {
 test "a shadow that's overlapped even slightly isn't made whole" {
   blockers: List<Panel> = [tile("a", (1, 4.001), (1, 4.001), 1), tile("b", (4, 8), (4, 8), 1)]
   expect area_by(on_floor(blockers, sun(0, 0, 1)), "b").is_near(16.0 - 1e-6, 1e-12)
+}
+
+test "a speck of shadow inside a vast one isn't counted twice" {
+  speck = tile("speck", (5, 5.0000005), (5, 5.0000005), 1)
+  shading = on_floor([speck, tile("roof", (1, 9), (1, 9), 2)], sun(0, 0, 1))
+  expect area_by(shading, "speck") > 0.0
+  for piece in shading.pieces.filter(piece => piece.exposure == :shaded_by("roof")) {
+    expect depth_inside(piece.corners, point(0, 0, 1), point(5.00000025, 5.00000025, 0)) < 0.0
+  }
+}
+
+test "a needle that's partly in two shadows is covered once" {
+  scene = Scene.new([
+    Panel { label: "a", corners: [point(1, 13, 0), point(0, 0, 1), point(0, 0, 0)] },
+    Panel { label: "needle", corners: [point(0, 15625000, 0), point(0, 0, 1), point(0.1, 0, 0)] },
+    Panel { label: "b", corners: [point(4, 0, 0), point(0, 0, 1), point(0, 1, 0)] },
+  ])
+
+  shading = scene.shade_panel("needle", lamp(3, 0, 0))
+  expect shading.pieces.sum(piece => piece.area).is_near(shading.area, 1e-6)
 }

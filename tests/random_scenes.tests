@@ -151,3 +151,40 @@ test "a few panels are shaded as rays say" (seed: u64) { check_random_scene(seed
 test "a thicket of panels is shaded as rays say" {
   for seed in 0..40 { check_random_scene(u64(seed), 40) }
 }
+
+// Here the model can't say what's lit, since that turns on the tolerance.
+test "near misses about as large as the tolerance still leave each panel covered once" {
+  for seed in 0..300 {
+    var rng = random.new(u64(seed))
+    jitter = F64(10).powi(-rng.between(6, 10))
+    panels = List.filled_by(12, at => {
+      panel = random_panel(edit rng, "panel {at}")
+      Panel { ..panel, corners: panel.corners[..3].map(c => c + grid_point(edit rng, 9) * jitter) }
+    })
+
+    for at, shading in Scene.new(panels).shade(random_light(edit rng)) {
+      expect shading.pieces.sum(piece => piece.area).is_near(shading.area, 1e-10)
+      for _ in 0..20 {
+        place = blend(panels[at].corners, () => rng.float())
+        depths =
+          shading.pieces.map(piece => depth_inside(piece.corners, normal_of(panels[at]), place))
+        expect depths.count(depth => depth > 0.0) == 1
+      }
+    }
+  }
+}
+
+test "any numbers are either refused or shaded" (triangles: List<[Point; 3]>, light: Light) {
+  var panels: List<Panel> = []
+  for at, corners in triangles {
+    panel = Panel { label: "panel {at}", corners: copy corners[..] }
+    _ = Scene.new(panels + [panel]) catch _ { continue }
+    panels.push(panel)
+  }
+
+  shadings = Scene.new(panels).shade(light) catch :bad_light { return }
+  for shading in shadings {
+    expect shading.area > 0.0 and shading.area.is_finite()
+    expect shading.pieces.sum(piece => piece.area).is_near(shading.area, shading.area * 1e-6)
+  }
+}
