@@ -1,0 +1,90 @@
+// Times large scenes of several kinds, and checks that their pieces still add up.
+
+import math { tau }
+import random
+import shadows { Light, Panel, Point, Scene, point }
+
+fn rectangle(label: Str, corner: Point, u: Point, v: Point) -> Panel {
+  Panel { label, corners: [corner, corner + u, corner + u + v, corner + v] }
+}
+
+fn ground(side: F64) -> Panel {
+  rectangle("ground", point(0, 0, 0), point(side, 0, 0), point(0, side, 0))
+}
+
+// Houses in rows, with a roof and four walls each.
+fn town(count: Size) -> List<Panel> {
+  rows = (count / 5).isqrt() + 1
+  var rng = random.new(1), panels: List<Panel> = [ground(F64(rows) * 20.0)]
+  for house in 0..count / 5 {
+    near =
+      point(F64(house / rows), F64(house % rows), 0) * 20 + point(rng.float(), rng.float(), 0) * 8
+    (x, y, z) = (point(10, 0, 0), point(0, 8, 0), point(0, 0, 5.0 + 20.0 * rng.float()))
+    panels.push(rectangle("roof {house}", near + z, x, y))
+    panels.push(rectangle("south {house}", near, x, z))
+    panels.push(rectangle("east {house}", near + x, y, z))
+    panels.push(rectangle("north {house}", near + y, z, x))
+    panels.push(rectangle("west {house}", near, z, y))
+  }
+
+  panels
+}
+
+// Leaves at all angles, whose shadows overlap several deep.
+fn canopy(count: Size) -> List<Panel> {
+  side = F64(count).sqrt()
+  var rng = random.new(2), panels: List<Panel> = [ground(side)]
+  for leaf in 0..count {
+    stem = point(rng.float() * side, rng.float() * side, 3.0 + 5.0 * rng.float())
+    corners = List.filled_by(3, _ => stem + point(rng.normal(), rng.normal(), rng.normal()))
+    panels.push(Panel { label: "leaf {leaf}", corners })
+  }
+
+  panels
+}
+
+// Slats that each cross the whole ground, in order. Every cut leaves all the rest on one side.
+fn louvers(count: Size) -> List<Panel> {
+  side = F64(count)
+  slats = List.filled_by(count, at => {
+    rectangle("slat {at}", point(F64(at), 0, 2), point(0.4, 0, -0.2), point(0, side, 0))
+  })
+
+  [ground(side)] + slats
+}
+
+// One blocker with very many corners.
+fn disk(count: Size) -> List<Panel> {
+  corners = List.filled_by(count, at => {
+    angle = tau * F64(at) / F64(count)
+    point(50.0 + 30.0 * angle.cos(), 50.0 + 30.0 * angle.sin(), 5)
+  })
+
+  [ground(100), Panel { label: "disk", corners }]
+}
+
+pub data Uncovered { label: Text }
+
+fn time(name: Str, panels: [Panel], light: Light) {
+  start = Clock.monotonic()
+  shadings = Scene.new(panels).shade(light)
+  taken = Clock.monotonic() - start
+  for shading in shadings {
+    covered = shading.pieces.sum(piece => piece.area)
+    if not covered.is_near(shading.area, shading.area * 1e-9) {
+      fail Uncovered { label: shading.label }
+    }
+  }
+
+  pieces = shadings.sum(shading => shading.pieces.size)
+  Console.print("{name}: {panels.size} panels, {pieces} pieces, {taken.ms()} ms")
+}
+
+pub fn time_all(count: Size) {
+  sun = Light.toward_sun(point(2, -3, 2))
+  time("town, sun", town(count), sun)
+  time("town, lamp", town(count), :lamp_at(point(99, 99, 60)))
+  time("canopy", canopy(count), sun)
+  time("louvers", louvers(count), sun)
+  time("disk", disk(count), sun)
+}

@@ -1,0 +1,5 @@
+// Fails if a panel isn't covered once in a scene of 10,000 panels.
+
+import ../bench/scenes
+
+fn main() { scenes.time_all(10_000) }
