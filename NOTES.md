@@ -3,6 +3,7 @@
 ## Open questions about the spec
 - **Where shadows overlap, which blocker is named?** The spec doesn't say. It's the one that comes first in the caller's list, which needn't be the one nearest the light.
 - **How close is "coplanar"?** Floats can't put two tilted panels exactly in one plane, so each scene has a tolerance, which the caller may set.
+- **Is a narrow gap a seam or a real opening?** The coordinates can't say. A strip of light beside a shadow may be closed if it's narrower than both the tolerance and half of that shadow, even where many such strips add up.
 - **Which side of a panel is its front?** The one from which its corners run counterclockwise. Both sides block light.
 - **What is weighted in the totals?** Area, by the caller's weight for each light. The angle at which the light arrives isn't counted.
 
@@ -16,7 +17,7 @@
 7. Input that makes no geometric sense is refused, and never given a plausible answer.
 
 ## Other rules that a user would notice
-- A light in a panel's plane, to within the tolerance, leaves it `:facing_away`, and the panel then casts no shadow. So a lamp that's exactly on a wall shines to both sides of it.
+- A light in a panel's plane, to within the tolerance, leaves it `:facing_away`. The panel still casts its thin shadow, unless the light is a lamp within the tolerance of its plane. So a lamp that's on a wall shines to both sides of it.
 - A panel that reaches no further than the tolerance in front of another doesn't shade it.
 - A panel that's no thicker than the tolerance is refused, and so is the whole scene.
 - Repeated corners, and corners where an outline doesn't turn, are accepted and left out of the pieces.

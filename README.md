@@ -46,7 +46,8 @@ lit 282.25, shaded 41.75
 - **A light** is `:toward_sun(direction)`, which points *at* the sun, or `:lamp_at(position)`. There's no horizon, so leave the night out of a series.
 - **A piece** is a convex polygon in space, with `corners`, an `area` and an `exposure`, which is `:lit`, `:shaded_by(label)` or `:facing_away`. A shadow that overlaps no earlier one normally comes as one piece. Other regions may take several.
 - **Where shadows overlap,** the blocker that's listed first is named. So list a planned building last, and its share is the shade that it adds.
-- **The tolerance** is the distance that counts as 0. It decides what's flat, convex, coplanar or edge-on, and a shadow that's thinner than it may be dropped. The default is a billionth of the scene's size. If your coordinates were rounded, pass a few times the step, such as 0.003 for meters that were rounded to millimeters.
+- **The tolerance** is the distance that counts as 0. It decides what's flat, convex, coplanar or edge-on. The default is a billionth of the scene's size. If your coordinates were rounded, pass a few times the step, such as 0.003 for meters that were rounded to millimeters.
+- **Thin shadows count, and thin gaps may not.** Whatever tolerance you pass, a shadow is only lost if it's thinner than the default one, or than its blocker's own warp. But a strip of light beside a shadow may be closed if it's narrower than your tolerance, so that seams don't leak. Those strips add up: a grille whose gaps are all that narrow can come out solid.
 - **Bad input** fails with a `Problem` that says what's wrong, and with which panel or sample.
 
 ## The demo

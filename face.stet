@@ -12,6 +12,8 @@ pub type Face {
   // Its normal has a length of 1, and points out of the front.
   pub readonly plane: Plane,
   pub readonly bounds: Bounds,
+  // How far its furthest corner is from the plane.
+  pub readonly warp: F64,
 }
 
 // The corners have to be in range. They may be off by `tolerance` from a flat, convex shape.
@@ -31,11 +33,14 @@ pub fn Face.new(label: Str, corners: [Point], tolerance: F64) -> Face fails Prob
   if warp > tolerance { fail :not_flat(label, warp) }
 
   outline = convex_outline(given, plane, tolerance) else fail :not_convex(label)
-  Face { label, outline, plane, bounds }
+  Face { label, outline, plane, bounds, warp }
 }
 
 // Returns the area of a part of this face.
 pub fn Face.area_of(self, part: Polygon) -> F64 { part.area_vector().dot(@plane.normal) }
+
+// Returns how much the height above a plane changes over one unit, measured along this face.
+pub fn Face.slope_of(self, plane: Plane) -> F64 { plane.normal.cross(@plane.normal).length() }
 
 // Whether every corner is within the tolerance of a plane whose normal has a length of 1.
 pub fn Face.lies_in(self, plane: Plane, tolerance: F64) -> Bool {

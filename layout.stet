@@ -6,11 +6,18 @@ import ./light { Light }
 import ./rules { may_shade }
 import ./shadow { Shadow, beam_to, cast }
 
-pub type Layout { pub readonly faces: List<Face>, pub readonly tolerance: F64, tree: BoxTree }
+pub type Layout {
+  pub readonly faces: List<Face>,
+  pub readonly tolerance: F64,
+  // How finely shadows are cut. It stays fine when the tolerance is coarse, or else every thin
+  // shadow would be lost, and many of those can add up to a large area.
+  pub readonly precision: F64,
+  tree: BoxTree,
+}
 
-pub fn Layout.new(take faces: List<Face>, tolerance: F64) -> Layout {
+pub fn Layout.new(take faces: List<Face>, tolerance: F64, precision: F64) -> Layout {
   tree = BoxTree.new(faces.map(face => face.bounds))
-  Layout { faces, tolerance, tree }
+  Layout { faces, tolerance, precision, tree }
 }
 
 // Returns the shadows that fall on a face that's turned toward the light, in their blockers' order.
@@ -23,7 +30,7 @@ pub fn Layout.shadows_on(self, receiver: Face, light: Light) -> List<Shadow> {
   var shadows = List<Shadow>()
   for blocker in @tree.above_all(beam) {
     if @faces[blocker].label == receiver.label { continue }
-    if cast(@faces, blocker, receiver, beam, light, @tolerance) is some(shadow) {
+    if cast(@faces, blocker, receiver, beam, light, @tolerance, @precision) is some(shadow) {
       shadows.push(shadow)
     }
   }

@@ -22,6 +22,11 @@ internal fn Light.seen_from(self, place: Point) -> Point {
   }
 }
 
+// Whether the light is a lamp that's within the tolerance of a face's plane.
+internal fn Light.is_level_with(self, face: Face, tolerance: F64) -> Bool {
+  self is :lamp_at(lamp) and face.plane.height(lamp).abs() <= tolerance
+}
+
 pub type Side = front | back | edge_on
 
 // Says which side of a face the light is on. It's on neither if moving the face's corners by the
@@ -32,10 +37,6 @@ internal fn Light.side_of(self, face: Face, tolerance: F64) -> Side {
   way = @seen_from(face.plane.anchor)
   height = face.plane.normal.dot(way)
   by_tilting = tolerance * way.length() / face.bounds.diagonal()
-  margin = match self {
-    :toward_sun(_) => by_tilting
-    :lamp_at(_) => max(by_tilting, tolerance)
-  }
-
-  if height.abs() <= margin { :edge_on } else if height > 0.0 { :front } else { :back }
+  if height.abs() <= by_tilting or @is_level_with(face, tolerance) { return :edge_on }
+  if height > 0.0 { :front } else { :back }
 }

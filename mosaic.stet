@@ -5,7 +5,7 @@
 
 import ./bounds { Bounds }
 import ./face { Face }
-import ./polygon { Plane, Polygon }
+import ./polygon { Halves, Plane, Polygon }
 import ./shadow { Shadow }
 
 // Convex tiles that cover a face. `shaded[i]` has those that are put down to shadow i.
@@ -15,7 +15,7 @@ pub data Mosaic { lit: List<Polygon>, shaded: List<List<Polygon>> }
 data Region { polygon: Polygon, pending: List<Size> }
 
 // Where shadows overlap, the first of them gets the tile.
-pub fn subtract(receiver: Face, shadows: [Shadow], tolerance: F64) -> Mosaic {
+pub fn subtract(receiver: Face, shadows: [Shadow]) -> Mosaic {
   var mosaic = Mosaic { lit: [], shaded: List.filled(shadows.size, List<Polygon>()) }
   var is_overlapped = List.filled(shadows.size, false)
   var regions: List<Region> = [
@@ -23,21 +23,21 @@ pub fn subtract(receiver: Face, shadows: [Shadow], tolerance: F64) -> Mosaic {
   ]
 
   while regions.pop() is some(region) {
-    (at, carving) = first_carving(region, shadows, receiver, tolerance) else {
+    (at, carving) = first_carving(region, shadows, receiver) else {
       mosaic.lit.push(region.polygon)
       continue
     }
 
     for later in hand_on(carving, region.pending[at + 1..], shadows, edit regions) {
       if is_overlapped[later] { continue }
-      is_overlapped[later] = carve(carving.shaded, shadows[later], receiver, tolerance) is not none
+      is_overlapped[later] = carve(carving.shaded, shadows[later], receiver) is not none
     }
 
     mosaic.shaded[region.pending[at]].push(carving.shaded)
   }
 
   for at, shadow in shadows {
-    if not is_overlapped[at] { rejoin(edit mosaic.shaded[at], shadow, receiver, tolerance) }
+    if not is_overlapped[at] { rejoin(edit mosaic.shaded[at], shadow, receiver) }
   }
 
   mosaic
@@ -46,9 +46,11 @@ pub fn subtract(receiver: Face, shadows: [Shadow], tolerance: F64) -> Mosaic {
 // A cut runs on past the end of the edge that it follows, so it can divide a later shadow that
 // nothing overlaps. This makes such a shadow's tiles one again, unless the tolerance has moved
 // their borders, in which case the whole wouldn't fit the hole that they leave.
-fn rejoin(edit tiles: List<Polygon>, shadow: Shadow, receiver: Face, tolerance: F64) {
+fn rejoin(edit tiles: List<Polygon>, shadow: Shadow, receiver: Face) {
   if tiles.size < 2 { return }
-  whole = carve(receiver.outline, shadow, receiver, tolerance)?.shaded else return
+
+  // The whole closes no seams. It could close other ones than the tiles did, of the same area.
+  whole = carve(receiver.outline, Shadow { ..shadow, seam: 0.0 }, receiver)?.shaded else return
   missing = receiver.area_of(whole) - tiles.sum(tile => receiver.area_of(tile))
   allowance = receiver.bounds.rounding_error() * Bounds.around(whole.corners).diagonal()
   if missing.abs() <= allowance { tiles = [whole] }
@@ -64,39 +66,32 @@ data Carving {
 }
 
 // Finds the first pending shadow that falls on a region, and cuts it out.
-fn first_carving(
-  region: Region,
-  shadows: [Shadow],
-  receiver: Face,
-  tolerance: F64,
-) -> (Size, Carving)? {
+fn first_carving(region: Region, shadows: [Shadow], receiver: Face) -> (Size, Carving)? {
   for at, pending in region.pending {
-    if carve(region.polygon, shadows[pending], receiver, tolerance) is some(carving) {
-      return (at, carving)
-    }
+    if carve(region.polygon, shadows[pending], receiver) is some(carving) { return (at, carving) }
   }
 
   none
 }
 
 // Returns none if the shadow misses the polygon, which then stays in one piece.
-fn carve(polygon: Polygon, shadow: Shadow, receiver: Face, tolerance: F64) -> Carving? {
+fn carve(polygon: Polygon, shadow: Shadow, receiver: Face) -> Carving? {
   var inside = polygon, beside = List<(Plane, Polygon)>()
   for side in shadow.sides {
-    halves = inside.split(side, slack(side, receiver, tolerance))
+    halves = cut(inside, side, shadow, receiver)
     inside = try halves.above
     if halves.below is some(offcut) { beside.push((side, offcut)) }
   }
 
-  halves = inside.split(shadow.behind, slack(shadow.behind, receiver, tolerance))
+  halves = cut(inside, shadow.behind, shadow, receiver)
   Carving { shaded: try halves.above, beside, before: halves.below }
 }
 
-// Returns how much the height above a plane changes over one tolerance, measured along the
-// receiver. Measured straight from the plane, the tolerance would cover a wide strip in a low
-// light.
-fn slack(plane: Plane, receiver: Face, tolerance: F64) -> F64 {
-  tolerance * plane.normal.cross(receiver.plane.normal).length()
+// Cuts along one of a shadow's planes. Its precision and seam are measured along the receiver.
+// Measured straight from the plane, they'd cover a wide strip in a low light.
+fn cut(take polygon: Polygon, plane: Plane, shadow: Shadow, receiver: Face) -> Halves {
+  slope = receiver.slope_of(plane)
+  polygon.split(plane, shadow.precision * slope, shadow.seam * slope)
 }
 
 // Makes a region of each part that a carving left lit, with just the later shadows that can reach

@@ -39,12 +39,15 @@ pub data Halves { above: Polygon?, below: Polygon? }
 
 // Cuts the polygon in two. A corner whose height is within `slack` of 0 counts as on the plane, so
 // that rounding doesn't shave off slivers, and a polygon that lies in the plane counts as below it.
+// If no corner is deeper than `seam` below the plane, what's there stays with the part above.
 //
 // The cut is always one chord, whose ends both halves share. So the halves cover the polygon once,
 // even if rounding puts a corner on the wrong side.
-pub fn Polygon.split(take self, plane: Plane, slack: F64) -> Halves {
+pub fn Polygon.split(take self, plane: Plane, slack: F64, seam: F64 = 0.0) -> Halves {
   if not @rises_above(plane, slack) { return Halves { above: none, below: self } }
-  if not @rises_above(plane.flipped(), slack) { return Halves { above: self, below: none } }
+  if not @rises_above(plane.flipped(), max(slack, seam)) {
+    return Halves { above: self, below: none }
+  }
 
   top = @corners.find_max_by(corner => plane.height(corner)) else panic("a polygon has corners")
   start = @descend(top, -1, plane, slack)

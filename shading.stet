@@ -34,7 +34,7 @@ pub fn shade_face(layout: Layout, receiver: Face, light: Light) -> Shading {
   var pieces = List<Piece>()
   if light.side_of(receiver, layout.tolerance) is :front {
     shadows = layout.shadows_on(receiver, light)
-    mosaic = subtract(receiver, shadows, layout.tolerance)
+    mosaic = subtract(receiver, shadows)
     add_pieces(edit pieces, receiver, mosaic.lit, :lit)
     for at, shadow in shadows {
       invariant every piece in pieces {

@@ -18,6 +18,10 @@ pub data Shadow {
   sides: List<Plane>,
   // The blocker's own plane, facing away from the light.
   behind: Plane,
+  // A corner that's this close to the shadow's edge counts as on it.
+  precision: F64,
+  // The widest strip of light beside the shadow that's taken for a seam, and is closed.
+  seam: F64,
 }
 
 // Returns the planes that enclose the space between the light and a face that's turned toward it.
@@ -35,6 +39,7 @@ pub fn cast(
   beam: [Plane],
   light: Light,
   tolerance: F64,
+  precision: F64,
 ) -> Shadow? {
   face = faces[blocker]
 
@@ -46,14 +51,32 @@ pub fn cast(
   // too.
   if receiver.lies_in(face.plane, tolerance) { return none }
 
+  // A lamp that's on a wall shines to both sides of it, whichever side rounding has put it on.
+  if light.is_level_with(face, tolerance) { return none }
+
   in_the_way = try face.outline.clip(beam)
-  (sides, behind) = match light.side_of(face, tolerance) {
+
+  // However thin a shadow is, it counts, unless the blocker is too warped to say where it falls.
+  (sides, behind) = match light.side_of(face, max(face.warp, precision)) {
     :front => (edge_planes(face, light), face.plane.flipped())
     :back => (edge_planes(face, light).map(side => side.flipped()), face.plane)
     :edge_on => return none
   }
 
-  Shadow { blocker, in_the_way, sides, behind }
+  seam = widest_seam(face, sides, receiver, tolerance)
+  Shadow { blocker, in_the_way, sides, behind, precision, seam }
+}
+
+// A seam is no wider than the tolerance. Nor is it wider than half the shadow, since a needle whose
+// sides all moved out by the tolerance could reach right across the receiver.
+fn widest_seam(face: Face, sides: [Plane], receiver: Face, tolerance: F64) -> F64 {
+  var seam = tolerance
+  for side in sides {
+    to_middle = side.height(face.plane.anchor) / receiver.slope_of(side)
+    if to_middle < seam { seam = to_middle }
+  }
+
+  seam
 }
 
 // Returns the plane through the light and each edge. They face inward if the light is in front.

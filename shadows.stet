@@ -71,7 +71,8 @@ pub fn Scene.new(panels: [Panel], tolerance: F64? = none) -> Scene fails Problem
   corners = panels.flat_map(panel => panel.corners)
   extent = if corners.is_empty() { Bounds.around([Point.zero()]) } else { Bounds.around(corners) }
   least = max(extent.rounding_error(), 1.0 / largest_number)
-  chosen = tolerance else max(extent.diagonal() * 1e-9, least)
+  standard = max(extent.diagonal() * 1e-9, least)
+  chosen = tolerance else standard
   if not (least <= chosen <= largest_number) { fail :bad_tolerance(least) }
 
   var faces = List<Face>(), positions = Map<Text, Size>()
@@ -81,7 +82,7 @@ pub fn Scene.new(panels: [Panel], tolerance: F64? = none) -> Scene fails Problem
     faces.push(Face.new(panel.label, panel.corners, chosen))
   }
 
-  Scene { layout: Layout.new(faces, chosen), positions }
+  Scene { layout: Layout.new(faces, chosen, min(chosen, standard)), positions }
 }
 
 // Returns the distance up to which two things count as touching.

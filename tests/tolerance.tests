@@ -1,0 +1,70 @@
+// How far a tolerance from the caller may move the answer.
+
+import shadows { Light, Panel, Scene, Shading, point }
+
+import ./rays { depth_inside }
+import ./shapes { lamp, sun, tile, turned_over, wall }
+
+// The README suggests this for meters that were rounded to millimeters.
+const millimeters = 0.003
+
+fn on_unit_floor(blockers: List<Panel>, light: Light) -> Shading {
+  floor = tile("floor", (0, 1), (0, 1), 0)
+  Scene.new([floor] + blockers, millimeters).shade_panel("floor", light)
+}
+
+// Returns 40 rows of upright slats, which are 0.1 high and 0.025 apart.
+fn slats(per_row: Int) -> List<Panel> {
+  List.filled_by(40 * per_row, at => {
+    y = 0.035 + 0.025 * F64(at / per_row)
+    (from, to) = (F64(at % per_row) / F64(per_row), F64(at % per_row + 1) / F64(per_row))
+    Panel {
+      label: "slat {at}",
+      corners: [point(from, y, 1), point(to, y, 1), point(to, y, 1.1), point(from, y, 1.1)],
+    }
+  })
+}
+
+test "shadows that are thinner than the tolerance all count" {
+  // Tilting one of the short slats by the tolerance would turn it edge-on.
+  shading = on_unit_floor(slats(each(1, 10)), sun(0, 0.02, 1))
+  expect shading.shaded_area().is_near(0.08, 1e-9) and shading.lit_area().is_near(0.92, 1e-9)
+}
+
+test "a gap that's narrower than the tolerance is closed, and a wider one isn't" {
+  (gap, lit) = each((0.002, 0.0), (0.004, 0.004))
+  roofs: List<Panel> = [tile("a", (0, 0.5), (0, 1), 1), tile("b", (0.5 + gap, 1), (0, 1), 1)]
+  expect on_unit_floor(roofs, sun(0, 0, 1)).lit_area().is_near(lit, 1e-12)
+}
+
+test "the shadow of a needle isn't drawn out by the tolerance" {
+  kite = Panel {
+    label: "kite",
+    corners: [point(0.4, 0.5, 1), point(0.5, 0.5, 0.9), point(0.6, 0.5, 1), point(0.5, 0.5, 1.1)],
+  }
+
+  shading = on_unit_floor([kite], sun(0, 0.001, 1))
+  expect shading.shaded_area().is_near(0.2 * 0.0002 / 2.0, 1e-12)
+}
+
+test "a lamp that's within the tolerance of a wall shines to both sides of it" {
+  screen = wall("screen", 0.5, (0, 1), (0, 2))
+  expect on_unit_floor([screen], lamp(each(0.498, 0.502), 0.5, 1)).lit_area() == 1.0
+  expect on_unit_floor([screen], lamp(each(0.496, 0.504), 0.5, 1)).lit_area().is_near(0.5, 1e-12)
+}
+
+test "a shadow isn't made whole if that would move a closed gap from one side to the other" {
+  // The tiles of "wide" close the gap beside "east". Made whole, it would cover the same area of
+  // "west" instead.
+  (west_ends, wide_starts) = each((0.002, 0.002), (0.102, 0.1))
+  roofs: List<Panel> = [
+    turned_over(tile("speck", (0.3, 0.4), (0.8, 0.9), 1)),
+    tile("west", (-1, west_ends), (0, 1), 1),
+    tile("east", (0.702, 1), (0, 1), 1),
+    tile("wide", (wide_starts, 0.7), (0.2, 0.6), 1),
+  ]
+
+  pieces = on_unit_floor(roofs, sun(0, 0, 1)).pieces
+  place = point(each(west_ends - 0.001, 0.701), 0.4, 0)
+  expect pieces.count(piece => depth_inside(piece.corners, point(0, 0, 1), place) > 0.0) == 1
+}
