@@ -97,6 +97,13 @@ test "rounded coordinates give nearly the same shadow, with no light in its seam
   }
 }
 
+test "no light gets out of a closed surface whose coordinates were rounded" {
+  offset = point(each(-0.31, 0.2), each(-0.13, 0.27), each(-0.4, 0.1, 0.3))
+  center = point(0.123, each(0.456, 0.7891), 1.2)
+  scene = Scene.new([tile("floor", (-4, 4), (-4, 4), 0)] + to_millimeters(globe(center)), 0.003)
+  expect scene.shade_panel("floor", :lamp_at(center + offset)).lit_area() == 0.0
+}
+
 test "the tiles of a sloping roof don't shade one another in a grazing light" {
   origin = each(Point.zero(), far_away)
   (u, v) = (point(0.3, 0.1, 0.17), point(-0.1, 0.3, 0))

@@ -1,0 +1,42 @@
+// Random panels and lights on a small grid, and random places on a panel.
+
+import random { Rng }
+import shadows { Light, Panel, Point, point }
+
+pub fn grid_point(edit rng: Rng, reach: Int) -> Point {
+  [x, y, z] = List.filled_by(3, _ => F64(rng.between(-reach, reach))) else panic("three numbers")
+  point(x, y, z)
+}
+
+pub fn random_panel(edit rng: Rng, label: Str) -> Panel {
+  steps: List<(F64, F64)> = match rng.below(3) {
+    0 => [(0, 0), (2, 0), (0, 2)]
+    1 => [(-1, -1), (1, -1), (1, 1), (-1, 1)]
+    else => [(1, 0), (1, 1), (0, 1), (-1, 0), (-1, -1), (0, -1)]
+  }
+
+  reach = rng.between(1, 2)
+  loop {
+    (origin, u, v) =
+      (grid_point(edit rng, 2), grid_point(edit rng, reach), grid_point(edit rng, reach))
+    if u.cross(v) == Point.zero() { continue }
+    return Panel { label, corners: steps.map(((i, j)) => origin + u * i + v * j) }
+  }
+}
+
+pub fn random_light(edit rng: Rng) -> Light {
+  place = grid_point(edit rng, 3)
+  if place == Point.zero() or rng.chance(0.5) { :lamp_at(place) } else { :toward_sun(place) }
+}
+
+// Returns a mean of the corners, with a weight for each.
+pub fn blend(corners: [Point], weight: fn() -> F64) -> Point {
+  var sum = Point.zero(), total = 0.0
+  for corner in corners {
+    share = weight()
+    sum += corner * share
+    total += share
+  }
+
+  sum / total
+}
