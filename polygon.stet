@@ -2,6 +2,8 @@
 
 import vectors
 
+import ./cuts { follows, is_above, is_cut_at, is_split, meets }
+
 pub type Point = vectors.Vec3<F64>
 
 // The side that the normal points to is "above". The normal may have any length.
@@ -44,18 +46,29 @@ pub data Halves { above: Polygon?, below: Polygon? }
 // The cut is always one chord, whose ends both halves share. So the halves cover the polygon once,
 // even if rounding puts a corner on the wrong side.
 pub fn Polygon.split(take self, plane: Plane, slack: F64, seam: F64 = 0.0) -> Halves {
-  if not @rises_above(plane, slack) { return Halves { above: none, below: self } }
-  if not @rises_above(plane.flipped(), max(slack, seam)) {
-    return Halves { above: self, below: none }
+  require not (slack < 0.0)
+  claim never panics
+  claim terminates
+  claim is_split(old self, plane, result)
+  claim (result.above is not none) == (old self).rises_above(plane, slack)
+
+  top = @highest_above(plane, slack) else return Halves { above: none, below: self }
+  depth = if seam > slack { seam } else { slack }
+  bottom = @corners.find_where(corner => plane.height(corner) < -depth)
+    else return Halves { above: self, below: none }
+
+  ahead = if bottom > top { bottom } else { bottom + @corners.size }
+  start = @descend(top, ahead - @corners.size, plane, slack)
+  end = @descend(top, ahead, plane, slack)
+  above = @between(start.point, start.last_above, end.last_above, end.point)
+  below = @between(end.point, end.first_below, start.first_below + @corners.size, start.point)
+  prove every at in start.last_above..=end.last_above { is_above(@corner(at), plane) }
+  prove every at in 1..above.corners.size - 1 { is_above(above.corners[at], plane) } by {
+    prove identical(above.corners[at], @corner(start.last_above + at - 1))
   }
 
-  top = @corners.find_max_by(corner => plane.height(corner)) else panic("a polygon has corners")
-  start = @descend(top, -1, plane, slack)
-  end = @descend(top, 1, plane, slack)
-  Halves {
-    above: @between(start.point, start.last_above, end.last_above, end.point),
-    below: @between(end.point, end.first_below, start.first_below + @corners.size, start.point),
-  }
+  prove is_cut_at(self, plane, above, start.last_above, below, end.first_below)
+  Halves { above, below }
 }
 
 // Returns the part that's above all the planes, if there is one.
@@ -65,30 +78,72 @@ pub fn Polygon.clip(self, planes: [Plane]) -> Polygon? {
   left
 }
 
+// Returns the position of the highest corner, if it's higher than `slack`.
+fn Polygon.highest_above(self, plane: Plane, slack: F64) -> Size? {
+  claim if result is some(at) { at < @corners.size and plane.height(@corners[at]) > slack }
+  claim (result is not none) == @rises_above(plane, slack)
+
+  var top: Size? = none, highest = slack
+  for at, corner in @corners {
+    invariant if top is some(found) {
+      found < at and plane.height(@corners[found]) > slack and highest > slack
+    } else {
+      identical(highest, slack)
+        and every passed in 0..at { not (plane.height(@corners[passed]) > slack) }
+    }
+
+    height = plane.height(corner)
+    if height > highest { (top, highest) = (at, height) }
+  }
+
+  top
+}
+
 // Where the boundary meets a plane, and the positions of the corners on either side of that point.
 data Crossing { last_above: Int, point: Point, first_below: Int }
 
-// Walks from a corner that's above the plane, forward or backward by `step`, to the plane.
-fn Polygon.descend(self, from: Int, step: Int, plane: Plane, slack: F64) -> Crossing {
-  for walked in 0..@corners.size {
-    at = from + walked * step
-    (here, next) = (@corner(at), @corner(at + step))
-    (high, low) = (plane.height(here), plane.height(next))
-    if low < -slack {
-      point = here + (next - here) * high / (high - low)
-      return Crossing { last_above: at, point, first_below: at + step }
-    }
-
-    if low <= slack {
-      return Crossing { last_above: at, point: next, first_below: at + 2 * step }
-    }
+// Walks from a corner that's above the plane toward one that's below it, and stops at the plane.
+fn Polygon.descend(self, from: Int, to: Int, plane: Plane, slack: F64) -> Crossing {
+  proved require 0 <= from < @corners.size and (to - from).abs() < @corners.size
+  proved require plane.height(@corner(from)) > slack >= 0.0
+  proved require plane.height(@corner(to)) < -slack
+  claim if to > from {
+    from <= result.last_above < result.first_below <= to
+      and every at in from..=result.last_above { is_above(@corner(at), plane) }
+  } else {
+    to <= result.first_below < result.last_above <= from
+      and every at in result.last_above..=from { is_above(@corner(at), plane) }
   }
 
-  panic("a polygon that's being cut has a corner below the plane")
+  claim meets(self, plane, result.last_above, result.point, result.first_below)
+
+  step = if to > from { 1 } else { -1 }
+  var at = from
+  while plane.height(@corner(at + step)) > slack {
+    invariant if to > from { from <= at < to } else { to < at <= from }
+    invariant every passed in min(from, at)..=max(from, at) { is_above(@corner(passed), plane) }
+    decreases (to - at).abs()
+
+    at += step
+  }
+
+  (here, next) = (@corner(at), @corner(at + step))
+  (high, low) = (plane.height(here), plane.height(next))
+  if low < -slack {
+    point = here + (next - here) * high / (high - low)
+    return Crossing { last_above: at, point, first_below: at + step }
+  }
+
+  Crossing { last_above: at, point: next, first_below: at + 2 * step }
 }
 
 // Returns the polygon that runs from `start`, through the corners `first` to `last`, to `end`.
 fn Polygon.between(self, start: Point, first: Int, last: Int, end: Point) -> Polygon {
+  proved require -@corners.size <= first <= last <= 2 * @corners.size
+  claim result.corners.size == last - first + 3
+  claim identical(result.corners[0], start) and identical(result.corners[last - first + 2], end)
+  claim follows(result, self, first)
+
   var corners = List<Point>()
   corners.reserve(last - first + 3)
   corners.push(start)

@@ -32,6 +32,11 @@ test "a plane that only grazes an edge cuts nothing off" {
   expect square().split(right_of(3.999), 0.01) == Halves { above: none, below: square() }
 }
 
+test "a seam stays with the part above, however thin that part is" {
+  expect square().split(right_of(0.001), 0.0, 0.01) == Halves { above: square(), below: none }
+  expect area(square().split(right_of(3.999), 0.0, 0.01).above).is_near(0.004, 1e-12)
+}
+
 test "clipping keeps what's above every plane" {
   expect area(square().clip([right_of(1), right_of(3).flipped()])) == 8.0
   expect square().clip([right_of(3), right_of(1).flipped()]) is none

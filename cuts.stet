@@ -1,0 +1,82 @@
+// What it means to cut a polygon in two. These terms are for claims, and aren't compiled.
+
+import ./polygon { Halves, Plane, Point, Polygon }
+
+// The polygon is either left whole on one side of the plane, or cut in two.
+pub spec fn is_split(whole: Polygon, plane: Plane, halves: Halves) -> Bool {
+  match (halves.above, halves.below) {
+    (some(above), some(below)) => is_cut(whole, plane, above, below)
+    (some(above), none) => identical(above, whole) and reaches_above(whole, plane)
+    (none, some(below)) => identical(below, whole)
+    (none, none) => false
+  }
+}
+
+pub spec fn is_above(point: Point, plane: Plane) -> Bool {
+  opaque
+  plane.height(point) > 0.0
+}
+
+pub spec fn reaches_above(polygon: Polygon, plane: Plane) -> Bool {
+  any corner in polygon.corners { is_above(corner, plane) }
+}
+
+pub spec fn is_cut(whole: Polygon, plane: Plane, above: Polygon, below: Polygon) -> Bool {
+  any above_from: Int {
+    any below_from: Int {
+      is_cut_at(whole, plane, above, above_from, below, below_from)
+    }
+  }
+}
+
+// The halves share one chord, and between them they go around the whole's outline exactly once.
+// Each has the chord's ends as its first and last corners. In between, it has the whole's corners
+// from the given position on, and those of the upper half are all above the plane.
+pub spec fn is_cut_at(
+  whole: Polygon,
+  plane: Plane,
+  above: Polygon,
+  above_from: Int,
+  below: Polygon,
+  below_from: Int,
+) -> Bool {
+  lap = whole.corners.size
+  above_to = above_from + above.corners.size - 3
+  below_to = below_from + below.corners.size - 3
+  (start, end) = (above.corners[0], below.corners[0])
+
+  above_to < below_from
+    and below_to < above_from + lap
+    and follows(above, whole, above_from)
+    and follows(below, whole, below_from)
+    and identical(above.corners[above.corners.size - 1], end)
+    and identical(below.corners[below.corners.size - 1], start)
+    and meets(whole, plane, above_to, end, below_from)
+    and meets(whole, plane, above_from, start, below_to - lap)
+    and every at in 1..above.corners.size - 1 { is_above(above.corners[at], plane) }
+}
+
+// Apart from its first and last, the half's corners are the whole's, starting at `from`.
+pub spec fn follows(half: Polygon, whole: Polygon, from: Int) -> Bool {
+  every at in 1..half.corners.size - 1 {
+    identical(half.corners[at], corner_of(whole, from + at - 1))
+  }
+}
+
+// The point is the only one on the outline between two corners. It's either the corner that's
+// between them, or the place where the edge that joins them goes down through the plane.
+pub spec fn meets(whole: Polygon, plane: Plane, upper: Int, point: Point, lower: Int) -> Bool {
+  if (upper - lower).abs() == 2 {
+    return identical(point, corner_of(whole, (upper + lower) / 2))
+  }
+
+  (here, next) = (corner_of(whole, upper), corner_of(whole, lower))
+  (high, low) = (plane.height(here), plane.height(next))
+  (upper - lower).abs() == 1
+    and high > 0.0 > low
+    and identical(point, here + (next - here) * high / (high - low))
+}
+
+spec fn corner_of(polygon: Polygon, at: Int) -> Point {
+  polygon.corners[at.floor_mod(polygon.corners.size)]
+}
