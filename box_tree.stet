@@ -4,7 +4,8 @@ import ./bounds { Bounds }
 import ./polygon { Plane }
 
 // The nodes are in depth-first order, so a node's children come straight after it.
-pub type BoxTree { nodes: List<Node> }
+pub type BoxTree { nodes: List<Node>, pub readonly box_count: Size }
+  claim items_are_under(@box_count, @nodes)
 
 data Node {
   bounds: Bounds,
@@ -14,15 +15,27 @@ data Node {
   item: Size?,
 }
 
+spec fn items_are_under(limit: Int, nodes: [Node]) -> Bool {
+  every node in nodes {
+    if node.item is some(item) { item < limit }
+  }
+}
+
 pub fn BoxTree.new(boxes: [Bounds]) -> BoxTree {
+  claim result.box_count == boxes.size
+
   var nodes = List<Node>(), items = List.filled_by(boxes.size, at => Size(at))
   if not items.is_empty() { add_subtree(edit nodes, edit items, boxes) }
-  BoxTree { nodes }
+  BoxTree { nodes, box_count: boxes.size }
 }
 
 // Halves the items at each level, so the recursion is shallow.
 fn add_subtree(edit nodes: List<Node>, edit items: [Size], boxes: [Bounds]) {
   require not items.is_empty()
+  proved require every item in items { item < boxes.size }
+  proved require items_are_under(boxes.size, nodes)
+  claim every item in items { item < boxes.size }
+  claim items_are_under(boxes.size, nodes)
   decreases items.size
 
   var bounds = boxes[items[0]]
@@ -45,6 +58,8 @@ fn add_subtree(edit nodes: List<Node>, edit items: [Size], boxes: [Bounds]) {
 
 // Returns the positions of the boxes that rise above every one of the planes, in order.
 pub fn BoxTree.above_all(self, planes: [Plane]) -> List<Size> {
+  claim every item in result { item < @box_count }
+
   var found = List<Size>(), at = 0
   while at < @nodes.size {
     node = @nodes[at]

@@ -49,7 +49,7 @@ pub fn Face.lies_in(self, plane: Plane, tolerance: F64) -> Bool {
 
 // Returns an edge's middle and its direction. The direction is kept in the face's plane, since a
 // warp that's within the tolerance could point a short edge almost anywhere.
-pub fn Face.edge(self, at: Int) -> (Point, Point) {
+pub fn Face.edge(self, at: Size) -> (Point, Point) {
   (from, to) = (@outline.corner(at), @outline.corner(at + 1))
   ((from + to) / 2, along(@plane, to - from))
 }

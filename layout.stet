@@ -4,18 +4,19 @@ import ./box_tree { BoxTree }
 import ./face { Face }
 import ./light { Light }
 import ./rules { may_shade }
-import ./shadow { Shadow, beam_to, cast }
+import ./shadow { Precision, Shadow, beam_to, cast }
 
 pub type Layout {
   pub readonly faces: List<Face>,
   pub readonly tolerance: F64,
   // How finely shadows are cut. It stays fine when the tolerance is coarse, or else every thin
   // shadow would be lost, and many of those can add up to a large area.
-  pub readonly precision: F64,
+  pub readonly precision: Precision,
   tree: BoxTree,
 }
+  claim @tree.box_count == @faces.size
 
-pub fn Layout.new(take faces: List<Face>, tolerance: F64, precision: F64) -> Layout {
+pub fn Layout.new(take faces: List<Face>, tolerance: F64, precision: Precision) -> Layout {
   tree = BoxTree.new(faces.map(face => face.bounds))
   Layout { faces, tolerance, precision, tree }
 }

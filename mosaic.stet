@@ -3,6 +3,8 @@
 // The face is only ever cut in two, and each half ends up in exactly one tile. That's why the tiles
 // cover it once, however the shadows overlap. Afterward, a shadow's tiles may be joined into one.
 
+part proofs/mosaic
+
 import ./bounds { Bounds }
 import ./face { Face }
 import ./polygon { Halves, Plane, Polygon }
@@ -16,6 +18,8 @@ data Region { polygon: Polygon, pending: List<Size> }
 
 // Where shadows overlap, the first of them gets the tile.
 pub fn subtract(receiver: Face, shadows: [Shadow]) -> Mosaic {
+  claim result.shaded.size == shadows.size
+
   var mosaic = Mosaic { lit: [], shaded: List.filled(shadows.size, List<Polygon>()) }
   var is_overlapped = List.filled(shadows.size, false)
   var regions: List<Region> = [
@@ -23,11 +27,15 @@ pub fn subtract(receiver: Face, shadows: [Shadow]) -> Mosaic {
   ]
 
   while regions.pop() is some(region) {
+    invariant every waiting in regions { are_positions(waiting.pending, shadows) }
+    decreases work_left(regions, shadows)
+
     (at, carving) = first_carving(region, shadows, receiver) else {
       mosaic.lit.push(region.polygon)
       continue
     }
 
+    proof work_grows(region.pending.size - at, region.pending.size, shadows)
     for later in hand_on(carving, region.pending[at + 1..], shadows, edit regions) {
       if is_overlapped[later] { continue }
       is_overlapped[later] = carve(carving.shaded, shadows[later], receiver) is not none
@@ -67,6 +75,11 @@ data Carving {
 
 // Finds the first pending shadow that falls on a region, and cuts it out.
 fn first_carving(region: Region, shadows: [Shadow], receiver: Face) -> (Size, Carving)? {
+  proved require are_positions(region.pending, shadows)
+  claim if result is some((at, carving)) {
+    at < region.pending.size and carving.beside.size <= shadows[region.pending[at]].sides.size
+  }
+
   for at, pending in region.pending {
     if carve(region.polygon, shadows[pending], receiver) is some(carving) { return (at, carving) }
   }
@@ -76,6 +89,8 @@ fn first_carving(region: Region, shadows: [Shadow], receiver: Face) -> (Size, Ca
 
 // Returns none if the shadow misses the polygon, which then stays in one piece.
 fn carve(polygon: Polygon, shadow: Shadow, receiver: Face) -> Carving? {
+  claim if result is some(carving) { carving.beside.size <= shadow.sides.size }
+
   var inside = polygon, beside = List<(Plane, Polygon)>()
   for side in shadow.sides {
     halves = cut(inside, side, shadow, receiver)
@@ -103,13 +118,28 @@ fn hand_on(
   shadows: [Shadow],
   edit regions: List<Region>,
 ) -> List<Size> {
+  spec most = work_for(later.size, shadows)
+
+  proved require are_positions(later, shadows)
+  proved require every region in regions { are_positions(region.pending, shadows) }
+  claim are_positions(result, shadows)
+  claim every region in regions { are_positions(region.pending, shadows) }
+  claim work_left(regions, shadows)
+    <= work_left(old regions, shadows) + (carving.beside.size + 1) * most
+
   var inside = copy later
-  for (side, offcut) in carving.beside {
+  for done, (side, offcut) in carving.beside {
+    invariant inside.size <= later.size and are_positions(inside, shadows)
+    invariant every region in regions { are_positions(region.pending, shadows) }
+    invariant work_left(regions, shadows) <= work_left(old regions, shadows) + done * most
+
     pending = inside.filter(at => shadows[at].in_the_way.rises_above(side.flipped(), 0.0))
+    proof work_grows(pending.size, later.size, shadows)
     regions.push(Region { polygon: offcut, pending })
     inside.retain(at => shadows[at].in_the_way.rises_above(side, 0.0))
   }
 
+  proof work_grows(inside.size, later.size, shadows)
   if carving.before is some(polygon) { regions.push(Region { polygon, pending: inside }) }
   inside
 }

@@ -4,6 +4,8 @@ import ./face { Face }
 import ./light { Light }
 import ./polygon { Plane, Polygon }
 
+pub type Precision = F64 where it > 0.0
+
 // The shadow is the part of the receiver that's above all of `sides`, and above `behind`.
 //
 // A blocker is projected edge by edge, as planes, and not corner by corner. A corner that's close
@@ -19,7 +21,7 @@ pub data Shadow {
   // The blocker's own plane, facing away from the light.
   behind: Plane,
   // A corner that's this close to the shadow's edge counts as on it.
-  precision: F64,
+  precision: Precision,
   // The widest strip of light beside the shadow that's taken for a seam, and is closed.
   seam: F64,
 }
@@ -39,8 +41,10 @@ pub fn cast(
   beam: [Plane],
   light: Light,
   tolerance: F64,
-  precision: F64,
+  precision: Precision,
 ) -> Shadow? {
+  proved require blocker < faces.size
+
   face = faces[blocker]
 
   // A coplanar neighbor, or one that only touches as the side of a box does its lid, may poke

@@ -3,6 +3,9 @@
 
 pub module
 
+must only panic explicitly
+must terminate
+
 import ./bounds { Bounds }
 import ./face { Face }
 import ./layout { Layout }
@@ -59,6 +62,8 @@ pub type Scene {
 // Checks the panels. The default tolerance is a billionth of the scene's size, which suits
 // coordinates that were computed. For ones that were rounded, pass a few times the rounding step.
 pub fn Scene.new(panels: [Panel], tolerance: F64? = none) -> Scene fails Problem {
+  claim never panics except ["deep recursion"]
+  claim terminates
   claim if succeeds {
     result.layout.faces.size == panels.size
       and every at, panel in panels { result.layout.faces[at].label == panel.label }
@@ -92,6 +97,8 @@ pub fn Scene.tolerance(self) -> F64 { @layout.tolerance }
 pub fn Scene.shade(self, light: Light) -> List<Shading> fails Problem {
   spec faces = @layout.faces
 
+  claim never panics
+  claim terminates
   claim fails == not light.is_usable()
   claim if succeeds {
     result.size == faces.size and every at, shading in result {
@@ -107,6 +114,8 @@ pub fn Scene.shade(self, light: Light) -> List<Shading> fails Problem {
 pub fn Scene.shade_panel(self, label: Str, light: Light) -> Shading fails Problem {
   spec faces = @layout.faces
 
+  claim never panics
+  claim terminates
   claim fails == not (light.is_usable() and @positions.has(label))
   claim if succeeds {
     result.label == label and any receiver in faces {
@@ -120,12 +129,18 @@ pub fn Scene.shade_panel(self, label: Str, light: Light) -> Shading fails Proble
 
 // Adds up each panel's areas over a series of lights. The results are in the order of the panels.
 pub fn Scene.totals(self, samples: [Sample]) -> List<Totals> fails Problem {
+  claim never panics
+  claim terminates
+
   check_samples(samples)
   @layout.faces.map(receiver => @totals_of_face(receiver, samples))
 }
 
 // Like `totals`, for just one panel.
 pub fn Scene.panel_totals(self, label: Str, samples: [Sample]) -> Totals fails Problem {
+  claim never panics
+  claim terminates
+
   check_samples(samples)
   @totals_of_face(@face_labeled(label), samples)
 }

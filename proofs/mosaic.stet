@@ -1,0 +1,31 @@
+// The terms of the proof that the subtraction ends.
+
+part of mosaic
+
+spec fn are_positions(pending: [Size], shadows: [Shadow]) -> Bool {
+  every at in pending { at < shadows.size }
+}
+
+// A region gives way to fewer regions than this, each of which has fewer shadows pending.
+spec fn branching(shadows: [Shadow]) -> Int {
+  claim result >= 2
+  claim every shadow in shadows { result >= shadow.sides.size + 2 }
+
+  2 + shadows.sum(shadow => shadow.sides.size)
+}
+
+// Bounds how many regions can come of one that has this many shadows pending.
+spec fn work_for(pending: Int, shadows: [Shadow]) -> Int {
+  claim result >= 1
+
+  if pending <= 0 { 1 } else { branching(shadows) * work_for(pending - 1, shadows) }
+}
+
+spec fn work_left(regions: [Region], shadows: [Shadow]) -> Int {
+  regions.sum(region => work_for(region.pending.size, shadows))
+}
+
+proof fn work_grows(fewer: Int, more: Int, shadows: [Shadow]) {
+  require fewer <= more
+  claim work_for(fewer, shadows) <= work_for(more, shadows)
+}
