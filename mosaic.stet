@@ -6,12 +6,14 @@
 part proofs/mosaic
 
 import ./bounds { Bounds }
+import ./cuts { Ledger, copies, gained, is_sound, is_split, merged, one_if, one_if_any, with_split }
 import ./face { Face }
 import ./polygon { Halves, Plane, Polygon }
+import ./rules { History, covers_once, is_joined_from }
 import ./shadow { Shadow }
 
 // Convex tiles that cover a face. `shaded[i]` has those that are put down to shadow i.
-pub data Mosaic { lit: List<Polygon>, shaded: List<List<Polygon>> }
+pub data Mosaic { lit: List<Polygon>, shaded: List<List<Polygon>>, history: ProofOnly<History> }
 
 // A part of the face that's lit so far, and the positions of the shadows that may yet fall on it.
 data Region { polygon: Polygon, pending: List<Size> }
@@ -19,19 +21,29 @@ data Region { polygon: Polygon, pending: List<Size> }
 // Where shadows overlap, the first of them gets the tile.
 pub fn subtract(receiver: Face, shadows: [Shadow]) -> Mosaic {
   claim result.shaded.size == shadows.size
+  claim covers_once(result, receiver)
 
-  var mosaic = Mosaic { lit: [], shaded: List.filled(shadows.size, List<Polygon>()) }
+  var lit = List<Polygon>(), shaded = List.filled(shadows.size, List<Polygon>())
   var is_overlapped = List.filled(shadows.size, false)
   var regions: List<Region> = [
     Region { polygon: receiver.outline, pending: List.filled_by(shadows.size, at => at) },
   ]
 
+  spec var ledger = Ledger { cuts: [] }
   while regions.pop() is some(region) {
+    invariant shaded.size == shadows.size and is_sound(ledger)
+    invariant every shape: Polygon {
+      one_if(receiver.outline, shape) + gained(ledger, shape)
+        == copies(lit, shape)
+          + shaded.sum(tiles => copies(tiles, shape))
+          + waiting_copies(regions, shape)
+    }
+
     invariant every waiting in regions { are_positions(waiting.pending, shadows) }
     decreases work_left(regions, shadows)
 
     (at, carving) = first_carving(region, shadows, receiver) else {
-      mosaic.lit.push(region.polygon)
+      lit.push(region.polygon)
       continue
     }
 
@@ -41,20 +53,28 @@ pub fn subtract(receiver: Face, shadows: [Shadow]) -> Mosaic {
       is_overlapped[later] = carve(carving.shaded, shadows[later], receiver) is not none
     }
 
-    mosaic.shaded[region.pending[at]].push(carving.shaded)
+    spec ledger = merged(ledger, carving.ledger)
+    shaded[region.pending[at]].push(carving.shaded)
   }
 
+  spec unjoined = shaded
   for at, shadow in shadows {
-    if not is_overlapped[at] { rejoin(edit mosaic.shaded[at], shadow, receiver) }
+    invariant shaded.size == shadows.size
+    invariant every done in 0..at { is_joined_from(shaded[done], unjoined[done], receiver) }
+    invariant every left in at..shadows.size { identical(shaded[left], unjoined[left]) }
+
+    if not is_overlapped[at] { rejoin(edit shaded[at], shadow, receiver) }
   }
 
-  mosaic
+  Mosaic { lit, shaded, history: proof_only(History { ledger, unjoined }) }
 }
 
 // A cut runs on past the end of the edge that it follows, so it can divide a later shadow that
 // nothing overlaps. This makes such a shadow's tiles one again, unless the tolerance has moved
 // their borders, in which case the whole wouldn't fit the hole that they leave.
 fn rejoin(edit tiles: List<Polygon>, shadow: Shadow, receiver: Face) {
+  claim is_joined_from(tiles, old tiles, receiver)
+
   if tiles.size < 2 { return }
 
   // The whole closes no seams. It could close other ones than the tiles did, of the same area.
@@ -71,13 +91,16 @@ data Carving {
   beside: List<(Plane, Polygon)>,
   // What was left on the light's side of the blocker.
   before: Polygon?,
+  ledger: ProofOnly<Ledger>,
 }
 
 // Finds the first pending shadow that falls on a region, and cuts it out.
 fn first_carving(region: Region, shadows: [Shadow], receiver: Face) -> (Size, Carving)? {
   proved require are_positions(region.pending, shadows)
   claim if result is some((at, carving)) {
-    at < region.pending.size and carving.beside.size <= shadows[region.pending[at]].sides.size
+    at < region.pending.size
+      and carving.beside.size <= shadows[region.pending[at]].sides.size
+      and is_carved_from(carving, region.polygon)
   }
 
   for at, pending in region.pending {
@@ -90,21 +113,35 @@ fn first_carving(region: Region, shadows: [Shadow], receiver: Face) -> (Size, Ca
 // Returns none if the shadow misses the polygon, which then stays in one piece.
 fn carve(polygon: Polygon, shadow: Shadow, receiver: Face) -> Carving? {
   claim if result is some(carving) { carving.beside.size <= shadow.sides.size }
+  claim if result is some(carving) { is_carved_from(carving, polygon) }
 
   var inside = polygon, beside = List<(Plane, Polygon)>()
+  spec var ledger = Ledger { cuts: [] }
   for side in shadow.sides {
+    invariant is_sound(ledger)
+    invariant every shape: Polygon {
+      one_if(polygon, shape) + gained(ledger, shape)
+        == one_if(inside, shape) + beside_copies(beside, shape)
+    }
+
+    spec whole = inside
     halves = cut(inside, side, shadow, receiver)
+    spec ledger = with_split(ledger, whole, side, halves)
     inside = try halves.above
     if halves.below is some(offcut) { beside.push((side, offcut)) }
   }
 
+  spec whole = inside
   halves = cut(inside, shadow.behind, shadow, receiver)
-  Carving { shaded: try halves.above, beside, before: halves.below }
+  spec ledger = with_split(ledger, whole, shadow.behind, halves)
+  Carving { shaded: try halves.above, beside, before: halves.below, ledger: proof_only(ledger) }
 }
 
 // Cuts along one of a shadow's planes. Its precision and seam are measured along the receiver.
 // Measured straight from the plane, they'd cover a wide strip in a low light.
 fn cut(take polygon: Polygon, plane: Plane, shadow: Shadow, receiver: Face) -> Halves {
+  claim is_split(old polygon, plane, result)
+
   slope = receiver.slope_of(plane)
   polygon.split(plane, shadow.precision * slope, shadow.seam * slope)
 }
@@ -126,12 +163,22 @@ fn hand_on(
   claim every region in regions { are_positions(region.pending, shadows) }
   claim work_left(regions, shadows)
     <= work_left(old regions, shadows) + (carving.beside.size + 1) * most
+  claim every shape: Polygon {
+    waiting_copies(regions, shape)
+      == waiting_copies(old regions, shape)
+        + beside_copies(carving.beside, shape)
+        + one_if_any(carving.before, shape)
+  }
 
   var inside = copy later
   for done, (side, offcut) in carving.beside {
     invariant inside.size <= later.size and are_positions(inside, shadows)
     invariant every region in regions { are_positions(region.pending, shadows) }
     invariant work_left(regions, shadows) <= work_left(old regions, shadows) + done * most
+    invariant every shape: Polygon {
+      waiting_copies(regions, shape)
+        == waiting_copies(old regions, shape) + beside_copies(carving.beside[..done], shape)
+    }
 
     pending = inside.filter(at => shadows[at].in_the_way.rises_above(side.flipped(), 0.0))
     proof work_grows(pending.size, later.size, shadows)

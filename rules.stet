@@ -1,8 +1,64 @@
 // The terms in which the spec's rules are claimed. None of this is compiled.
 
+import ./bounds { Bounds }
+import ./cuts { Ledger, copies, gained, is_sound, one_if }
 import ./face { Face }
 import ./light { Light }
-import ./shading { Shading }
+import ./mosaic { Mosaic }
+import ./polygon { Polygon }
+import ./shading { Piece, Shading }
+
+// How a mosaic was made: its cuts, and each shadow's tiles before any were joined.
+pub spec data History { ledger: Ledger, unjoined: List<List<Polygon>> }
+
+// The tiles are just what the cuts leave of the face's outline. Each half of a cut was either cut
+// again or became a tile, exactly once. Then some shadows' tiles were joined.
+pub spec fn covers_once(mosaic: Mosaic, face: Face) -> Bool {
+  unjoined = mosaic.history.unjoined
+  is_sound(mosaic.history.ledger)
+    and (every shape: Polygon {
+      one_if(face.outline, shape) + gained(mosaic.history.ledger, shape)
+        == copies(mosaic.lit, shape) + unjoined.sum(tiles => copies(tiles, shape))
+    })
+    and unjoined.size == mosaic.shaded.size
+    and every at, tiles in mosaic.shaded { is_joined_from(tiles, unjoined[at], face) }
+}
+
+// The tiles are unchanged, or several have become one polygon with their area, to within rounding.
+pub spec fn is_joined_from(joined: [Polygon], tiles: [Polygon], face: Face) -> Bool {
+  identical(joined, tiles)
+    or (joined.size == 1 and tiles.size > 1 and has_area_of(joined[0], tiles, face))
+}
+
+spec fn has_area_of(whole: Polygon, tiles: [Polygon], face: Face) -> Bool {
+  opaque
+  (face.area_of(whole) - tiles.sum(tile => face.area_of(tile))).abs()
+    <= face.bounds.rounding_error() * Bounds.around(whole.corners).diagonal()
+}
+
+// The pieces are a mosaic's tiles, each once and in order.
+pub spec fn is_covered_once(face: Face, pieces: [Piece]) -> Bool {
+  any mosaic: Mosaic {
+    covers_once(mosaic, face)
+      and are_made_of(pieces, mosaic.lit + mosaic.shaded.flat_map(tiles => tiles), face)
+  }
+}
+
+// Each tile is a piece with the tile's corners and area, unless it has no area.
+pub spec fn are_made_of(pieces: [Piece], tiles: [Polygon], face: Face) -> Bool {
+  kept = tiles.filter(tile => has_area(tile, face))
+  pieces.size == kept.size and every at, piece in pieces { is_made_of(piece, kept[at], face) }
+}
+
+spec fn has_area(tile: Polygon, face: Face) -> Bool {
+  opaque
+  face.area_of(tile) > 0.0
+}
+
+spec fn is_made_of(piece: Piece, tile: Polygon, face: Face) -> Bool {
+  opaque
+  identical(piece.corners, tile.corners) and identical(piece.area, face.area_of(tile))
+}
 
 // All the corners of one face are within the tolerance of the other's plane.
 pub spec fn are_coplanar(a: Face, b: Face, tolerance: F64) -> Bool {
@@ -47,6 +103,7 @@ pub spec fn keeps_the_rules(
 ) -> Bool {
   shading.label == receiver.label
     and (not faces_away(receiver, light) or is_wholly_unlit(shading, receiver))
+    and (is_wholly_unlit(shading, receiver) or is_covered_once(receiver, shading.pieces))
     and every piece in shading.pieces {
       match piece.exposure {
         :lit => not faces_away(receiver, light)

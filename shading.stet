@@ -5,7 +5,7 @@ import ./layout { Layout }
 import ./light { Light }
 import ./mosaic { subtract }
 import ./polygon { Point, Polygon }
-import ./rules { keeps_the_rules, names_a_blocker }
+import ./rules { are_made_of, is_covered_once, keeps_the_rules, names_a_blocker }
 
 pub type Exposure =
   | lit
@@ -37,6 +37,11 @@ pub fn shade_face(layout: Layout, receiver: Face, light: Light) -> Shading {
     mosaic = subtract(receiver, shadows)
     add_pieces(edit pieces, receiver, mosaic.lit, :lit)
     for at, shadow in shadows {
+      invariant are_made_of(
+        pieces,
+        mosaic.lit + mosaic.shaded[..at].flat_map(tiles => tiles),
+        receiver,
+      )
       invariant every piece in pieces {
         piece.exposure is :lit
           or (piece.exposure is :shaded_by(label)
@@ -46,6 +51,8 @@ pub fn shade_face(layout: Layout, receiver: Face, light: Light) -> Shading {
       blocker = layout.faces[shadow.blocker]
       add_pieces(edit pieces, receiver, mosaic.shaded[at], :shaded_by(blocker.label))
     }
+
+    prove is_covered_once(receiver, pieces)
   } else {
     pieces.push(piece_of(receiver, receiver.outline, :facing_away))
   }
@@ -58,7 +65,13 @@ fn add_pieces(edit pieces: List<Piece>, receiver: Face, tiles: [Polygon], exposu
     piece.exposure == exposure or any earlier in old pieces { earlier.exposure == piece.exposure }
   }
 
-  for tile in tiles {
+  claim pieces.size >= old pieces.size and identical(pieces[..old pieces.size], old pieces)
+  claim are_made_of(pieces[old pieces.size..], tiles, receiver)
+
+  for at, tile in tiles {
+    invariant pieces.size >= old pieces.size and identical(pieces[..old pieces.size], old pieces)
+    invariant are_made_of(pieces[old pieces.size..], tiles[..at], receiver)
+
     piece = piece_of(receiver, tile, exposure)
 
     // The tip of a needle can be so thin that its corners are rounded onto one line.

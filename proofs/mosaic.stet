@@ -1,6 +1,24 @@
-// The terms of the proof that the subtraction ends.
+// The terms of the proofs that the subtraction loses nothing, and that it ends.
 
 part of mosaic
+
+spec fn waiting_copies(regions: [Region], shape: Polygon) -> Int {
+  regions.sum(region => one_if(region.polygon, shape))
+}
+
+spec fn beside_copies(beside: [(Plane, Polygon)], shape: Polygon) -> Int {
+  beside.sum(offcut => one_if(offcut.1, shape))
+}
+
+// The carving's parts are just what its cuts leave of the polygon.
+spec fn is_carved_from(carving: Carving, polygon: Polygon) -> Bool {
+  is_sound(carving.ledger) and every shape: Polygon {
+    one_if(polygon, shape) + gained(carving.ledger, shape)
+      == one_if(carving.shaded, shape)
+        + beside_copies(carving.beside, shape)
+        + one_if_any(carving.before, shape)
+  }
+}
 
 spec fn are_positions(pending: [Size], shadows: [Shadow]) -> Bool {
   every at in pending { at < shadows.size }
