@@ -3,7 +3,7 @@
 import ./face { Face }
 import ./polygon { Point }
 import ./problem { is_in_range, largest_number }
-import ./rules { faces_away }
+import ./rules { faces_away, faces_the_light }
 
 pub type Light = toward_sun(Point) | lamp_at(Point)
 
@@ -33,6 +33,7 @@ pub type Side = front | back | edge_on
 // tolerance could put it in the face's plane.
 internal fn Light.side_of(self, face: Face, tolerance: F64) -> Side {
   claim if faces_away(face, self) { result is not :front }
+  claim if faces_the_light(face, self, tolerance) { result is :front }
 
   way = @seen_from(face.plane.anchor)
   height = face.plane.normal.dot(way)

@@ -80,6 +80,20 @@ pub spec fn faces_away(face: Face, light: Light) -> Bool {
   }
 }
 
+// The light is in front, and moving the face's corners by the tolerance couldn't make it edge-on.
+pub spec fn faces_the_light(face: Face, light: Light, tolerance: F64) -> Bool {
+  match light {
+    :toward_sun(direction) => {
+      height = face.plane.normal.dot(direction)
+      height > 0.0 and height > tolerance * direction.length() / face.bounds.diagonal()
+    }
+    :lamp_at(position) => {
+      (height, distance) = (face.plane.height(position), (position - face.plane.anchor).length())
+      height > 0.0 and height > tolerance and height > tolerance * distance / face.bounds.diagonal()
+    }
+  }
+}
+
 pub spec fn is_wholly_unlit(shading: Shading, face: Face) -> Bool {
   shading.pieces.size == 1
     and shading.pieces[0].exposure is :facing_away
@@ -108,7 +122,8 @@ pub spec fn keeps_the_rules(
       match piece.exposure {
         :lit => not faces_away(receiver, light)
         :shaded_by(label) => names_a_blocker(label, receiver, faces, tolerance)
-        :facing_away => is_wholly_unlit(shading, receiver)
+        :facing_away =>
+          is_wholly_unlit(shading, receiver) and not faces_the_light(receiver, light, tolerance)
       }
     }
 }

@@ -68,3 +68,9 @@ test "a shadow isn't made whole if that would move a closed gap from one side to
   place = point(each(west_ends - 0.001, 0.701), 0.4, 0)
   expect pieces.count(piece => depth_inside(piece.corners, point(0, 0, 1), place) > 0.0) == 1
 }
+
+test "a panel is edge-on only if tilting or moving it by the tolerance could make it so" {
+  // The floor's diagonal is 1.41, so the tolerance can tilt it by 0.0021.
+  expect on_unit_floor([], each(sun(1, 0, 0.002), lamp(0.5, 0.5, 0.0029))).lit_area() == 0.0
+  expect on_unit_floor([], each(sun(1, 0, 0.0022), lamp(0.5, 0.5, 0.0031))).lit_area() == 1.0
+}
