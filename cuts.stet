@@ -126,17 +126,52 @@ pub spec fn follows(half: Polygon, whole: Polygon, from: Int) -> Bool {
 // The point is the only one on the outline between two corners. It's either the corner that's
 // between them, or the place where the edge that joins them goes down through the plane.
 pub spec fn meets(whole: Polygon, plane: Plane, upper: Int, point: Point, lower: Int) -> Bool {
-  if (upper - lower).abs() == 2 {
-    return identical(point, corner_of(whole, (upper + lower) / 2))
+  match (upper - lower).abs() {
+    1 => crosses(whole, plane, upper, point, lower)
+    2 => identical(point, corner_of(whole, (upper + lower) / 2))
+    else => false
   }
+}
 
+spec fn crosses(whole: Polygon, plane: Plane, upper: Int, point: Point, lower: Int) -> Bool {
   (here, next) = (corner_of(whole, upper), corner_of(whole, lower))
   (high, low) = (plane.height(here), plane.height(next))
-  (upper - lower).abs() == 1
-    and high > 0.0 > low
-    and identical(point, here + (next - here) * high / (high - low))
+  high > 0.0 > low and identical(point, here + (next - here) * high / (high - low))
 }
 
 spec fn corner_of(polygon: Polygon, at: Int) -> Point {
   polygon.corners[at.floor_mod(polygon.corners.size)]
+}
+
+// What's above the plane is kept. So may a strip be that's no deeper than `depth` below it.
+pub spec data Border { plane: Plane, depth: F64 }
+
+pub spec fn exactly(planes: [Plane]) -> [Border] {
+  planes.map(plane => Border { plane, depth: 0.0 })
+}
+
+// The part is what's left of the whole after it has been cut back to each border in turn.
+pub spec fn is_clipped(part: [Point], whole: Polygon, borders: [Border]) -> Bool {
+  last = borders.last() else return identical(part, whole.corners)
+  any rest: Polygon {
+    is_clipped(rest.corners, whole, borders[..borders.size - 1])
+      and is_upper_part(part, rest, last.plane, last.depth)
+  }
+}
+
+// Some of the part is above the plane. Each of its corners is either one of the whole's that's no
+// deeper than `depth` below the plane, or a place where one of the whole's edges crosses it.
+pub spec fn is_upper_part(part: [Point], whole: Polygon, plane: Plane, depth: F64) -> Bool {
+  opaque
+  (any corner in part { is_above(corner, plane) })
+    and every corner in part { is_kept_from(corner, whole, plane, depth) }
+}
+
+pub spec fn is_kept_from(point: Point, whole: Polygon, plane: Plane, depth: F64) -> Bool {
+  opaque
+  (not (plane.height(point) < -depth) and any at: Int { identical(point, corner_of(whole, at)) })
+    or any upper: Int {
+      crosses(whole, plane, upper, point, upper - 1)
+        or crosses(whole, plane, upper, point, upper + 1)
+    }
 }

@@ -3,7 +3,7 @@
 import ./box_tree { BoxTree }
 import ./face { Face }
 import ./light { Light }
-import ./rules { may_shade }
+import ./rules { is_in_front, is_shadow_of }
 import ./shadow { Precision, Shadow, beam_to, cast }
 
 pub type Layout {
@@ -15,16 +15,21 @@ pub type Layout {
   tree: BoxTree,
 }
   claim @tree.box_count == @faces.size
+  claim @precision <= @tolerance
 
 pub fn Layout.new(take faces: List<Face>, tolerance: F64, precision: Precision) -> Layout {
+  proved require precision <= tolerance
+
   tree = BoxTree.new(faces.map(face => face.bounds))
   Layout { faces, tolerance, precision, tree }
 }
 
 // Returns the shadows that fall on a face that's turned toward the light, in their blockers' order.
 pub fn Layout.shadows_on(self, receiver: Face, light: Light) -> List<Shadow> {
+  proved require is_in_front(light, receiver)
   claim every shadow in result {
-    shadow.blocker < @faces.size and may_shade(@faces[shadow.blocker], receiver, @tolerance)
+    shadow.blocker < @faces.size
+      and is_shadow_of(shadow, @faces[shadow.blocker], receiver, light, @tolerance)
   }
 
   beam = beam_to(receiver, light)

@@ -3,7 +3,7 @@
 import ./face { Face }
 import ./polygon { Point }
 import ./problem { is_in_range, largest_number }
-import ./rules { faces_away, faces_the_light }
+import ./rules { faces_away, faces_the_light, is_in_front }
 
 pub type Light = toward_sun(Point) | lamp_at(Point)
 
@@ -34,6 +34,7 @@ pub type Side = front | back | edge_on
 internal fn Light.side_of(self, face: Face, tolerance: F64) -> Side {
   claim if faces_away(face, self) { result is not :front }
   claim if faces_the_light(face, self, tolerance) { result is :front }
+  claim if result is not :edge_on { (result is :front) == is_in_front(self, face) }
 
   way = @seen_from(face.plane.anchor)
   height = face.plane.normal.dot(way)

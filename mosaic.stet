@@ -6,10 +6,13 @@
 part proofs/mosaic
 
 import ./bounds { Bounds }
-import ./cuts { Ledger, copies, gained, is_sound, is_split, merged, one_if, one_if_any, with_split }
+import ./cuts {
+  Ledger, copies, gained, is_clipped, is_sound, is_upper_part, is_split, merged, one_if, one_if_any,
+  with_split,
+}
 import ./face { Face }
 import ./polygon { Halves, Plane, Polygon }
-import ./rules { History, covers_once, is_joined_from }
+import ./rules { History, are_in_their_shadows, covers_once, is_cut_to, is_joined_from, loosely }
 import ./shadow { Shadow }
 
 // Convex tiles that cover a face. `shaded[i]` has those that are put down to shadow i.
@@ -22,6 +25,7 @@ data Region { polygon: Polygon, pending: List<Size> }
 pub fn subtract(receiver: Face, shadows: [Shadow]) -> Mosaic {
   claim result.shaded.size == shadows.size
   claim covers_once(result, receiver)
+  claim are_in_their_shadows(result.shaded, shadows, receiver)
 
   var lit = List<Polygon>(), shaded = List.filled(shadows.size, List<Polygon>())
   var is_overlapped = List.filled(shadows.size, false)
@@ -32,6 +36,7 @@ pub fn subtract(receiver: Face, shadows: [Shadow]) -> Mosaic {
   spec var ledger = Ledger { cuts: [] }
   while regions.pop() is some(region) {
     invariant shaded.size == shadows.size and is_sound(ledger)
+    invariant are_in_their_shadows(shaded, shadows, receiver)
     invariant every shape: Polygon {
       one_if(receiver.outline, shape) + gained(ledger, shape)
         == copies(lit, shape)
@@ -60,6 +65,7 @@ pub fn subtract(receiver: Face, shadows: [Shadow]) -> Mosaic {
   spec unjoined = shaded
   for at, shadow in shadows {
     invariant shaded.size == shadows.size
+    invariant are_in_their_shadows(shaded, shadows, receiver)
     invariant every done in 0..at { is_joined_from(shaded[done], unjoined[done], receiver) }
     invariant every left in at..shadows.size { identical(shaded[left], unjoined[left]) }
 
@@ -74,11 +80,13 @@ pub fn subtract(receiver: Face, shadows: [Shadow]) -> Mosaic {
 // their borders, in which case the whole wouldn't fit the hole that they leave.
 fn rejoin(edit tiles: List<Polygon>, shadow: Shadow, receiver: Face) {
   claim is_joined_from(tiles, old tiles, receiver)
+  claim identical(tiles, old tiles) or every tile in tiles { is_cut_to(tile, shadow, receiver) }
 
   if tiles.size < 2 { return }
 
   // The whole closes no seams. It could close other ones than the tiles did, of the same area.
-  whole = carve(receiver.outline, Shadow { ..shadow, seam: 0.0 }, receiver)?.shaded else return
+  whole = carve(receiver.outline, Shadow { ..shadow, seam: shadow.precision }, receiver)?.shaded
+    else return
   missing = receiver.area_of(whole) - tiles.sum(tile => receiver.area_of(tile))
   allowance = receiver.bounds.rounding_error() * Bounds.around(whole.corners).diagonal()
   if missing.abs() <= allowance { tiles = [whole] }
@@ -101,6 +109,7 @@ fn first_carving(region: Region, shadows: [Shadow], receiver: Face) -> (Size, Ca
     at < region.pending.size
       and carving.beside.size <= shadows[region.pending[at]].sides.size
       and is_carved_from(carving, region.polygon)
+      and is_cut_to(carving.shaded, shadows[region.pending[at]], receiver)
   }
 
   for at, pending in region.pending {
@@ -112,12 +121,16 @@ fn first_carving(region: Region, shadows: [Shadow], receiver: Face) -> (Size, Ca
 
 // Returns none if the shadow misses the polygon, which then stays in one piece.
 fn carve(polygon: Polygon, shadow: Shadow, receiver: Face) -> Carving? {
+  spec borders = loosely(shadow.sides + [shadow.behind], shadow.seam, receiver)
+
   claim if result is some(carving) { carving.beside.size <= shadow.sides.size }
   claim if result is some(carving) { is_carved_from(carving, polygon) }
+  claim if result is some(carving) { is_clipped(carving.shaded.corners, polygon, borders) }
 
   var inside = polygon, beside = List<(Plane, Polygon)>()
   spec var ledger = Ledger { cuts: [] }
-  for side in shadow.sides {
+  for at, side in shadow.sides {
+    invariant is_clipped(inside.corners, polygon, borders[..at])
     invariant is_sound(ledger)
     invariant every shape: Polygon {
       one_if(polygon, shape) + gained(ledger, shape)
@@ -141,6 +154,9 @@ fn carve(polygon: Polygon, shadow: Shadow, receiver: Face) -> Carving? {
 // Measured straight from the plane, they'd cover a wide strip in a low light.
 fn cut(take polygon: Polygon, plane: Plane, shadow: Shadow, receiver: Face) -> Halves {
   claim is_split(old polygon, plane, result)
+  claim if result.above is some(above) {
+    is_upper_part(above.corners, old polygon, plane, shadow.seam * receiver.slope_of(plane))
+  }
 
   slope = receiver.slope_of(plane)
   polygon.split(plane, shadow.precision * slope, shadow.seam * slope)

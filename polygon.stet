@@ -2,7 +2,9 @@
 
 import vectors
 
-import ./cuts { follows, is_above, is_cut_at, is_split, meets }
+import ./cuts {
+  exactly, follows, is_above, is_clipped, is_cut_at, is_kept_from, is_split, is_upper_part, meets,
+}
 
 pub type Point = vectors.Vec3<F64>
 
@@ -51,6 +53,9 @@ pub fn Polygon.split(take self, plane: Plane, slack: F64, seam: F64 = 0.0) -> Ha
   claim terminates
   claim is_split(old self, plane, result)
   claim (result.above is not none) == (old self).rises_above(plane, slack)
+  claim if result.above is some(above) {
+    is_upper_part(above.corners, old self, plane, if seam > slack { seam } else { slack })
+  }
 
   top = @highest_above(plane, slack) else return Halves { above: none, below: self }
   depth = if seam > slack { seam } else { slack }
@@ -67,14 +72,22 @@ pub fn Polygon.split(take self, plane: Plane, slack: F64, seam: F64 = 0.0) -> Ha
     prove identical(above.corners[at], @corner(start.last_above + at - 1))
   }
 
+  prove every corner in above.corners { is_kept_from(corner, self, plane, depth) }
   prove is_cut_at(self, plane, above, start.last_above, below, end.first_below)
   Halves { above, below }
 }
 
 // Returns the part that's above all the planes, if there is one.
 pub fn Polygon.clip(self, planes: [Plane]) -> Polygon? {
+  claim if result is some(part) { is_clipped(part.corners, self, exactly(planes)) }
+
   var left = self
-  for plane in planes { left = try left.split(plane, 0.0).above }
+  for at, plane in planes {
+    invariant is_clipped(left.corners, self, exactly(planes)[..at])
+
+    left = try left.split(plane, 0.0).above
+  }
+
   left
 }
 
@@ -116,6 +129,7 @@ fn Polygon.descend(self, from: Int, to: Int, plane: Plane, slack: F64) -> Crossi
   }
 
   claim meets(self, plane, result.last_above, result.point, result.first_below)
+  claim is_kept_from(result.point, self, plane, slack)
 
   step = if to > from { 1 } else { -1 }
   var at = from

@@ -5,7 +5,10 @@ import ./layout { Layout }
 import ./light { Light }
 import ./mosaic { subtract }
 import ./polygon { Point, Polygon }
-import ./rules { are_made_of, is_covered_once, keeps_the_rules, names_a_blocker }
+import ./rules {
+  a_tile_has_its_blocker, are_made_of, is_in_the_way, is_covered_once, keeps_the_rules,
+  names_a_blocker,
+}
 
 pub type Exposure =
   | lit
@@ -45,10 +48,18 @@ pub fn shade_face(layout: Layout, receiver: Face, light: Light) -> Shading {
       invariant every piece in pieces {
         piece.exposure is :lit
           or (piece.exposure is :shaded_by(label)
-            and names_a_blocker(label, receiver, layout.faces, layout.tolerance))
+            and names_a_blocker(
+              label, piece.corners, receiver, light, layout.faces, layout.tolerance,
+            ))
       }
 
       blocker = layout.faces[shadow.blocker]
+      prove every tile in mosaic.shaded[at] {
+        is_in_the_way(blocker, tile.corners, receiver, light, layout.tolerance)
+      } by {
+        a_tile_has_its_blocker(tile, shadow, blocker, receiver, light, layout.tolerance)
+      }
+
       add_pieces(edit pieces, receiver, mosaic.shaded[at], :shaded_by(blocker.label))
     }
 
@@ -61,12 +72,11 @@ pub fn shade_face(layout: Layout, receiver: Face, light: Light) -> Shading {
 }
 
 fn add_pieces(edit pieces: List<Piece>, receiver: Face, tiles: [Polygon], exposure: Exposure) {
-  claim every piece in pieces {
-    piece.exposure == exposure or any earlier in old pieces { earlier.exposure == piece.exposure }
-  }
-
   claim pieces.size >= old pieces.size and identical(pieces[..old pieces.size], old pieces)
   claim are_made_of(pieces[old pieces.size..], tiles, receiver)
+  claim every piece in pieces[old pieces.size..] {
+    piece.exposure == exposure and any tile in tiles { identical(tile.corners, piece.corners) }
+  }
 
   for at, tile in tiles {
     invariant pieces.size >= old pieces.size and identical(pieces[..old pieces.size], old pieces)

@@ -3,6 +3,7 @@
 import ./face { Face }
 import ./light { Light }
 import ./polygon { Plane, Polygon }
+import ./rules { is_in_front, is_shadow_of, sides_of_shadow }
 
 pub type Precision = F64 where it > 0.0
 
@@ -24,10 +25,13 @@ pub data Shadow {
   precision: Precision,
   // The widest strip of light beside the shadow that's taken for a seam, and is closed.
   seam: F64,
-}
+} where precision <= seam
 
 // Returns the planes that enclose the space between the light and a face that's turned toward it.
 pub fn beam_to(receiver: Face, light: Light) -> List<Plane> {
+  proved require is_in_front(light, receiver)
+  claim identical(result, sides_of_shadow(receiver, light) + [receiver.plane])
+
   var planes = edge_planes(receiver, light)
   planes.push(receiver.plane)
   planes
@@ -43,7 +47,12 @@ pub fn cast(
   tolerance: F64,
   precision: Precision,
 ) -> Shadow? {
-  proved require blocker < faces.size
+  proved require blocker < faces.size and faces[blocker].label != receiver.label
+  proved require identical(beam, sides_of_shadow(receiver, light) + [receiver.plane])
+  proved require precision <= tolerance
+  claim if result is some(shadow) {
+    shadow.blocker == blocker and is_shadow_of(shadow, faces[blocker], receiver, light, tolerance)
+  }
 
   face = faces[blocker]
 
@@ -67,13 +76,15 @@ pub fn cast(
     :edge_on => return none
   }
 
-  seam = widest_seam(face, sides, receiver, tolerance)
+  seam = max(widest_seam(face, sides, receiver, tolerance), precision)
   Shadow { blocker, in_the_way, sides, behind, precision, seam }
 }
 
 // A seam is no wider than the tolerance. Nor is it wider than half the shadow, since a needle whose
 // sides all moved out by the tolerance could reach right across the receiver.
 fn widest_seam(face: Face, sides: [Plane], receiver: Face, tolerance: F64) -> F64 {
+  claim if tolerance > 0.0 { result <= tolerance }
+
   var seam = tolerance
   for side in sides {
     to_middle = side.height(face.plane.anchor) / receiver.slope_of(side)
@@ -85,6 +96,11 @@ fn widest_seam(face: Face, sides: [Plane], receiver: Face, tolerance: F64) -> F6
 
 // Returns the plane through the light and each edge. They face inward if the light is in front.
 fn edge_planes(face: Face, light: Light) -> List<Plane> {
+  claim identical(
+    if is_in_front(light, face) { result[..] } else { result.map(side => side.flipped()) },
+    sides_of_shadow(face, light),
+  )
+
   List.filled_by(face.outline.corners.size, at => {
     (middle, direction) = face.edge(at)
     Plane { anchor: middle, normal: light.seen_from(middle).cross(direction) }
