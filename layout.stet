@@ -3,8 +3,8 @@
 import ./box_tree { BoxTree }
 import ./face { Face }
 import ./light { Light }
-import ./rules { is_in_front, is_shadow_of }
 import ./shadow { Precision, Shadow, beam_to, cast }
+import ./terms/blocking { is_in_front, is_shadow_of }
 
 pub type Layout {
   pub readonly faces: List<Face>,

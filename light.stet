@@ -3,7 +3,8 @@
 import ./face { Face }
 import ./polygon { Point }
 import ./problem { is_in_range, largest_number }
-import ./rules { faces_away, faces_the_light, is_in_front }
+import ./rules { faces_away, faces_the_light }
+import ./terms/blocking { is_in_front }
 
 pub type Light = toward_sun(Point) | lamp_at(Point)
 

@@ -6,14 +6,15 @@
 part proofs/mosaic
 
 import ./bounds { Bounds }
-import ./cuts {
-  Ledger, copies, gained, is_clipped, is_sound, is_upper_part, is_split, merged, one_if, one_if_any,
-  with_split,
-}
 import ./face { Face }
 import ./polygon { Halves, Plane, Polygon }
-import ./rules { History, are_in_their_shadows, covers_once, is_cut_to, is_joined_from, loosely }
 import ./shadow { Shadow }
+import ./terms/blocking { are_in_their_shadows, is_cut_to, loosely }
+import ./terms/covering {
+  History, Ledger, copies, covers_once, gained, is_joined_from, is_sound, merged, one_if,
+  one_if_any, with_split,
+}
+import ./terms/cuts { is_clipped, is_split, is_upper_part }
 
 // Convex tiles that cover a face. `shaded[i]` has those that are put down to shadow i.
 pub data Mosaic { lit: List<Polygon>, shaded: List<List<Polygon>>, history: ProofOnly<History> }
@@ -67,6 +68,7 @@ pub fn subtract(receiver: Face, shadows: [Shadow]) -> Mosaic {
     invariant shaded.size == shadows.size
     invariant are_in_their_shadows(shaded, shadows, receiver)
     invariant every done in 0..at { is_joined_from(shaded[done], unjoined[done], receiver) }
+
     invariant every left in at..shadows.size { identical(shaded[left], unjoined[left]) }
 
     if not is_overlapped[at] { rejoin(edit shaded[at], shadow, receiver) }

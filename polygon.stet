@@ -2,7 +2,7 @@
 
 import vectors
 
-import ./cuts {
+import ./terms/cuts {
   exactly, follows, is_above, is_clipped, is_cut_at, is_kept_from, is_split, is_upper_part, meets,
 }
 

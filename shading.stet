@@ -5,10 +5,9 @@ import ./layout { Layout }
 import ./light { Light }
 import ./mosaic { subtract }
 import ./polygon { Point, Polygon }
-import ./rules {
-  a_tile_has_its_blocker, are_made_of, is_in_the_way, is_covered_once, keeps_the_rules,
-  names_a_blocker,
-}
+import ./rules { keeps_the_rules }
+import ./terms/blocking { a_tile_has_its_blocker, is_in_the_way, names_a_blocker }
+import ./terms/covering { are_made_of, is_covered_once }
 
 pub type Exposure =
   | lit

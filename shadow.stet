@@ -3,7 +3,7 @@
 import ./face { Face }
 import ./light { Light }
 import ./polygon { Plane, Polygon }
-import ./rules { is_in_front, is_shadow_of, sides_of_shadow }
+import ./terms/blocking { is_in_front, is_shadow_of, sides_of_shadow }
 
 pub type Precision = F64 where it > 0.0
 

@@ -1,65 +1,6 @@
 // What it means to cut a polygon in two. These terms are for claims, and aren't compiled.
 
-import ./polygon { Halves, Plane, Point, Polygon }
-
-pub spec data Cut { whole: Polygon, plane: Plane, above: Polygon, below: Polygon }
-
-// A record of cuts, each of which turned one polygon into two.
-pub spec data Ledger { cuts: List<Cut> }
-
-pub spec fn is_sound(ledger: Ledger) -> Bool {
-  every cut in ledger.cuts { is_cut(cut.whole, cut.plane, cut.above, cut.below) }
-}
-
-// Returns how many copies of a shape the cuts made, less how many they used up.
-pub spec fn gained(ledger: Ledger, shape: Polygon) -> Int {
-  ledger.cuts.sum(
-    cut => one_if(cut.above, shape) + one_if(cut.below, shape) - one_if(cut.whole, shape)
-  )
-}
-
-pub spec fn copies(polygons: [Polygon], shape: Polygon) -> Int {
-  polygons.sum(polygon => one_if(polygon, shape))
-}
-
-pub spec fn one_if(polygon: Polygon, shape: Polygon) -> Int {
-  opaque
-  if identical(polygon.corners, shape.corners) { 1 } else { 0 }
-}
-
-// Adds a split to the ledger, if it cut anything.
-pub spec fn with_split(ledger: Ledger, whole: Polygon, plane: Plane, halves: Halves) -> Ledger {
-  opaque
-
-  claim if is_sound(ledger) and is_split(whole, plane, halves) { is_sound(result) }
-  claim if is_split(whole, plane, halves) {
-    every shape: Polygon {
-      gained(result, shape) + one_if(whole, shape)
-        == gained(ledger, shape) + one_if_any(halves.above, shape) + one_if_any(halves.below, shape)
-    }
-  }
-
-  if halves.above is some(above) and halves.below is some(below) {
-    Ledger { cuts: ledger.cuts + [Cut { whole, plane, above, below }] }
-  } else {
-    ledger
-  }
-}
-
-pub spec fn one_if_any(polygon: Polygon?, shape: Polygon) -> Int {
-  if polygon is some(found) { one_if(found, shape) } else { 0 }
-}
-
-pub spec fn merged(first: Ledger, second: Ledger) -> Ledger {
-  opaque
-
-  claim if is_sound(first) and is_sound(second) { is_sound(result) }
-  claim every shape: Polygon {
-    gained(result, shape) == gained(first, shape) + gained(second, shape)
-  }
-
-  Ledger { cuts: first.cuts + second.cuts }
-}
+import ../polygon { Halves, Plane, Point, Polygon }
 
 // The polygon is either left whole on one side of the plane, or cut in two.
 pub spec fn is_split(whole: Polygon, plane: Plane, halves: Halves) -> Bool {

@@ -1,0 +1,149 @@
+// What it means for a panel to be in the way. These terms are for claims, and aren't compiled.
+
+import ../face { Face }
+import ../light { Light }
+import ../polygon { Plane, Point, Polygon }
+import ../shadow { Shadow }
+import ./cuts { Border, exactly, is_above, is_clipped }
+
+// All the corners of one face are within the tolerance of the other's plane.
+pub spec fn are_coplanar(a: Face, b: Face, tolerance: F64) -> Bool {
+  (every corner in a.outline.corners { b.plane.height(corner).abs() <= tolerance })
+    or every corner in b.outline.corners { a.plane.height(corner).abs() <= tolerance }
+}
+
+// The blocker is another panel, isn't coplanar, and isn't wholly behind the receiver.
+pub spec fn may_shade(blocker: Face, receiver: Face, tolerance: F64) -> Bool {
+  blocker.label != receiver.label
+    and not are_coplanar(blocker, receiver, tolerance)
+    and any corner in blocker.outline.corners { receiver.plane.height(corner) > tolerance }
+}
+
+// The planes through the light and each of a face's edges, facing the middle of its shadow.
+pub spec fn sides_of_shadow(face: Face, light: Light) -> [Plane] {
+  opaque
+  range_list(0, face.outline.corners.size).map(at => {
+    (middle, direction) = face.edge(at)
+    side = Plane { anchor: middle, normal: toward(light, middle).cross(direction) }
+    if is_in_front(light, face) { side } else { side.flipped() }
+  })
+}
+
+// The face's own plane, facing away from the light.
+pub spec fn far_side(face: Face, light: Light) -> Plane {
+  if is_in_front(light, face) { face.plane.flipped() } else { face.plane }
+}
+
+pub spec fn is_in_front(light: Light, face: Face) -> Bool {
+  opaque
+  face.plane.normal.dot(toward(light, face.plane.anchor)) > 0.0
+}
+
+spec fn toward(light: Light, place: Point) -> Point {
+  match light {
+    :toward_sun(direction) => direction
+    :lamp_at(position) => position - place
+  }
+}
+
+// Some of the blocker is left after clipping it to the space between the light and the receiver.
+pub spec fn enters_the_beam(blocker: Face, receiver: Face, light: Light) -> Bool {
+  beam = sides_of_shadow(receiver, light) + [receiver.plane]
+  any part: Polygon { is_clipped(part.corners, blocker.outline, exactly(beam)) }
+}
+
+// Borders that may be overstepped by the leeway, measured along the receiver.
+pub spec fn loosely(planes: [Plane], leeway: F64, receiver: Face) -> [Border] {
+  planes.map(plane => Border { plane, depth: leeway * receiver.slope_of(plane) })
+}
+
+// The piece was clipped to the blocker's shadow: inside the plane through the light and each of its
+// edges, and on its far side from the light. It oversteps those by the tolerance at most.
+pub spec fn is_in_shadow(
+  corners: [Point],
+  blocker: Face,
+  receiver: Face,
+  light: Light,
+  tolerance: F64,
+) -> Bool {
+  planes = sides_of_shadow(blocker, light) + [far_side(blocker, light)]
+  any leeway: F64 {
+    leeway <= tolerance and any region: Polygon {
+      is_clipped(corners, region, loosely(planes, leeway, receiver))
+    }
+  }
+}
+
+pub spec fn is_shadow_of(
+  shadow: Shadow,
+  blocker: Face,
+  receiver: Face,
+  light: Light,
+  tolerance: F64,
+) -> Bool {
+  may_shade(blocker, receiver, tolerance)
+    and enters_the_beam(blocker, receiver, light)
+    and identical(shadow.sides, sides_of_shadow(blocker, light))
+    and identical(shadow.behind, far_side(blocker, light))
+    and shadow.seam <= tolerance
+}
+
+pub spec fn is_cut_to(tile: Polygon, shadow: Shadow, receiver: Face) -> Bool {
+  any leeway: F64 {
+    leeway <= shadow.seam and any region: Polygon {
+      is_clipped(tile.corners, region, loosely(shadow.sides + [shadow.behind], leeway, receiver))
+    }
+  }
+}
+
+pub spec fn are_in_their_shadows(
+  shaded: [List<Polygon>],
+  shadows: [Shadow],
+  receiver: Face,
+) -> Bool {
+  shaded.size == shadows.size and every at, tiles in shaded {
+    every tile in tiles { is_cut_to(tile, shadows[at], receiver) }
+  }
+}
+
+// The piece names a panel that's in the way.
+pub spec fn names_a_blocker(
+  label: Str,
+  corners: [Point],
+  receiver: Face,
+  light: Light,
+  faces: [Face],
+  tolerance: F64,
+) -> Bool {
+  any blocker in faces {
+    blocker.label == label and is_in_the_way(blocker, corners, receiver, light, tolerance)
+  }
+}
+
+pub spec fn is_in_the_way(
+  blocker: Face,
+  corners: [Point],
+  receiver: Face,
+  light: Light,
+  tolerance: F64,
+) -> Bool {
+  opaque
+  may_shade(blocker, receiver, tolerance)
+    and enters_the_beam(blocker, receiver, light)
+    and is_in_shadow(corners, blocker, receiver, light, tolerance)
+    // So a panel that's beyond the lamp, or behind the piece, is never named.
+    and any corner in corners { is_above(corner, far_side(blocker, light)) }
+}
+
+pub proof fn a_tile_has_its_blocker(
+  tile: Polygon,
+  shadow: Shadow,
+  blocker: Face,
+  receiver: Face,
+  light: Light,
+  tolerance: F64,
+) {
+  require is_shadow_of(shadow, blocker, receiver, light, tolerance),
+    is_cut_to(tile, shadow, receiver)
+  claim is_in_the_way(blocker, tile.corners, receiver, light, tolerance)
+}
