@@ -3,12 +3,14 @@
 import ./face { Face }
 import ./polygon { Point }
 import ./problem { is_in_range, largest_number }
-import ./rules { faces_away, faces_the_light }
+import ./rules { faces_away, faces_the_light, is_valid_light }
 import ./terms/blocking { is_in_front }
 
 pub type Light = toward_sun(Point) | lamp_at(Point)
 
 internal fn Light.is_usable(self) -> Bool {
+  claim result == is_valid_light(self)
+
   match self {
     :toward_sun(way) => is_in_range(way) and way.max_abs_component() >= 1.0 / largest_number
     :lamp_at(lamp) => is_in_range(lamp)

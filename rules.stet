@@ -2,9 +2,27 @@
 
 import ./face { Face }
 import ./light { Light }
+import ./polygon { Point }
+import ./series { Sample }
 import ./shading { Shading }
 import ./terms/blocking { names_a_blocker }
 import ./terms/covering { is_covered_once }
+
+pub spec fn is_within_limits(point: Point) -> Bool {
+  point.x.abs() <= 1e50 and point.y.abs() <= 1e50 and point.z.abs() <= 1e50
+}
+
+pub spec fn is_valid_light(light: Light) -> Bool {
+  match light {
+    :toward_sun(way) =>
+      is_within_limits(way) and max(way.x.abs(), max(way.y.abs(), way.z.abs())) >= 1.0 / 1e50
+    :lamp_at(position) => is_within_limits(position)
+  }
+}
+
+pub spec fn is_valid_sample(sample: Sample) -> Bool {
+  is_valid_light(sample.light) and 0.0 <= sample.weight <= 1e50
+}
 
 pub spec fn faces_away(face: Face, light: Light) -> Bool {
   match light {

@@ -2,12 +2,16 @@
 
 import ./light { Light }
 import ./problem { Problem, largest_number }
+import ./rules { is_valid_sample }
 import ./shading { Shading }
+import ./terms/sums { Share, share_of, with_pieces }
 
 // One position of the light. The weight might be the hours that it stands for, or its power.
 pub data Sample { light: Light, weight: F64 = 1.0 }
 
 pub fn check_samples(samples: [Sample]) fails Problem {
+  claim succeeds == every sample in samples { is_valid_sample(sample) }
+
   for at, sample in samples {
     if not sample.light.is_usable() { fail :bad_light_in_sample(at) }
     if not (0.0 <= sample.weight <= largest_number) { fail :bad_weight_in_sample(at) }
@@ -27,7 +31,22 @@ pub data Totals {
 }
 
 internal fn Totals.add(edit self, shading: Shading, weight: F64) {
-  for piece in shading.pieces {
+  claim @label == old @label and identical(@area, old @area)
+  claim every share: Share {
+    identical(
+      share_of(self, share),
+      with_pieces(share_of(old self, share), shading.pieces, weight, share),
+    )
+  }
+
+  for at, piece in shading.pieces {
+    invariant every share: Share {
+      identical(
+        share_of(self, share),
+        with_pieces(share_of(old self, share), shading.pieces[..at], weight, share),
+      )
+    }
+
     amount = piece.area * weight
     match piece.exposure {
       :lit => @lit += amount

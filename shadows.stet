@@ -12,9 +12,10 @@ import ./layout { Layout }
 import ./light as lights
 import ./polygon
 import ./problem { is_in_range, largest_number }
-import ./rules { keeps_the_rules }
+import ./rules { is_valid_light, is_valid_sample, keeps_the_rules }
 import ./series { check_samples }
 import ./shading { shade_face }
+import ./terms/sums { are_totals_of }
 
 // A position or a direction, with the fields x, y and z. It's std's `vectors.Vec3<F64>`.
 pub type Point = polygon.Point
@@ -99,10 +100,11 @@ pub fn Scene.shade(self, light: Light) -> List<Shading> fails Problem {
 
   claim never panics
   claim terminates
-  claim fails == not light.is_usable()
+  claim fails == not is_valid_light(light)
   claim if succeeds {
     result.size == faces.size and every at, shading in result {
       keeps_the_rules(shading, faces[at], light, faces, @tolerance())
+        and identical(shading, shade_face(@layout, faces[at], light))
     }
   }
 
@@ -116,10 +118,11 @@ pub fn Scene.shade_panel(self, label: Str, light: Light) -> Shading fails Proble
 
   claim never panics
   claim terminates
-  claim fails == not (light.is_usable() and @positions.has(label))
+  claim fails == not (is_valid_light(light) and @positions.has(label))
   claim if succeeds {
     result.label == label and any receiver in faces {
       keeps_the_rules(result, receiver, light, faces, @tolerance())
+        and identical(result, shade_face(@layout, receiver, light))
     }
   }
 
@@ -131,6 +134,11 @@ pub fn Scene.shade_panel(self, label: Str, light: Light) -> Shading fails Proble
 pub fn Scene.totals(self, samples: [Sample]) -> List<Totals> fails Problem {
   claim never panics
   claim terminates
+  claim succeeds == every sample in samples { is_valid_sample(sample) }
+  claim if succeeds {
+    result.size == @layout.faces.size
+      and every at, totals in result { are_totals_of(totals, @layout, @layout.faces[at], samples) }
+  }
 
   check_samples(samples)
   @layout.faces.map(receiver => @totals_of_face(receiver, samples))
@@ -140,6 +148,11 @@ pub fn Scene.totals(self, samples: [Sample]) -> List<Totals> fails Problem {
 pub fn Scene.panel_totals(self, label: Str, samples: [Sample]) -> Totals fails Problem {
   claim never panics
   claim terminates
+  claim succeeds == (@positions.has(label) and every sample in samples { is_valid_sample(sample) })
+  claim if succeeds {
+    result.label == label
+      and any receiver in @layout.faces { are_totals_of(result, @layout, receiver, samples) }
+  }
 
   check_samples(samples)
   @totals_of_face(@face_labeled(label), samples)
@@ -151,8 +164,12 @@ fn Scene.face_labeled(self, label: Str) -> read Face fails Problem {
 }
 
 fn Scene.totals_of_face(self, receiver: Face, samples: [Sample]) -> Totals {
+  claim are_totals_of(result, @layout, receiver, samples)
+
   var totals = Totals { label: receiver.label, area: receiver.area_of(receiver.outline) }
-  for sample in samples {
+  for at, sample in samples {
+    invariant are_totals_of(totals, @layout, receiver, samples[..at])
+
     totals.add(shade_face(@layout, receiver, sample.light), sample.weight)
   }
 
