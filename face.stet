@@ -5,6 +5,7 @@ import math { pi }
 import ./bounds { Bounds }
 import ./polygon { Plane, Point, Polygon }
 import ./problem { Problem }
+import ./rules { is_among, is_outline_of }
 
 pub type Face {
   pub readonly label: Text,
@@ -18,6 +19,10 @@ pub type Face {
 
 // The corners have to be in range. They may be off by `tolerance` from a flat, convex shape.
 pub fn Face.new(label: Str, corners: [Point], tolerance: F64) -> Face fails Problem {
+  claim if succeeds {
+    result.label == label and is_outline_of(result, corners, tolerance)
+  }
+
   distinct = without_repeats(corners, tolerance)
   if distinct.size < 3 { fail :no_area(label) }
 
@@ -29,8 +34,13 @@ pub fn Face.new(label: Str, corners: [Point], tolerance: F64) -> Face fails Prob
 
   plane = Plane { anchor: middle(given), normal: area_vector / area }
   var warp = 0.0
-  for corner in given.corners { warp = max(warp, plane.height(corner).abs()) }
-  if warp > tolerance { fail :not_flat(label, warp) }
+  for at, corner in given.corners {
+    invariant every done in 0..at { not (plane.height(given.corners[done]).abs() > warp) }
+
+    warp = max(warp, plane.height(corner).abs())
+  }
+
+  if not (warp <= tolerance) { fail :not_flat(label, warp) }
 
   outline = convex_outline(given, plane, tolerance) else fail :not_convex(label)
   Face { label, outline, plane, bounds, warp }
@@ -56,6 +66,8 @@ pub fn Face.edge(self, at: Size) -> (Point, Point) {
 
 // Drops each corner that repeats the one before it. Many formats repeat the first one at the end.
 fn without_repeats(corners: [Point], tolerance: F64) -> List<Point> {
+  claim every corner in result { is_among(corner, corners) }
+
   var kept = List<Point>()
   for corner in corners {
     if kept.last() is some(last) and (corner - last).length() <= tolerance { continue }
@@ -78,6 +90,10 @@ fn middle(given: Polygon) -> Point {
 // Even a dent that's within the tolerance has to go, because a shadow is bounded by the whole line
 // through each edge, and the line through a short, crooked edge would cut across the panel.
 fn convex_outline(given: Polygon, plane: Plane, tolerance: F64) -> Polygon? {
+  claim if result is some(outline) {
+    every corner in outline.corners { is_among(corner, given.corners) }
+  }
+
   // The corner that's furthest from the middle can't be in a dent.
   start = try given.corners.find_max_by(corner => (corner - plane.anchor).length())
   var kept = List<Int>()

@@ -1,6 +1,7 @@
 // The reasons that input is refused.
 
 import ./polygon { Point }
+import ./rules { is_within_limits }
 
 // The geometry multiplies up to four lengths together, so they're kept within this factor of 1.
 // Any further out, a product could overflow or vanish.
@@ -8,6 +9,8 @@ pub const largest_number = 1e50
 
 // This is false for a NaN.
 pub fn is_in_range(point: Point) -> Bool {
+  claim result == is_within_limits(point)
+
   [point.x, point.y, point.z].all(number => number.abs() <= largest_number)
 }
 

@@ -24,6 +24,18 @@ pub spec fn is_valid_sample(sample: Sample) -> Bool {
   is_valid_light(sample.light) and 0.0 <= sample.weight <= 1e50
 }
 
+// The face's outline has only corners that the caller gave, and is flat to within the tolerance.
+pub spec fn is_outline_of(face: Face, given: [Point], tolerance: F64) -> Bool {
+  opaque
+  every corner in face.outline.corners {
+    is_among(corner, given) and not (face.plane.height(corner).abs() > tolerance)
+  }
+}
+
+pub spec fn is_among(point: Point, points: [Point]) -> Bool {
+  any other in points { identical(other, point) }
+}
+
 pub spec fn faces_away(face: Face, light: Light) -> Bool {
   match light {
     :toward_sun(direction) => face.plane.normal.dot(direction) <= 0.0

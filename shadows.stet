@@ -12,7 +12,7 @@ import ./layout { Layout }
 import ./light as lights
 import ./polygon
 import ./problem { is_in_range, largest_number }
-import ./rules { is_valid_light, is_valid_sample, keeps_the_rules }
+import ./rules { is_outline_of, is_valid_light, is_valid_sample, is_within_limits, keeps_the_rules }
 import ./series { check_samples }
 import ./shading { shade_face }
 import ./terms/sums { are_totals_of }
@@ -66,11 +66,25 @@ pub fn Scene.new(panels: [Panel], tolerance: F64? = none) -> Scene fails Problem
   claim never panics except ["deep recursion"]
   claim terminates
   claim if succeeds {
-    result.layout.faces.size == panels.size
-      and every at, panel in panels { result.layout.faces[at].label == panel.label }
+    result.layout.faces.size == panels.size and every at, panel in panels {
+      result.layout.faces[at].label == panel.label
+        and is_outline_of(result.layout.faces[at], panel.corners, result.tolerance())
+    }
   }
 
-  for panel in panels {
+  claim if succeeds and tolerance is some(given) { result.tolerance() == given }
+  claim if succeeds {
+    every at, panel in panels {
+      (every corner in panel.corners { is_within_limits(corner) })
+        and every earlier in 0..at { panels[earlier].label != panel.label }
+    }
+  }
+
+  for at, panel in panels {
+    invariant every checked in panels[..at] {
+      every corner in checked.corners { is_within_limits(corner) }
+    }
+
     if not panel.corners.all(is_in_range) { fail :corner_out_of_range(panel.label) }
   }
 
