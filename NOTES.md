@@ -20,7 +20,7 @@
 - A light in a panel's plane, to within the tolerance, leaves it `:facing_away`. The panel still casts its thin shadow, unless the light is a lamp within the tolerance of its plane. So a lamp that's on a wall shines to both sides of it.
 - A panel that reaches no further than the tolerance in front of another doesn't shade it.
 - A panel that's no thicker than the tolerance is refused, and so is the whole scene.
-- Repeated corners, and corners where an outline doesn't turn, are accepted and left out of the pieces.
+- Repeated corners, and corners where an outline doesn't turn, are accepted and left out of the pieces. An outline that doubles back along an edge by more than the tolerance is refused.
 - A panel's lit pieces come first, and then the shaded ones in the order of their blockers.
 - Coordinates have to be within ±1e50, and the sun's direction needs one of at least 1e-50, so that products fit in a float. Weights run from 0 to 1e50.
 - The tolerance is never under 1e-13 of the largest coordinate, or under 1e-50. The default rises to meet that, and a smaller one from the caller is refused.

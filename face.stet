@@ -110,9 +110,16 @@ fn convex_outline(given: Polygon, plane: Plane, tolerance: F64) -> Polygon? {
 
   for edge in 1..kept.size {
     (from, to) = (kept[edge - 1], kept[edge])
+    direction = along(plane, given.corner(to) - given.corner(from)).normalize_or_zero()
+    var reached = 0.0
     for dropped in from + 1..to {
       gap = distance_to_edge(given.corner(dropped), given.corner(from), given.corner(to), plane)
       if not (gap <= tolerance) { return none }
+
+      // The corners along an edge have to be in order too.
+      progress = direction.dot(given.corner(dropped) - given.corner(from))
+      if progress < reached - tolerance { return none }
+      reached = max(reached, progress)
     }
   }
 
@@ -123,11 +130,14 @@ fn convex_outline(given: Polygon, plane: Plane, tolerance: F64) -> Polygon? {
   if goes_around_once(outline, plane) { outline } else { none }
 }
 
-// A star turns left at every corner too, but goes around twice or more.
+// Whether the outline turns left at every corner, and goes around only once, as a star doesn't. The
+// walk above never tried its first corner, where an outline that crosses itself can turn right.
 fn goes_around_once(outline: Polygon, plane: Plane) -> Bool {
   var turned = 0.0
   for at, corner in outline.corners {
-    turned += turn(outline.corner(at - 1), corner, outline.corner(at + 1), plane)
+    angle = turn(outline.corner(at - 1), corner, outline.corner(at + 1), plane)
+    if angle <= 0.0 { return false }
+    turned += angle
   }
 
   turned < 3.0 * pi

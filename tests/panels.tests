@@ -43,6 +43,15 @@ test "a dent, a crossing, a spike, a star and a second lap aren't convex" {
   expect scene_of([(0, 0), (4, 0), (0, 4), (0, 0), (4, 0), (0, 4)]) fails :not_convex("a")
 }
 
+test "an outline that crosses itself isn't convex, even if only its outermost corner turns right" {
+  expect scene_of([(1, 2), (2, 1), (0, 2), (2, 0), (0, 0)]) fails :not_convex("a")
+}
+
+test "an outline that doubles back along an edge isn't convex" {
+  expect scene_of([(0, 0), (1, 0), (3, 1), (0, 0), (1, 0)]) fails :not_convex("a")
+  expect scene_of([(0, 0), (3, 0), (1, 0), (4, 0), (0, 4)]) fails :not_convex("a")
+}
+
 test "a warp or a dent is accepted if it's within the tolerance" {
   warped = Panel {
     label: "a",

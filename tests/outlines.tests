@@ -1,0 +1,70 @@
+// Compares which outlines are accepted with an exact model of what's convex.
+
+import math { tau }
+import random
+import shadows { Panel, Scene, point }
+
+import ./shapes { sun }
+
+type Coordinate = Int where 0 <= it <= 3
+type Spot = (Coordinate, Coordinate)
+
+// Returns twice the area of a triangle, which is negative if it runs clockwise.
+fn doubled_area(a: Spot, b: Spot, c: Spot) -> Int {
+  (b.0 - a.0) * (c.1 - a.1) - (b.1 - a.1) * (c.0 - a.0)
+}
+
+// Returns the area of a convex outline, or none for any other. It's exact, and shares nothing with
+// the package: an outline is convex if it visits no place twice, and no three corners that are
+// taken in order turn the other way from three others.
+fn convex_area(given: [Spot]) -> F64? {
+  var spots = copy given
+  spots.dedup()
+  if spots.size > 1 and spots.first() == spots.last() { _ = spots.pop() }
+  if Set.of(spots).size < spots.size { return none }
+
+  var turns = Set<Int>(), doubled = 0
+  for c in 0..spots.size {
+    for b in 0..c {
+      for a in 0..b { turns.add(doubled_area(spots[a], spots[b], spots[c]).sign()) }
+    }
+
+    if c > 0 { doubled += doubled_area(spots[0], spots[c - 1], spots[c]) }
+  }
+
+  if turns.has(1) == turns.has(-1) { none } else { F64(doubled.abs()) / 2.0 }
+}
+
+fn check_outline(spots: [Spot]) {
+  // This tilts the grid without stretching it, and makes its coordinates inexact.
+  corners = spots.map(((x, y)) => point(0.6 * F64(x), F64(y) + 0.1, 0.8 * F64(x)))
+  scene = Scene.new([Panel { label: "a", corners }]) catch problem {
+    expect convex_area(spots) is none and problem is :no_area("a") | :not_convex("a")
+    return
+  }
+
+  area = scene.shade_panel("a", sun(0, 0, 1)).area
+  expect convex_area(spots) is some(expected) and area.is_near(expected, 1e-12)
+}
+
+test "every outline of five corners on a small grid is accepted just if it's convex" {
+  for code in 0..9.pow(5) {
+    check_outline(List.filled_by(5, at => (code / 9.pow(at) % 3, code / 9.pow(at) / 3 % 3)))
+  }
+}
+
+test "any outline on a small grid is accepted just if it's convex" (spots: List<Spot>) {
+  check_outline(spots)
+}
+
+test "a round panel that's been rounded is accepted, however many corners it has" (seed: u64) {
+  var rng = random.new(seed)
+  (count, width, start) = (rng.between(3, 400), 0.05 + rng.float(), rng.float())
+  corners = List.filled_by(count, at => {
+    angle = start + tau * F64(at) / F64(count)
+    point(0.6 * angle.cos(), width * angle.sin(), 0.8 * angle.cos()).map(x => x.round_to(3))
+  })
+
+  area = Scene.new([Panel { label: "a", corners }], 0.003).shade(sun(0, 0, 1))[0].area
+  expect area.is_near(width * F64(count) * (tau / F64(count)).sin() / 2.0, 0.01)
+}
