@@ -1,8 +1,8 @@
 // Which panels make a scene, and which are refused.
 
-import shadows { Panel, Scene, point }
+import shadows { Panel, Problem, Scene, point }
 
-import ./shapes { level, tile }
+import ./shapes { level, sun, tile }
 
 fn scene_of(corners: [(F64, F64)]) -> Scene { Scene.new([level("a", 0, corners)]) }
 
@@ -66,6 +66,13 @@ test "a warp or a dent is accepted if it's within the tolerance" {
   _ = Scene.new([dented], 0.0011)
 }
 
+test "a corner may repeat or step back by less than the tolerance, and is then left out" {
+  extra: List<(F64, F64)> = each([(0.0005, -0.0002)], [(2, 0), (1.9995, 0.0009)])
+  panel = level("a", 0, [(0.0, 0.0)] + extra + [(4.0, 0.0), (4.0, 4.0), (0.0, 4.0)])
+  expect Scene.new([panel], 0.001).shade(sun(0, 0, 1))[0].pieces[0].corners
+    == tile("a", (0, 4), (0, 4), 0).corners
+}
+
 test "a tolerance can't be finer than the coordinates' own rounding" {
   tolerance = each(0.0, -1.0, 1e-15, F64.nan(), F64.infinity())
   expect Scene.new([tile("a", (0, 1), (0, 1), 0)], tolerance) fails :bad_tolerance(_)
@@ -78,4 +85,19 @@ test "a problem's message names the panel" {
   }
 
   expect false
+}
+
+test "every problem's message says where the fault is" {
+  problem: Problem = each(
+    :duplicate_label("7"),
+    :corner_out_of_range("7"),
+    :not_flat("7", 0.5),
+    :not_convex("7"),
+    :bad_tolerance(7.0),
+    :unknown_label("7"),
+    :bad_light_in_sample(7),
+    :bad_weight_in_sample(7),
+  )
+
+  expect "{problem}".contains("7")
 }

@@ -74,3 +74,21 @@ test "a panel is edge-on only if tilting or moving it by the tolerance could mak
   expect on_unit_floor([], each(sun(1, 0, 0.002), lamp(0.5, 0.5, 0.0029))).lit_area() == 0.0
   expect on_unit_floor([], each(sun(1, 0, 0.0022), lamp(0.5, 0.5, 0.0031))).lit_area() == 1.0
 }
+
+test "a seam is closed beside a shadow that's only a few tolerances wide" {
+  roofs: List<Panel> = [tile("a", (0, 0.5), (0, 1), 1), tile("b", (0.502, 0.512), (0, 1), 1)]
+  expect on_unit_floor(roofs, sun(0, 0, 1)).shaded_area().is_near(0.512, 1e-12)
+}
+
+test "a low sun doesn't make a wide gap count as a seam" {
+  roofs: List<Panel> = [tile("a", (1, 1.5), (0, 1), 0.01), tile("b", (1.55, 2), (0, 1), 0.01)]
+  expect on_unit_floor(roofs, sun(1, 0, 0.01)).lit_area().is_near(0.05, 1e-12)
+}
+
+test "a panel that's edge-on to within its own warp casts no shadow" {
+  var screen = wall("screen", 0.5, (0.2, 0.8), (1, 2))
+  screen.corners[0].x += 0.001
+  screen.corners[2].x += 0.001
+  expect on_unit_floor([screen], sun(0.0001, 0, 1)).lit_area() == 1.0
+  expect on_unit_floor([screen], sun(0.002, 0, 1)).shaded_area().is_near(0.6 * 0.002, 1e-5)
+}
