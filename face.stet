@@ -43,6 +43,7 @@ pub fn Face.new(label: Str, corners: [Point], tolerance: F64) -> Face fails Prob
   if not (warp <= tolerance) { fail :not_flat(label, warp) }
 
   outline = convex_outline(given, plane, tolerance) else fail :not_convex(label)
+  if is_thin(outline, plane, tolerance) { fail :no_area(label) }
   Face { label, outline, plane, bounds, warp }
 }
 
@@ -141,6 +142,17 @@ fn goes_around_once(outline: Polygon, plane: Plane) -> Bool {
   }
 
   turned < 3.0 * pi
+}
+
+// Whether a convex outline has an edge with all its corners within the tolerance of that edge's
+// line.
+fn is_thin(outline: Polygon, plane: Plane, tolerance: F64) -> Bool {
+  for at, from in outline.corners {
+    inward = plane.normal.cross(outline.corner(at + 1) - from).normalize_or_zero()
+    if not outline.rises_above(Plane { anchor: from, normal: inward }, tolerance) { return true }
+  }
+
+  false
 }
 
 // Returns the angle by which a path turns left at `corner`, as seen from above the plane.

@@ -35,6 +35,17 @@ test "a panel needs an area" {
   expect scene_of([(0, 0), (1, 0), (0, 1e-12)]) fails :no_area("a")
 }
 
+test "a panel has to be thicker than the tolerance, whatever its shape" {
+  (thickness, is_accepted) = each((0.0009, false), (0.0011, true))
+  top = each([0.5, 0.5], [1.0, 0.0], [0.9, 0.1])
+  strip = level("a", 0, [(0.0, 0.0), (1.0, 0.0), (top[0], thickness), (top[1], thickness)])
+  if is_accepted {
+    expect Scene.new([strip], 0.001) succeeds
+  } else {
+    expect Scene.new([strip], 0.001) fails :no_area("a")
+  }
+}
+
 test "a dent, a crossing, a spike, a star and a second lap aren't convex" {
   expect scene_of([(0, 0), (4, 0), (1, 1), (0, 4)]) fails :not_convex("a")
   expect scene_of([(0, 0), (4, 0), (1, 2), (2, 2)]) fails :not_convex("a")
