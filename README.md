@@ -47,7 +47,7 @@ lit 282.25, shaded 41.75
 - **A piece** is a convex polygon in space, with `corners`, an `area` and an `exposure`, which is `:lit`, `:shaded_by(label)` or `:facing_away`. A shadow that overlaps no earlier one normally comes as one piece. Other regions may take several.
 - **Where shadows overlap,** the blocker that's listed first is named. So list a planned building last, and its share is the shade that it adds.
 - **The tolerance** is the distance that counts as 0. It decides what's flat, convex, coplanar or edge-on. The default is a billionth of the scene's size. If your coordinates were rounded, pass a few times the step, such as 0.003 for meters that were rounded to millimeters.
-- **Thin shadows count, and thin gaps may not.** Whatever tolerance you pass, a shadow is only lost if it's thinner than the default one, or than its blocker's own warp. But a strip of light beside a shadow may be closed if it's narrower than your tolerance, so that seams don't leak. Those strips add up: a grille whose gaps are all that narrow can come out solid.
+- **Thin shadows count, and thin gaps may not.** Whatever tolerance you pass, a shadow isn't dropped for being thin unless it's thinner than the default one, or than about twice its blocker's warp (how far its corners are from flat). But a strip of light beside a shadow may be closed if it's narrower than your tolerance, so that seams don't leak. Those strips add up: a grille whose gaps are all that narrow can come out solid. A near lamp or a low sun can still widen a seam between warped panels until it leaks, so triangles are safest.
 - **Bad input** fails with a `Problem` that says what's wrong, and with which panel or sample.
 
 ## The demo
@@ -58,19 +58,29 @@ It prints a patio's hours of sun and what takes the rest, or draws it under the 
     tmp/demo svg > tmp/patio.svg
 
 ## Speed
-A town or a tree canopy of 10,000 panels takes about 0.15 s for each light, on one core. Time grows with the square of the count when one panel has thousands of corners, or thousands of parallel shadows that are listed in order: 10,000 louvers take 0.6 s, and 50,000 take 17 s. bench/ has these scenes.
+A town or a tree canopy of 10,000 panels takes about 0.15 s for each light, on one core. Time grows with the square of the count when one panel has thousands of corners, or thousands of parallel shadows that are listed in order: 10,000 louvers take 0.6 s, and 50,000 take 18 s. bench/ has these scenes.
 
 ## What's proved
-These hold for every call of `shade` or `shade_panel` that returns:
-- A shaded piece names another panel of the scene, which reaches in front of the shaded one. So a panel never shades itself.
-- A panel never shades a coplanar neighbor, which means that either one's corners are all within the tolerance of the other's plane.
-- A panel that faces away is one unlit piece, with the panel's whole outline.
-- `shade` gives one result for each panel, in order and with its label.
+These hold for every call of `shade` or `shade_panel` that succeeds. rules.stet has them in full.
+- **Each panel gets a result,** in order and with its label.
+- **The pieces come from cutting the panel in two, again and again.** A cut's halves share one chord, and between them go around the outline once. Each half is either cut again or returned, exactly once, so nothing is lost or repeated. There are two exceptions. A part whose area comes out as 0 or less is left out. And several shaded parts may be joined into one, if a check on that call finds the same area to within rounding.
+- **A shaded piece names a panel that's in the way.** Some of that panel is left after clipping it to the space between the light and the receiver. The piece was clipped to the planes through the light and each of that panel's edges, and to its far side from the light, overstepping each by the tolerance at most. So a panel that's beyond the lamp or outside the beam isn't named.
+- **A panel never shades itself or a coplanar neighbor,** which means that either one's corners are all within the tolerance of the other's plane.
+- **A panel that faces away is one unlit piece,** with the panel's whole outline. One that faces the light is never `:facing_away`, unless moving or tilting it by the tolerance could make it edge-on.
 
-The proofs take each panel's plane and outline as `Scene.new` worked them out. Working them out is only tested.
+And of the other calls:
+- **The totals count each light once.** `totals` gives a result for each panel, in order. Each number in it, or in that of `panel_totals`, is the sum of area times weight over the pieces that `shade` gives for each light in turn.
+- **A light, a weight or a label is refused just when it's out of range or unknown.**
+- **A scene that's accepted** has no label twice and no coordinate out of range, and has the tolerance that you passed. Each outline has only corners that you gave, all within the tolerance of its plane.
+- **Every call ends, and none panics.** That includes every index. It assumes that memory doesn't run out, and that there's stack for `Scene.new`, which recurses once each time that it halves the panels.
+
+## Where the proofs stop
+The arithmetic is in floats. The proofs say which formulas are used and what's done with their answers, but not how much rounding moves them. They take a panel's plane and edges, a point's height above a plane and a polygon's area as the package works them out, and they rely on Stet's own library.
 
 ## What's only tested
-- That the pieces cover each panel once, that lit pieces can see the light, and that a named blocker really is in the way. Random scenes are compared with a separate model that follows single rays. Closed surfaces, map coordinates and rounded input are checked for leaks.
-- The areas, the totals and the refusal of bad input.
+- **That a lit piece can see the light.** No proof says that every blocker is found, or that an overlap goes to the first one listed.
+- **That the cuts land where they should,** so that the pieces are convex, have the right areas and cover each place once.
+- **That `Scene.new` accepts just the flat, convex panels,** and works out their planes. Every outline of five corners on a small grid is compared with an exact model.
+- Which `Problem` a refusal gives, and `lit_area` and `shaded_area`.
 
-The arithmetic is in floats, so outlines are right to about the tolerance. Indexes inside the package are checked at run time.
+For the first two, random scenes are compared with a separate model that follows single rays. Others have a tolerance from the caller and are disturbed by about that much. There, a lit place may be inside a shadow by no more than twice the blocker's warp, and a shaded one may be outside by no more than that plus the tolerance. Closed surfaces, map coordinates and rounded input are checked for leaks.
