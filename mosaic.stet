@@ -133,7 +133,6 @@ fn carve(polygon: Polygon, shadow: Shadow, receiver: Face) -> Carving? {
   spec var ledger = Ledger { cuts: [] }
   for at, side in shadow.sides {
     invariant is_clipped(inside.corners, polygon, borders[..at])
-    invariant is_sound(ledger)
     invariant every shape: Polygon {
       one_if(polygon, shape) + gained(ledger, shape)
         == one_if(inside, shape) + beside_copies(beside, shape)

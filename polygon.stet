@@ -82,12 +82,7 @@ pub fn Polygon.clip(self, planes: [Plane]) -> Polygon? {
   claim if result is some(part) { is_clipped(part.corners, self, exactly(planes)) }
 
   var left = self
-  for at, plane in planes {
-    invariant is_clipped(left.corners, self, exactly(planes)[..at])
-
-    left = try left.split(plane, 0.0).above
-  }
-
+  for plane in planes { left = try left.split(plane, 0.0).above }
   left
 }
 

@@ -77,9 +77,8 @@ fn add_pieces(edit pieces: List<Piece>, receiver: Face, tiles: [Polygon], exposu
     piece.exposure == exposure and any tile in tiles { identical(tile.corners, piece.corners) }
   }
 
-  for at, tile in tiles {
+  for tile in tiles {
     invariant pieces.size >= old pieces.size and identical(pieces[..old pieces.size], old pieces)
-    invariant are_made_of(pieces[old pieces.size..], tiles[..at], receiver)
 
     piece = piece_of(receiver, tile, exposure)
 

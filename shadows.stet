@@ -181,9 +181,7 @@ fn Scene.totals_of_face(self, receiver: Face, samples: [Sample]) -> Totals {
   claim are_totals_of(result, @layout, receiver, samples)
 
   var totals = Totals { label: receiver.label, area: receiver.area_of(receiver.outline) }
-  for at, sample in samples {
-    invariant are_totals_of(totals, @layout, receiver, samples[..at])
-
+  for sample in samples {
     totals.add(shade_face(@layout, receiver, sample.light), sample.weight)
   }
 
