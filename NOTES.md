@@ -12,7 +12,7 @@
 2. A place that's called lit can see the light.
 3. Every shaded piece on a panel that faces the light names a panel that really is between it and the light.
 4. A panel never shades itself or a coplanar neighbor.
-5. A panel that faces away from the light is wholly unlit, and one that faces it is never said to face away.
+5. A panel that faces away from the light is wholly unlit, and one that faces it by more than the tolerance is never said to face away.
 6. The totals are the weighted sums of the pieces' areas, with no light left out or counted twice.
 7. Input that makes no geometric sense is refused, and never given a plausible answer.
 

@@ -61,7 +61,7 @@ It prints a patio's hours of sun and what takes the rest, or draws it under the 
 A town or a tree canopy of 10,000 panels takes about 0.15 s for each light, on one core. Time grows with the square of the count when one panel has thousands of corners, or thousands of parallel shadows that are listed in order: 10,000 louvers take 0.6 s, and 50,000 take 18 s. bench/ has these scenes.
 
 ## What's proved
-These hold for every call of `shade` or `shade_panel` that succeeds. rules.stet has them in full.
+These hold for every call of `shade` or `shade_panel` that succeeds. rules.stet and terms/ have them in full.
 - **Each panel gets a result,** in order and with its label.
 - **The pieces come from cutting the panel in two, again and again.** A cut's halves share one chord, and between them go around the outline once. Each half is either cut again or returned, exactly once, so nothing is lost or repeated. There are two exceptions. A part whose area comes out as 0 or less is left out. And several shaded parts may be joined into one, if a check on that call finds the same area to within rounding.
 - **A shaded piece names a panel that's in the way.** Some of that panel is left after clipping it to the space between the light and the receiver. The piece was clipped to the planes through the light and each of that panel's edges, and to its far side from the light, overstepping each by the tolerance at most. So a panel that's beyond the lamp or outside the beam isn't named.
@@ -69,7 +69,7 @@ These hold for every call of `shade` or `shade_panel` that succeeds. rules.stet 
 - **A panel that faces away is one unlit piece,** with the panel's whole outline. One that faces the light is never `:facing_away`, unless moving or tilting it by the tolerance could make it edge-on.
 
 And of the other calls:
-- **The totals count each light once.** `totals` gives a result for each panel, in order. Each number in it, or in that of `panel_totals`, is the sum of area times weight over the pieces that `shade` gives for each light in turn.
+- **The totals count each light once.** `totals` gives a result for each panel, in order. Each total, there or from `panel_totals`, is the sum of area times weight over the pieces that `shade` gives for each light in turn.
 - **A light, a weight or a label is refused just when it's out of range or unknown.**
 - **A scene that's accepted** has no label twice and no coordinate out of range, and has the tolerance that you passed. Each outline has only corners that you gave, all within the tolerance of its plane.
 - **Every call ends, and none panics.** That includes every index. It assumes that memory doesn't run out, and that there's stack for `Scene.new`, which recurses once each time that it halves the panels.
