@@ -1,6 +1,6 @@
 // Which panels make a scene, and which are refused.
 
-import shadows { Panel, Problem, Scene, point }
+import shadows { Panel, Point, Problem, Scene, point }
 
 import ./shapes { level, sun, tile }
 
@@ -44,6 +44,16 @@ test "a panel has to be thicker than the tolerance, whatever its shape" {
   } else {
     expect Scene.new([strip], 0.001) fails :no_area("a")
   }
+}
+
+test "a thin triangle is flat" {
+  // It's a meter long, and a micrometer high.
+  corners: List<Point> = [
+    point(0.1, 0.2, 0.3),
+    point(0.46, 0.68, 1.1),
+    point(0.2440008, 0.3919994, 0.62),
+  ]
+  expect Scene.new([Panel { label: "a", corners }], 1e-12) succeeds
 }
 
 test "a dent, a crossing, a spike, a star and a second lap aren't convex" {
