@@ -8,6 +8,13 @@ pub fn grid_point(edit rng: Rng, reach: Int) -> Point {
   point(x, y, z)
 }
 
+// Returns three directions of length 1 that are at right angles, like x, y and z.
+pub fn random_axes(edit rng: Rng) -> [Point; 3] {
+  x = point(rng.normal(), rng.normal(), rng.normal()).normalize_or_zero()
+  y = x.cross(point(rng.normal(), rng.normal(), rng.normal())).normalize_or_zero()
+  [x, y, x.cross(y)]
+}
+
 pub fn random_panel(edit rng: Rng, label: Str) -> Panel {
   steps: List<(F64, F64)> = match rng.below(3) {
     0 => [(0, 0), (2, 0), (0, 2)]

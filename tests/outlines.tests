@@ -4,6 +4,7 @@ import math { tau }
 import random
 import shadows { Panel, Scene, point }
 
+import ./generators { random_axes }
 import ./shapes { sun }
 
 type Coordinate = Int where 0 <= it <= 3
@@ -67,4 +68,19 @@ test "a round panel that's been rounded is accepted, however many corners it has
 
   area = Scene.new([Panel { label: "a", corners }], 0.003).shade(sun(0, 0, 1))[0].area
   expect area.is_near(width * F64(count) * (tau / F64(count)).sin() / 2.0, 0.01)
+}
+
+test "a flat panel that's thicker than the tolerance is accepted, however it's turned" (seed: u64) {
+  var rng = random.new(seed)
+  axes = random_axes(edit rng)
+  tolerance = F64(10).powi(-rng.between(6, 12))
+  (count, width, start) =
+    (rng.between(3, 6), tolerance * F64(3).powi(rng.between(2, 12)), rng.float())
+  corners = List.filled_by(count, at => {
+    angle = tau * (start + F64(at) / F64(count))
+    axes[0] * angle.cos() + axes[1] * width * angle.sin()
+  })
+
+  area = Scene.new([Panel { label: "a", corners }], tolerance).shade(sun(0, 0, 1))[0].area
+  expect area.is_near(width * F64(count) * (tau / F64(count)).sin() / 2.0, 1e-14)
 }

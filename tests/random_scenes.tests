@@ -7,7 +7,7 @@
 import random { Rng }
 import shadows { Light, Panel, Point, Scene, Shading, point }
 
-import ./generators { blend, grid_point, random_light, random_panel }
+import ./generators { blend, grid_point, random_axes, random_light, random_panel }
 import ./rays { depth_inside, exposure_at, normal_of }
 
 // Takes the grid to the coordinates that the package is given.
@@ -19,10 +19,9 @@ fn random_placement(edit rng: Rng) -> Placement {
     return Placement { axes, scale: 1.0, origin: Point.zero() }
   }
 
-  x = point(rng.normal(), rng.normal(), rng.normal()).normalize_or_zero()
-  y = x.cross(point(rng.normal(), rng.normal(), rng.normal())).normalize_or_zero()
+  axes = random_axes(edit rng)
   scale = rng.choice([1e-35, 0.001, 1.0, 1000.0, 1e40]) else panic("there are choices")
-  Placement { axes: [x, y, x.cross(y)], scale, origin: grid_point(edit rng, 100) * scale }
+  Placement { axes, scale, origin: grid_point(edit rng, 100) * scale }
 }
 
 fn Placement.turn(self, way: Point) -> Point {
