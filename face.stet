@@ -28,7 +28,7 @@ pub fn Face.new(label: Str, corners: [Point], tolerance: F64) -> Face fails Prob
 
   given = Polygon { corners: distinct }
   bounds = Bounds.around(given.corners)
-  area_vector = given.area_vector()
+  area_vector = steady_area_vector(given)
   area = area_vector.length()
   if area <= tolerance * bounds.diagonal() / 2.0 { fail :no_area(label) }
 
@@ -77,6 +77,21 @@ fn without_repeats(corners: [Point], tolerance: F64) -> List<Point> {
 
   while kept.size > 1 and (kept[kept.size - 1] - kept[0]).length() <= tolerance { _ = kept.pop() }
   kept
+}
+
+// Returns the polygon's area vector, with a direction that's accurate even if it's a sliver. The
+// cross product of two nearly parallel vectors is mostly rounding, so each pair is first put at
+// right angles, which leaves its product the same.
+fn steady_area_vector(given: Polygon) -> Point {
+  first = given.corners[0]
+  var doubled = Point.zero()
+  for at in 2..given.corners.size {
+    (base, side) = (given.corners[at - 1] - first, given.corners[at] - first)
+    way = base.normalize_or_zero()
+    doubled += base.cross(side - way * way.dot(side))
+  }
+
+  doubled / 2
 }
 
 // Returns the mean of the corners.
