@@ -92,3 +92,12 @@ test "a panel that's edge-on to within its own warp casts no shadow" {
   expect on_unit_floor([screen], sun(0.0001, 0, 1)).lit_area() == 1.0
   expect on_unit_floor([screen], sun(0.002, 0, 1)).shaded_area().is_near(0.6 * 0.002, 1e-5)
 }
+
+test "slats that cross in one plane don't shade each other, though rounding has tilted them" {
+  var one = tile("one", (-1, 1), (0, 0.1), 0), other = tile("other", (0, 0.1), (-1, 1), 0)
+  for at in [2, 3] { one.corners[at].z = 0.001 }
+  for at in [1, 2] { other.corners[at].z = 0.001 }
+  for shading in Scene.new([one, other], millimeters).shade(sun(0, 0, 1)) {
+    expect shading.shaded_area() == 0.0
+  }
+}
