@@ -2,8 +2,10 @@
 // make a panel shade its neighbor.
 
 import math { pi, tau }
-import shadows { Panel, Point, Scene, Shading, point }
+import random
+import shadows { Light, Panel, Point, Scene, Shading, point }
 
+import ./generators { random_axes }
 import ./shapes { tile, turned_over }
 
 // Returns a closed, convex surface with a radius of 1, whose panels face outward.
@@ -113,6 +115,29 @@ test "the tiles of a sloping roof don't shade one another in a grazing light" {
   })
 
   for shading in Scene.new(tiles).shade(:toward_sun(u + v * 0.3 + u.cross(v) * 1e-4)) {
+    expect shading.pieces.map(piece => piece.exposure) == [:lit]
+  }
+}
+
+test "panels that were in one plane don't shade one another once they're rounded" (seed: u64) {
+  var rng = random.new(seed)
+  axes = random_axes(edit rng)
+  panels = List.filled_by(8, at => {
+    (heading, width, count) = (tau * rng.float(), 0.05 + rng.float().powi(4), rng.between(3, 6))
+    middle = axes[0] * rng.normal() + axes[1] * rng.normal()
+    u = axes[0] * heading.cos() + axes[1] * heading.sin()
+    corners = List.filled_by(count, corner => {
+      angle = tau * (F64(corner) + 0.5) / F64(count)
+      middle + u * 2.0 * angle.cos() + axes[2].cross(u) * width * angle.sin()
+    })
+
+    Panel { label: "{at}", corners }
+  })
+
+  // In a light that's as low as their tilts, they really are in one another's way.
+  way = axes[0] + axes[2] * (0.2 + 3.0 * rng.float())
+  light: Light = if rng.chance(0.5) { :toward_sun(way) } else { :lamp_at(way * 30) }
+  for shading in Scene.new(to_millimeters(panels), 0.003).shade(light) {
     expect shading.pieces.map(piece => piece.exposure) == [:lit]
   }
 }
