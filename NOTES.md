@@ -18,7 +18,7 @@
 
 ## Other rules that a user would notice
 - A light in a panel's plane, to within the tolerance, leaves it `:facing_away`. The panel still casts its thin shadow, unless the light is a lamp within the tolerance of its plane. So a lamp that's on a wall shines to both sides of it.
-- A panel that reaches no further than the tolerance in front of another doesn't shade it.
+- A panel that reaches no further than the tolerance in front of another doesn't shade it. If moving their corners by the tolerance could make them parallel, only the part that's in the way is measured, so slats that cross in one plane don't shade each other.
 - A panel that's no thicker than the tolerance is refused, and so is the whole scene.
 - Repeated corners, and corners where an outline doesn't turn, are accepted and left out of the pieces. An outline that doubles back along an edge by more than the tolerance is refused.
 - A panel's lit pieces come first, and then the shaded ones in the order of their blockers.

@@ -15,6 +15,8 @@ pub type Face {
   pub readonly bounds: Bounds,
   // How far its furthest corner is from the plane.
   pub readonly warp: F64,
+  // Roughly how far it is across, the short way.
+  width: F64,
 }
 
 // The corners have to be in range. They may be off by `tolerance` from a flat, convex shape.
@@ -44,7 +46,7 @@ pub fn Face.new(label: Str, corners: [Point], tolerance: F64) -> Face fails Prob
 
   outline = convex_outline(given, plane, tolerance) else fail :not_convex(label)
   if is_thin(outline, plane, tolerance) { fail :no_area(label) }
-  Face { label, outline, plane, bounds, warp }
+  Face { label, outline, plane, bounds, warp, width: area / bounds.diagonal() }
 }
 
 // Returns the area of a part of this face.
@@ -56,6 +58,11 @@ pub fn Face.slope_of(self, plane: Plane) -> F64 { plane.normal.cross(@plane.norm
 // Whether every corner is within the tolerance of a plane whose normal has a length of 1.
 pub fn Face.lies_in(self, plane: Plane, tolerance: F64) -> Bool {
   @outline.corners.all(corner => plane.height(corner).abs() <= tolerance)
+}
+
+// Whether moving the two faces' corners by the tolerance could make them parallel.
+pub fn Face.is_parallel_to(self, other: Face, tolerance: F64) -> Bool {
+  @slope_of(other.plane) <= tolerance / @width + tolerance / other.width
 }
 
 // Returns an edge's middle and its direction. The direction is kept in the face's plane, since a

@@ -69,6 +69,12 @@ pub fn cast(
 
   in_the_way = try face.outline.clip(beam)
 
+  // If both are narrow, neither plane can judge the other's far end, so go by where they overlap.
+  if not in_the_way.rises_above(receiver.plane, tolerance)
+      and face.is_parallel_to(receiver, tolerance) {
+    return none
+  }
+
   // However thin a shadow is, it counts, unless the blocker is too warped to say where it falls.
   (sides, behind) = match light.side_of(face, max(face.warp, precision)) {
     :front => (edge_planes(face, light), face.plane.flipped())

@@ -14,7 +14,7 @@ import ./rays { depth_inside }
 const margin = 1e-7
 
 // A panel, with the plane that fits it and its furthest corner's distance from that.
-data Sheet { label: Text, corners: List<Point>, middle: Point, normal: Point, warp: F64 }
+data Sheet { label: Text, corners: List<Point>, middle: Point, normal: Point, area: F64, warp: F64 }
 
 fn Sheet.new(panel: Panel) -> Sheet {
   middle = blend(panel.corners, () => 1.0)
@@ -25,7 +25,14 @@ fn Sheet.new(panel: Panel) -> Sheet {
 
   normal = sum / sum.length()
   warp = panel.corners.map(corner => normal.dot(corner - middle).abs()).max() else panic("corners")
-  Sheet { label: panel.label, corners: panel.corners, middle, normal, warp }
+  Sheet {
+    label: panel.label,
+    corners: panel.corners,
+    middle,
+    normal,
+    area: sum.length() / 2.0,
+    warp,
+  }
 }
 
 fn Sheet.height(self, place: Point) -> F64 { @normal.dot(place - @middle) }
@@ -66,6 +73,16 @@ fn Sheet.is_excused(self, receiver: Sheet, light: Light, tolerance: F64) -> Bool
     or (light is :lamp_at(lamp) and @height(lamp).abs() <= tolerance + margin)
 }
 
+// Whether the sheet is parallel to the receiver to within the tolerance, and is that close to it
+// where it blocks the place's light.
+fn Sheet.lies_on(self, receiver: Sheet, place: Point, light: Light, tolerance: F64) -> Bool {
+  most_tilt = 2.0 * tolerance * (@width() / @area + receiver.width() / receiver.area)
+  ray = toward(light, place)
+  blocked_at = place - ray * @height(place) / @normal.dot(ray)
+  @normal.cross(receiver.normal).length() <= most_tilt
+    and receiver.height(blocked_at) <= margin + tolerance + 2.0 * @warp
+}
+
 data Study { sheets: List<Sheet>, light: Light, tolerance: F64 }
 
 // A panel is only said to face away if it does, or if the tolerance could make it edge-on.
@@ -90,6 +107,7 @@ fn Study.check_place(self, place: Point, receiver: Sheet, shading: Shading) {
   for sheet in @sheets {
     depth = sheet.shadow_depth(place, @light)
     is_excused = sheet.is_excused(receiver, @light, @tolerance)
+      or sheet.lies_on(receiver, place, @light, @tolerance)
     match shading.pieces[holder].exposure {
       :lit => expect is_excused or not (depth > margin + 2.0 * sheet.warp)
       :shaded_by(label) => if label == sheet.label {
@@ -166,4 +184,8 @@ test "a thicket of disturbed panels is shaded to within the tolerance" {
 
 test "a warped blocker may have an edge that points at the sun" {
   check_rounded_scene(18420979657751708178, 8)
+}
+
+test "a panel may lie on another where they overlap, and rise above it elsewhere" {
+  check_rounded_scene(34359738372, 8)
 }
