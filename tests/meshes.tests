@@ -28,6 +28,10 @@ fn globe(center: Point) -> List<Panel> {
   panels
 }
 
+fn scaled(panels: [Panel], scale: F64, origin: Point) -> List<Panel> {
+  panels.map(panel => Panel { ..panel, corners: panel.corners.map(c => origin + c * scale) })
+}
+
 fn to_millimeters(panels: [Panel]) -> List<Panel> {
   panels.map(panel => Panel { ..panel, corners: panel.corners.map(c => c.map(x => x.round_to(3))) })
 }
@@ -104,6 +108,13 @@ test "no light gets out of a closed surface whose coordinates were rounded" {
   center = point(0.123, each(0.456, 0.7891), 1.2)
   scene = Scene.new([tile("floor", (-4, 4), (-4, 4), 0)] + to_millimeters(globe(center)), 0.003)
   expect scene.shade_panel("floor", :lamp_at(center + offset)).lit_area() == 0.0
+}
+
+test "no light gets out of a small lampshade whose panels were warped by rounding" {
+  center = point(0.1234, 0.4567, 2.5)
+  shade = to_millimeters(scaled(globe(Point.zero()), 0.1, center))
+  scene = Scene.new([tile("floor", (-5, 5), (-5, 5), 0)] + shade, 0.003)
+  expect scene.shade_panel("floor", :lamp_at(center)).lit_area() == 0.0
 }
 
 test "the tiles of a sloping roof don't shade one another in a grazing light" {

@@ -1,6 +1,6 @@
 // How far a tolerance from the caller may move the answer.
 
-import shadows { Light, Panel, Scene, Shading, point }
+import shadows { Light, Panel, Point, Scene, Shading, point }
 
 import ./rays { depth_inside }
 import ./shapes { lamp, sun, tile, turned_over, wall }
@@ -100,4 +100,19 @@ test "slats that cross in one plane don't shade each other, though rounding has 
   for shading in Scene.new([one, other], millimeters).shade(sun(0, 0, 1)) {
     expect shading.shaded_area() == 0.0
   }
+}
+
+test "the shadow of a warped blade is as long as the blade" {
+  corners: List<Point> = [
+    point(0.25, 0.5, 1),
+    point(0.7, 0.5, 0.95),
+    point(0.75, 0.501, 0.97),
+    point(0.75, 0.5, 1.03),
+    point(0.7, 0.501, 1.05),
+  ]
+
+  pieces = on_unit_floor([Panel { label: "blade", corners }], sun(0, 0.005, 1)).pieces
+  [shadow] = pieces.filter(piece => piece.exposure is not :lit) else panic("one shadow")
+  ends = shadow.corners.map(corner => corner.x.round_to(3))
+  expect (ends.min(), ends.max()) == (0.25, 0.75)
 }
