@@ -117,6 +117,15 @@ test "no light gets out of a small lampshade whose panels were warped by roundin
   expect scene.shade_panel("floor", :lamp_at(center)).lit_area() == 0.0
 }
 
+test "no light gets out of a rounded lampshade, wherever the lamp is in it" (seed: u64) {
+  var rng = random.new(seed)
+  (center, radius) = (point(rng.float(), rng.float(), 2.0 + rng.float()), 0.1 + rng.float().powi(4))
+  shade = to_millimeters(scaled(globe(Point.zero()), radius, center))
+  scene = Scene.new([tile("floor", (-5, 5), (-5, 5), 0)] + shade, 0.003)
+  lamp = center + random_axes(edit rng)[0] * radius * 0.9 * rng.float()
+  expect scene.shade_panel("floor", :lamp_at(lamp)).lit_area() == 0.0
+}
+
 test "the tiles of a sloping roof don't shade one another in a grazing light" {
   origin = each(Point.zero(), far_away)
   (u, v) = (point(0.3, 0.1, 0.17), point(-0.1, 0.3, 0))
