@@ -47,7 +47,8 @@ lit 282.25, shaded 41.75
 - **A piece** is a convex polygon in space, with `corners`, an `area` and an `exposure`, which is `:lit`, `:shaded_by(label)` or `:facing_away`. A shadow that overlaps no earlier one normally comes as one piece. Other regions may take several.
 - **Where shadows overlap,** the blocker that's listed first is named. So list a planned building last, and its share is the shade that it adds.
 - **The tolerance** is the distance that counts as 0. It decides what's flat, convex, coplanar or edge-on. The default is a billionth of the scene's size. If your coordinates were rounded, pass a few times the step, such as 0.003 for meters that were rounded to millimeters.
-- **Thin shadows count, and thin gaps may not.** Whatever tolerance you pass, a shadow isn't dropped for being thin unless it's thinner than the default one, or than about twice its blocker's warp (how far its corners are from flat). But a strip of light beside a shadow may be closed if it's narrower than your tolerance, so that seams don't leak. Those strips add up: a grille whose gaps are all that narrow can come out solid. A near lamp or a low sun can still widen a seam between warped panels until it leaks, so triangles are safest.
+- **Thin shadows count, and thin gaps may not.** Whatever tolerance you pass, a shadow isn't dropped for being thin unless it's thinner than the default one, or than about twice its blocker's warp (how far its corners are from flat). But a strip of light beside a shadow may be closed if it's narrower than your tolerance, so that seams don't leak. Those strips add up: a grille whose gaps are all that narrow can come out solid.
+- **A warped panel** casts the shadow of the smallest convex shape around its corners, so panels that share corners leave no seam. A panel that's edge-on to within its warp casts none, so triangles are safest.
 - **Bad input** fails with a `Problem` that says what's wrong, and with which panel or sample.
 
 ## The demo

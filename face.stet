@@ -13,7 +13,9 @@ pub type Face {
   // Its normal has a length of 1, and points out of the front.
   pub readonly plane: Plane,
   pub readonly bounds: Bounds,
-  // How far its furthest corner is from the plane.
+  // All the corners that the caller gave, including those that the outline leaves out.
+  pub readonly corners: List<Point>,
+  // How far the furthest of those is from the plane.
   pub readonly warp: F64,
   // Roughly how far it is across, the short way.
   width: F64,
@@ -46,7 +48,41 @@ pub fn Face.new(label: Str, corners: [Point], tolerance: F64) -> Face fails Prob
 
   outline = convex_outline(given, plane, tolerance) else fail :not_convex(label)
   if is_thin(outline, plane, tolerance) { fail :no_area(label) }
-  Face { label, outline, plane, bounds, warp, width: area / bounds.diagonal() }
+
+  // The repeats have no say in whether it's flat, but they do cast shadows.
+  for corner in corners { warp = max(warp, plane.height(corner).abs()) }
+  Face {
+    label,
+    outline,
+    plane,
+    bounds,
+    corners: copy corners,
+    warp,
+    width: area / bounds.diagonal(),
+  }
+}
+
+// Whether the outline is flat, and has all the corners that the caller gave.
+pub fn Face.is_exact(self) -> Bool {
+  @warp <= @bounds.rounding_error() and @corners.size == @outline.corners.size
+}
+
+// Returns the smallest convex polygon around some points in this face's plane, if it has an area.
+pub fn Face.hull_of(self, take points: List<Point>) -> Polygon? {
+  claim if result is some(hull) {
+    every corner in hull.corners { is_among(corner, old points) }
+  }
+
+  if points.size < 3 { return none }
+  plane = Plane { anchor: middle(Polygon { corners: points }), normal: @plane.normal }
+  east = try plane.normal.unit_perpendicular()
+  north = plane.normal.cross(east)
+  points.sort_by(point => north.dot(point - plane.anchor).atan2(east.dot(point - plane.anchor)))
+
+  // Rounding could point a very short edge anywhere.
+  distinct = without_repeats(points, @bounds.diagonal() * 1e-9)
+  if distinct.size < 3 { return none }
+  convex_outline(Polygon { corners: distinct }, plane, F64.infinity())
 }
 
 // Returns the area of a part of this face.
@@ -65,10 +101,11 @@ pub fn Face.is_parallel_to(self, other: Face, tolerance: F64) -> Bool {
   @slope_of(other.plane) <= tolerance / @width + tolerance / other.width
 }
 
-// Returns an edge's middle and its direction. The direction is kept in the face's plane, since a
-// warp that's within the tolerance could point a short edge almost anywhere.
-pub fn Face.edge(self, at: Size) -> (Point, Point) {
-  (from, to) = (@outline.corner(at), @outline.corner(at + 1))
+// Returns the middle and the direction of an edge of one of this face's outlines. The direction is
+// kept in the face's plane, since a warp that's within the tolerance could point a short edge
+// almost anywhere.
+pub fn Face.edge(self, outline: Polygon, at: Size) -> (Point, Point) {
+  (from, to) = (outline.corner(at), outline.corner(at + 1))
   ((from + to) / 2, along(@plane, to - from))
 }
 

@@ -1,7 +1,7 @@
 // Lights, and which side of a face they shine on.
 
 import ./face { Face }
-import ./polygon { Point }
+import ./polygon { Plane, Point }
 import ./problem { is_in_range, largest_number }
 import ./rules { faces_away, faces_the_light, is_valid_light }
 import ./terms/blocking { is_in_front }
@@ -23,6 +23,12 @@ internal fn Light.seen_from(self, place: Point) -> Point {
     :toward_sun(way) => way
     :lamp_at(lamp) => lamp - place
   }
+}
+
+// Returns where the line through a place and the light meets a plane.
+internal fn Light.slide(self, place: Point, plane: Plane) -> Point {
+  ray = @seen_from(place)
+  place - ray * (plane.height(place) / plane.normal.dot(ray))
 }
 
 // Whether the light is a lamp that's within the tolerance of a face's plane.

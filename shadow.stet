@@ -30,9 +30,9 @@ pub data Shadow {
 // Returns the planes that enclose the space between the light and a face that's turned toward it.
 pub fn beam_to(receiver: Face, light: Light) -> List<Plane> {
   proved require is_in_front(light, receiver)
-  claim identical(result, sides_of_shadow(receiver, light) + [receiver.plane])
+  claim identical(result, sides_of_shadow(receiver, receiver.outline, light) + [receiver.plane])
 
-  var planes = edge_planes(receiver, light)
+  var planes = edge_planes(receiver, receiver.outline, light)
   planes.push(receiver.plane)
   planes
 }
@@ -48,7 +48,10 @@ pub fn cast(
   precision: Precision,
 ) -> Shadow? {
   proved require blocker < faces.size and faces[blocker].label != receiver.label
-  proved require identical(beam, sides_of_shadow(receiver, light) + [receiver.plane])
+  proved require identical(
+    beam,
+    sides_of_shadow(receiver, receiver.outline, light) + [receiver.plane],
+  )
   proved require precision <= tolerance
   claim if result is some(shadow) {
     shadow.blocker == blocker and is_shadow_of(shadow, faces[blocker], receiver, light, tolerance)
@@ -67,7 +70,13 @@ pub fn cast(
   // A lamp that's on a wall shines to both sides of it, whichever side rounding has put it on.
   if light.is_level_with(face, tolerance) { return none }
 
-  in_the_way = try face.outline.clip(beam)
+  // However thin a shadow is, it counts, unless the blocker is too warped to say where it falls.
+  // A lamp has to be well clear of the warp, or a corner's ray could miss the plane.
+  side = light.side_of(face, max(face.warp, precision))
+  if side is :edge_on or light.is_level_with(face, 2.0 * face.warp) { return none }
+
+  outline = silhouette(face, light)
+  in_the_way = try outline.clip(beam)
 
   // If both are narrow, neither plane can judge the other's far end, so go by where they overlap.
   if not in_the_way.rises_above(receiver.plane, tolerance)
@@ -75,15 +84,27 @@ pub fn cast(
     return none
   }
 
-  // However thin a shadow is, it counts, unless the blocker is too warped to say where it falls.
-  (sides, behind) = match light.side_of(face, max(face.warp, precision)) {
-    :front => (edge_planes(face, light), face.plane.flipped())
-    :back => (edge_planes(face, light).map(side => side.flipped()), face.plane)
-    :edge_on => return none
+  (sides, behind) = if side is :front {
+    (edge_planes(face, outline, light), face.plane.flipped())
+  } else {
+    (edge_planes(face, outline, light).map(plane => plane.flipped()), face.plane)
   }
 
   seam = max(widest_seam(face, sides, receiver, tolerance), precision)
   Shadow { blocker, in_the_way, sides, behind, precision, seam }
+}
+
+// Returns a flat, convex outline whose shadow is the face's. The corners of a warped face are slid
+// onto its plane along their rays, which leaves their shadows where they were. Moved any other way,
+// they'd open a seam beside each neighbor, which a near lamp or a low sun would widen.
+pub fn silhouette(face: Face, light: Light) -> Polygon {
+  claim if face.is_exact() { identical(result, face.outline) }
+  claim identical(result, face.outline) or every corner in result.corners {
+    any given in face.corners { identical(corner, light.slide(given, face.plane)) }
+  }
+
+  if face.is_exact() { return face.outline }
+  face.hull_of(face.corners.map(corner => light.slide(corner, face.plane))) else face.outline
 }
 
 // A seam is no wider than the tolerance. Nor is it wider than half the shadow, since a needle whose
@@ -101,14 +122,14 @@ fn widest_seam(face: Face, sides: [Plane], receiver: Face, tolerance: F64) -> F6
 }
 
 // Returns the plane through the light and each edge. They face inward if the light is in front.
-fn edge_planes(face: Face, light: Light) -> List<Plane> {
+fn edge_planes(face: Face, outline: Polygon, light: Light) -> List<Plane> {
   claim identical(
     if is_in_front(light, face) { result[..] } else { result.map(side => side.flipped()) },
-    sides_of_shadow(face, light),
+    sides_of_shadow(face, outline, light),
   )
 
-  List.filled_by(face.outline.corners.size, at => {
-    (middle, direction) = face.edge(at)
+  List.filled_by(outline.corners.size, at => {
+    (middle, direction) = face.edge(outline, at)
     Plane { anchor: middle, normal: light.seen_from(middle).cross(direction) }
   })
 }

@@ -3,7 +3,7 @@
 import ../face { Face }
 import ../light { Light }
 import ../polygon { Plane, Point, Polygon }
-import ../shadow { Shadow }
+import ../shadow { Shadow, silhouette }
 import ./cuts { Border, exactly, is_above, is_clipped }
 
 // All the corners of one face are within the tolerance of the other's plane.
@@ -19,11 +19,11 @@ pub spec fn may_shade(blocker: Face, receiver: Face, tolerance: F64) -> Bool {
     and any corner in blocker.outline.corners { receiver.plane.height(corner) > tolerance }
 }
 
-// The planes through the light and each of a face's edges, facing the middle of its shadow.
-pub spec fn sides_of_shadow(face: Face, light: Light) -> [Plane] {
+// The planes through the light and each edge of a face's outline, facing the middle of its shadow.
+pub spec fn sides_of_shadow(face: Face, outline: Polygon, light: Light) -> [Plane] {
   opaque
-  range_list(0, face.outline.corners.size).map(at => {
-    (middle, direction) = face.edge(at)
+  range_list(0, outline.corners.size).map(at => {
+    (middle, direction) = face.edge(outline, at)
     side = Plane { anchor: middle, normal: toward(light, middle).cross(direction) }
     if is_in_front(light, face) { side } else { side.flipped() }
   })
@@ -48,8 +48,10 @@ spec fn toward(light: Light, place: Point) -> Point {
 
 // Some of the blocker is left after clipping it to the space between the light and the receiver.
 pub spec fn enters_the_beam(blocker: Face, receiver: Face, light: Light) -> Bool {
-  beam = sides_of_shadow(receiver, light) + [receiver.plane]
-  any part: Polygon { is_clipped(part.corners, blocker.outline, exactly(beam)) }
+  beam = sides_of_shadow(receiver, receiver.outline, light) + [receiver.plane]
+  any part: Polygon {
+    is_clipped(part.corners, silhouette(blocker, light), exactly(beam))
+  }
 }
 
 // Borders that may be overstepped by the leeway, measured along the receiver.
@@ -66,7 +68,7 @@ pub spec fn is_in_shadow(
   light: Light,
   tolerance: F64,
 ) -> Bool {
-  planes = sides_of_shadow(blocker, light) + [far_side(blocker, light)]
+  planes = sides_of_shadow(blocker, silhouette(blocker, light), light) + [far_side(blocker, light)]
   any leeway: F64 {
     leeway <= tolerance and any region: Polygon {
       is_clipped(corners, region, loosely(planes, leeway, receiver))
@@ -83,7 +85,7 @@ pub spec fn is_shadow_of(
 ) -> Bool {
   may_shade(blocker, receiver, tolerance)
     and enters_the_beam(blocker, receiver, light)
-    and identical(shadow.sides, sides_of_shadow(blocker, light))
+    and identical(shadow.sides, sides_of_shadow(blocker, silhouette(blocker, light), light))
     and identical(shadow.behind, far_side(blocker, light))
     and shadow.seam <= tolerance
 }

@@ -21,13 +21,16 @@ fn Projector.random(edit rng: Rng) -> Projector {
   axes = random_axes(edit rng)
   (count, length, width) = (rng.between(3, 12), 0.1 + 0.4 * rng.float(), 0.02 + 0.08 * rng.float())
   start = rng.float()
-  var corners = List<Point>()
-  for at in 0..count {
+  outline = List.filled_by(count, at => {
     angle = tau * (start + F64(at) / F64(count))
-    corner = axes[0] * length * angle.cos() + axes[1] * width * angle.sin()
-    corners.push(corner.map(x => x.round_to(3)))
+    (axes[0] * length * angle.cos() + axes[1] * width * angle.sin()).map(x => x.round_to(3))
+  })
 
-    // A corner that's this close is taken for a repeat, but a neighbor may still share it.
+  // A corner that's this close to the last is taken for a repeat, but a neighbor may still share
+  // it.
+  var corners = List<Point>()
+  for corner in outline {
+    corners.push(corner)
     if rng.chance(0.1) {
       corners.push((corner + axes[2] * 0.001).map(x => x.round_to(3)))
     }
@@ -35,7 +38,7 @@ fn Projector.random(edit rng: Rng) -> Projector {
 
   // The light stays further from the panel's plane than the warp can account for.
   var doubled = Point.zero()
-  for at, corner in corners { doubled += corner.cross(corners[(at + 1) % corners.size]) }
+  for at, corner in outline { doubled += corner.cross(outline[(at + 1) % count]) }
   normal = doubled.normalize_or_zero()
   heading = tau * rng.float()
   level = normal.cross(axes[0] * heading.cos() + axes[1] * heading.sin())
