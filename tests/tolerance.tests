@@ -53,6 +53,13 @@ test "a lamp that's within the tolerance of a wall shines to both sides of it" {
   expect on_unit_floor([screen], lamp(each(0.496, 0.504), 0.5, 1)).lit_area().is_near(0.5, 1e-12)
 }
 
+test "a lamp that's nearly level with a wall, but isn't on it, doesn't shine through it" {
+  // The wall runs from 0.1 to 1 away from the lamp, and the floor from 1 to 2.
+  screen = wall("screen", 0.5, (-0.9, 0), (0, 2))
+  shading = on_unit_floor([screen], lamp(each(0.498, 0.502), -1, 1))
+  expect shading.shaded_area().is_near(1.5 * (0.002 / 0.1 - 0.002 / 1.0), 1e-12)
+}
+
 test "a shadow isn't made whole if that would move a closed gap from one side to the other" {
   // The tiles of "wide" close the gap beside "east". Made whole, it would cover the same area of
   // "west" instead.
