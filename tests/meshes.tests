@@ -126,6 +126,22 @@ test "no light gets out of a rounded lampshade, wherever the lamp is in it" (see
   expect scene.shade_panel("floor", :lamp_at(lamp)).lit_area() == 0.0
 }
 
+test "no light gets out of a crumpled surface, though some of its panels are edge-on" (seed: u64) {
+  var rng = random.new(seed), panels: List<Panel> = [tile("floor", (-9, 9), (-9, 9), -2)]
+  ripple = random_axes(edit rng)[0] * 20
+  for panel in to_millimeters(globe(Point.zero())) {
+    corners = panel.corners.map(corner => corner * (1.0 + 0.4 * corner.dot(ripple).sin()))
+    for at in 2..4 {
+      (a, b, c) = (corners[0], corners[at - 1], corners[at])
+      if a == b or b == c or c == a { continue }
+      panels.push(Panel { label: "{panel.label}/{at}", corners: [a, b, c] })
+    }
+  }
+
+  lamp = random_axes(edit rng)[0] * 0.4
+  expect Scene.new(panels, 0.003).shade_panel("floor", :lamp_at(lamp)).lit_area() == 0.0
+}
+
 test "the tiles of a sloping roof don't shade one another in a grazing light" {
   origin = each(Point.zero(), far_away)
   (u, v) = (point(0.3, 0.1, 0.17), point(-0.1, 0.3, 0))

@@ -67,10 +67,24 @@ fn Sheet.shadow_depth(self, place: Point, light: Light) -> F64 {
 }
 
 // Whether NOTES.md says that the tolerance stops this sheet from shading the receiver.
-fn Sheet.is_excused(self, receiver: Sheet, light: Light, tolerance: F64) -> Bool {
-  @corners.all(corner => receiver.height(corner) <= tolerance + margin)
-    or receiver.corners.all(corner => @height(corner).abs() <= tolerance + margin)
-    or (light is :lamp_at(lamp) and @height(lamp).abs() <= tolerance + margin)
+fn Sheet.is_excused(self, receiver: Sheet, study: Study) -> Bool {
+  near = study.tolerance + margin
+  @corners.all(corner => receiver.height(corner) <= near)
+    or @is_level_with(receiver.corners, near)
+    or (study.light is :lamp_at(lamp) and @carries(lamp, study.sheets, near))
+}
+
+fn Sheet.is_level_with(self, places: [Point], near: F64) -> Bool {
+  places.all(place => @height(place).abs() <= near)
+}
+
+// Whether a lamp is on this sheet, or on a coplanar one.
+fn Sheet.carries(self, lamp: Point, sheets: [Sheet], near: F64) -> Bool {
+  @is_level_with([lamp], near) and sheets.any(mount => {
+    mount.is_level_with([lamp], near)
+      and depth_inside(mount.corners, mount.normal, lamp) >= -near
+      and (@is_level_with(mount.corners, near) or mount.is_level_with(@corners, near))
+  })
 }
 
 // Whether the sheet is parallel to the receiver to within the tolerance, and is that close to it
@@ -106,8 +120,8 @@ fn Study.check_place(self, place: Point, receiver: Sheet, shading: Shading) {
   expect depths[holder] > -margin
   for sheet in @sheets {
     depth = sheet.shadow_depth(place, @light)
-    is_excused = sheet.is_excused(receiver, @light, @tolerance)
-      or sheet.lies_on(receiver, place, @light, @tolerance)
+    is_excused =
+      sheet.is_excused(receiver, self) or sheet.lies_on(receiver, place, @light, @tolerance)
     match shading.pieces[holder].exposure {
       :lit => expect is_excused or not (depth > margin + 2.0 * sheet.warp)
       :shaded_by(label) => if label == sheet.label {
