@@ -17,7 +17,8 @@
 7. Input that makes no geometric sense is refused, and never given a plausible answer.
 
 ## Other rules that a user would notice
-- A light in a panel's plane, to within the tolerance, leaves it `:facing_away`. The panel still casts its thin shadow, unless the light is a lamp within the tolerance of its plane. So a lamp that's on a wall shines to both sides of it.
+- A light in a panel's plane, to within the tolerance, leaves it `:facing_away`. The panel still casts its thin shadow.
+- A lamp that's within the tolerance of a panel shines to both sides of it, and of any coplanar ones.
 - A panel that reaches no further than the tolerance in front of another doesn't shade it. If moving their corners by the tolerance could make them parallel, only the part that's in the way is measured, so slats that cross in one plane don't shade each other.
 - A panel that's no thicker than the tolerance is refused, and so is the whole scene.
 - Repeated corners, and corners where an outline doesn't turn, are accepted and left out of the pieces. An outline that doubles back along an edge by more than the tolerance is refused.

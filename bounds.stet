@@ -25,6 +25,15 @@ pub fn Bounds.middle(self) -> Point { (@low + @high) / 2 }
 
 pub fn Bounds.diagonal(self) -> F64 { (@high - @low).length() }
 
+// Returns the planes of the box's six sides, facing inward.
+pub fn Bounds.sides(self) -> List<Plane> {
+  axes = [Point { x: 1, y: 0, z: 0 }, Point { x: 0, y: 1, z: 0 }, Point { x: 0, y: 0, z: 1 }]
+  axes.flat_map(axis => [
+    Plane { anchor: @low, normal: axis },
+    Plane { anchor: @high, normal: -axis },
+  ])
+}
+
 // Returns a generous bound on how far rounding moves a point that's computed inside the box.
 pub fn Bounds.rounding_error(self) -> F64 {
   max(@low.max_abs_component(), @high.max_abs_component()) * 1e-13

@@ -96,6 +96,15 @@ pub fn Face.lies_in(self, plane: Plane, tolerance: F64) -> Bool {
   @outline.corners.all(corner => plane.height(corner).abs() <= tolerance)
 }
 
+// Whether a place is within the tolerance of the face's plane, and no further outside any edge.
+pub fn Face.touches(self, place: Point, tolerance: F64) -> Bool {
+  for at in 0..@outline.corners.size {
+    if inside_edge(@outline, at, @plane).height(place) < -tolerance { return false }
+  }
+
+  @plane.height(place).abs() <= tolerance
+}
+
 // Whether moving the two faces' corners by the tolerance could make them parallel.
 pub fn Face.is_parallel_to(self, other: Face, tolerance: F64) -> Bool {
   @slope_of(other.plane) <= tolerance / @width + tolerance / other.width
@@ -206,12 +215,20 @@ fn goes_around_once(outline: Polygon, plane: Plane) -> Bool {
 // Whether a convex outline has an edge with all its corners within the tolerance of that edge's
 // line.
 fn is_thin(outline: Polygon, plane: Plane, tolerance: F64) -> Bool {
-  for at, from in outline.corners {
-    inward = plane.normal.cross(outline.corner(at + 1) - from).normalize_or_zero()
-    if not outline.rises_above(Plane { anchor: from, normal: inward }, tolerance) { return true }
+  for at in 0..outline.corners.size {
+    if not outline.rises_above(inside_edge(outline, at, plane), tolerance) { return true }
   }
 
   false
+}
+
+// Returns the plane whose height is how far a place is inside one of an outline's edges.
+fn inside_edge(outline: Polygon, at: Size, plane: Plane) -> Plane {
+  from = outline.corner(at)
+  Plane {
+    anchor: from,
+    normal: plane.normal.cross(outline.corner(at + 1) - from).normalize_or_zero(),
+  }
 }
 
 // Returns the angle by which a path turns left at `corner`, as seen from above the plane.

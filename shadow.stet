@@ -67,9 +67,6 @@ pub fn cast(
   // too.
   if receiver.lies_in(face.plane, tolerance) { return none }
 
-  // A lamp that's on a wall shines to both sides of it, whichever side rounding has put it on.
-  if light.is_level_with(face, tolerance) { return none }
-
   // However thin a shadow is, it counts, unless the blocker is too warped to say where it falls.
   // A lamp has to be well clear of the warp, or a corner's ray could miss the plane.
   side = light.side_of(face, max(face.warp, precision))

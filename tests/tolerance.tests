@@ -53,10 +53,16 @@ test "a lamp that's within the tolerance of a wall shines to both sides of it" {
   expect on_unit_floor([screen], lamp(each(0.496, 0.504), 0.5, 1)).lit_area().is_near(0.5, 1e-12)
 }
 
+test "a lamp that's on one part of a wall shines to both sides of the rest" {
+  parts: List<Panel> = [wall("near", 0.5, (0, 0.51), (0, 2)), wall("far", 0.5, (0.51, 1), (0, 2))]
+  expect on_unit_floor(parts, lamp(each(0.498, 0.502), 0.5, 1)).lit_area() == 1.0
+}
+
 test "a lamp that's nearly level with a wall, but isn't on it, doesn't shine through it" {
   // The wall runs from 0.1 to 1 away from the lamp, and the floor from 1 to 2.
   screen = wall("screen", 0.5, (-0.9, 0), (0, 2))
-  shading = on_unit_floor([screen], lamp(each(0.498, 0.502), -1, 1))
+  ceiling = tile("ceiling", (0, 1), (-2, -0.95), each(1.0, 3.0))  // The lamp may be on that.
+  shading = on_unit_floor([screen, ceiling], lamp(each(0.498, 0.502), -1, 1))
   expect shading.shaded_area().is_near(1.5 * (0.002 / 0.1 - 0.002 / 1.0), 1e-12)
 }
 
