@@ -1,5 +1,6 @@
 // How far a tolerance from the caller may move the answer.
 
+import math { tau }
 import shadows { Light, Panel, Point, Scene, Shading, point }
 
 import ./rays { depth_inside }
@@ -45,6 +46,18 @@ test "the shadow of a needle isn't drawn out by the tolerance" {
 
   shading = on_unit_floor([kite], sun(0, 0.001, 1))
   expect shading.shaded_area().is_near(0.2 * 0.0002 / 2.0, 1e-12)
+}
+
+test "the shadow of a sign that's nearly edge-on is as long as the sign" {
+  corners = List.filled_by(8, at => {
+    angle = tau * F64(at) / 8.0
+    point(0.5 + 0.25 * angle.cos(), 0.5, 1.0 + 0.25 * angle.sin())
+  })
+
+  pieces = on_unit_floor([Panel { label: "sign", corners }], sun(0, 0.01, 1)).pieces
+  [shadow] = pieces.filter(piece => piece.exposure is not :lit) else panic("one shadow")
+  ends = shadow.corners.map(corner => corner.x.round_to(3))
+  expect (ends.min(), ends.max()) == (0.25, 0.75)
 }
 
 test "a lamp that's within the tolerance of a wall shines to both sides of it" {
