@@ -79,3 +79,20 @@ test "a shadow covers those of its blocker's corners and edges" (seed: u64) {
     expect depth_inside(shadow, projector.way, projector.project(corner)) > -1e-6
   }
 }
+
+fn distance_to_segment(place: Point, from: Point, to: Point) -> F64 {
+  if from == to { return (place - from).length() }
+  share = (place - from).dot(to - from) / (to - from).length_squared()
+  (place - from.mix(to, share.clamp(0.0, 1.0))).length()
+}
+
+test "a shadow reaches no more than twice the tolerance beyond those of its corners" (seed: u64) {
+  var rng = random.new(seed)
+  projector = Projector.random(edit rng)
+  places = projector.corners.map(corner => projector.project(corner))
+  for corner in projector.shadow() {
+    expect places.any(
+      from => places.any(to => distance_to_segment(corner, from, to) <= 2.0 * tolerance)
+    )
+  }
+}
