@@ -91,6 +91,11 @@ pub fn Face.area_of(self, part: Polygon) -> F64 { part.area_vector().dot(@plane.
 // Returns how much the height above a plane changes over one unit, measured along this face.
 pub fn Face.slope_of(self, plane: Plane) -> F64 { plane.normal.cross(@plane.normal).length() }
 
+// Returns the direction of the line in which a plane meets this face, or zero if they're parallel.
+pub fn Face.trace_of(self, plane: Plane) -> Point {
+  plane.normal.cross(@plane.normal).normalize_or_zero()
+}
+
 // Whether every corner is within the tolerance of a plane whose normal has a length of 1.
 pub fn Face.lies_in(self, plane: Plane, tolerance: F64) -> Bool {
   @outline.corners.all(corner => plane.height(corner).abs() <= tolerance)

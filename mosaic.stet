@@ -8,8 +8,8 @@ part proofs/mosaic
 import ./bounds { Bounds }
 import ./face { Face }
 import ./polygon { Halves, Plane, Polygon }
-import ./shadow { Shadow }
-import ./terms/blocking { are_in_their_shadows, is_cut_to, loosely }
+import ./shadow { Precision, Shadow }
+import ./terms/blocking { are_in_their_shadows, borders_of, is_cut_to }
 import ./terms/covering {
   History, Ledger, copies, covers_once, gained, is_joined_from, is_sound, merged, one_if,
   one_if_any, with_split,
@@ -87,8 +87,8 @@ fn rejoin(edit tiles: List<Polygon>, shadow: Shadow, receiver: Face) {
   if tiles.size < 2 { return }
 
   // The whole closes no seams. It could close other ones than the tiles did, of the same area.
-  whole = carve(receiver.outline, Shadow { ..shadow, seam: shadow.precision }, receiver)?.shaded
-    else return
+  seamless = Shadow { ..shadow, side_seam: shadow.precision, foot_seam: shadow.precision }
+  whole = carve(receiver.outline, seamless, receiver)?.shaded else return
   missing = receiver.area_of(whole) - tiles.sum(tile => receiver.area_of(tile))
   allowance = receiver.bounds.rounding_error() * Bounds.around(whole.corners).diagonal()
   if missing.abs() <= allowance { tiles = [whole] }
@@ -123,7 +123,8 @@ fn first_carving(region: Region, shadows: [Shadow], receiver: Face) -> (Size, Ca
 
 // Returns none if the shadow misses the polygon, which then stays in one piece.
 fn carve(polygon: Polygon, shadow: Shadow, receiver: Face) -> Carving? {
-  spec borders = loosely(shadow.sides + [shadow.behind], shadow.seam, receiver)
+  spec borders =
+    borders_of(shadow.sides, shadow.side_seam, shadow.behind, shadow.foot_seam, receiver)
 
   claim if result is some(carving) { carving.beside.size <= shadow.sides.size }
   claim if result is some(carving) { is_carved_from(carving, polygon) }
@@ -139,28 +140,35 @@ fn carve(polygon: Polygon, shadow: Shadow, receiver: Face) -> Carving? {
     }
 
     spec whole = inside
-    halves = cut(inside, side, shadow, receiver)
+    halves = cut(inside, side, shadow.precision, shadow.side_seam, receiver)
     spec ledger = with_split(ledger, whole, side, halves)
     inside = try halves.above
     if halves.below is some(offcut) { beside.push((side, offcut)) }
   }
 
   spec whole = inside
-  halves = cut(inside, shadow.behind, shadow, receiver)
+  halves = cut(inside, shadow.behind, shadow.precision, shadow.foot_seam, receiver)
   spec ledger = with_split(ledger, whole, shadow.behind, halves)
   Carving { shaded: try halves.above, beside, before: halves.below, ledger: proof_only(ledger) }
 }
 
-// Cuts along one of a shadow's planes. Its precision and seam are measured along the receiver.
+// Cuts along one of a shadow's planes. The precision and the seam are measured along the receiver.
 // Measured straight from the plane, they'd cover a wide strip in a low light.
-fn cut(take polygon: Polygon, plane: Plane, shadow: Shadow, receiver: Face) -> Halves {
+fn cut(
+  take polygon: Polygon,
+  plane: Plane,
+  precision: Precision,
+  seam: F64,
+  receiver: Face,
+) -> Halves {
+  proved require precision <= seam
   claim is_split(old polygon, plane, result)
   claim if result.above is some(above) {
-    is_upper_part(above.corners, old polygon, plane, shadow.seam * receiver.slope_of(plane))
+    is_upper_part(above.corners, old polygon, plane, seam * receiver.slope_of(plane))
   }
 
   slope = receiver.slope_of(plane)
-  polygon.split(plane, shadow.precision * slope, shadow.seam * slope)
+  polygon.split(plane, precision * slope, seam * slope)
 }
 
 // Makes a region of each part that a carving left lit, with just the later shadows that can reach

@@ -23,9 +23,11 @@ pub data Shadow {
   behind: Plane,
   // A corner that's this close to the shadow's edge counts as on it.
   precision: Precision,
-  // The widest strip of light beside the shadow that's taken for a seam, and is closed.
-  seam: F64,
-} where precision <= seam
+  // The widest strip of light that's taken for a seam, and is closed: beside one of the sides, and
+  // at the blocker's foot, where it meets the receiver.
+  side_seam: F64,
+  foot_seam: F64,
+} where precision <= side_seam and precision <= foot_seam
 
 // Returns the planes that enclose the space between the light and a face that's turned toward it.
 pub fn beam_to(receiver: Face, light: Light) -> List<Plane> {
@@ -87,8 +89,13 @@ pub fn cast(
     (edge_planes(face, outline, light).map(plane => plane.flipped()), face.plane)
   }
 
-  seam = max(widest_seam(face, sides, receiver, tolerance), precision)
-  Shadow { blocker, in_the_way, sides, behind, precision, seam }
+  foot_seam = max(widest_seam(face, sides, receiver, tolerance), precision)
+
+  // Moving two sides out takes their corner much further if it's sharp. This keeps that to twice
+  // the tolerance.
+  for_tips = tolerance * sharpest_corner(sides, receiver)
+  side_seam = if for_tips < foot_seam { max(for_tips, precision) } else { foot_seam }
+  Shadow { blocker, in_the_way, sides, behind, precision, side_seam, foot_seam }
 }
 
 // Returns a flat, convex outline whose shadow is the face's. The corners of a warped face are slid
@@ -116,6 +123,17 @@ fn widest_seam(face: Face, sides: [Plane], receiver: Face, tolerance: F64) -> F6
   }
 
   seam
+}
+
+// Returns twice the sine of half the smallest angle between neighboring sides, on the receiver.
+fn sharpest_corner(sides: [Plane], receiver: Face) -> F64 {
+  var least = 2.0
+  for at, side in sides {
+    next = sides[(at + 1) % sides.size]
+    least = min(least, (receiver.trace_of(side) + receiver.trace_of(next)).length())
+  }
+
+  least
 }
 
 // Returns the plane through the light and each edge. They face inward if the light is in front.

@@ -54,9 +54,16 @@ pub spec fn enters_the_beam(blocker: Face, receiver: Face, light: Light) -> Bool
   }
 }
 
-// Borders that may be overstepped by the leeway, measured along the receiver.
-pub spec fn loosely(planes: [Plane], leeway: F64, receiver: Face) -> [Border] {
-  planes.map(plane => Border { plane, depth: leeway * receiver.slope_of(plane) })
+// A shadow's borders, which may be overstepped by their leeways, measured along the receiver.
+pub spec fn borders_of(
+  sides: [Plane],
+  side_leeway: F64,
+  behind: Plane,
+  foot_leeway: F64,
+  receiver: Face,
+) -> [Border] {
+  sides.map(plane => Border { plane, depth: side_leeway * receiver.slope_of(plane) })
+    + [Border { plane: behind, depth: foot_leeway * receiver.slope_of(behind) }]
 }
 
 // The piece was clipped to the blocker's shadow: inside the plane through the light and each of its
@@ -68,10 +75,16 @@ pub spec fn is_in_shadow(
   light: Light,
   tolerance: F64,
 ) -> Bool {
-  planes = sides_of_shadow(blocker, silhouette(blocker, light), light) + [far_side(blocker, light)]
-  any leeway: F64 {
-    leeway <= tolerance and any region: Polygon {
-      is_clipped(corners, region, loosely(planes, leeway, receiver))
+  sides = sides_of_shadow(blocker, silhouette(blocker, light), light)
+  any beside: F64 {
+    any at_foot: F64 {
+      beside <= tolerance and at_foot <= tolerance and any region: Polygon {
+        is_clipped(
+          corners,
+          region,
+          borders_of(sides, beside, far_side(blocker, light), at_foot, receiver),
+        )
+      }
     }
   }
 }
@@ -87,13 +100,20 @@ pub spec fn is_shadow_of(
     and enters_the_beam(blocker, receiver, light)
     and identical(shadow.sides, sides_of_shadow(blocker, silhouette(blocker, light), light))
     and identical(shadow.behind, far_side(blocker, light))
-    and shadow.seam <= tolerance
+    and shadow.side_seam <= tolerance
+    and shadow.foot_seam <= tolerance
 }
 
 pub spec fn is_cut_to(tile: Polygon, shadow: Shadow, receiver: Face) -> Bool {
-  any leeway: F64 {
-    leeway <= shadow.seam and any region: Polygon {
-      is_clipped(tile.corners, region, loosely(shadow.sides + [shadow.behind], leeway, receiver))
+  any beside: F64 {
+    any at_foot: F64 {
+      beside <= shadow.side_seam and at_foot <= shadow.foot_seam and any region: Polygon {
+        is_clipped(
+          tile.corners,
+          region,
+          borders_of(shadow.sides, beside, shadow.behind, at_foot, receiver),
+        )
+      }
     }
   }
 }

@@ -142,6 +142,25 @@ test "no light gets out of a crumpled surface, though some of its panels are edg
   expect Scene.new(panels, 0.003).shade_panel("floor", :lamp_at(lamp)).lit_area() == 0.0
 }
 
+test "no sun gets into a closed room whose coordinates were rounded" (seed: u64) {
+  var rng = random.new(seed), walls = List<Panel>()
+  (axes, near) = (random_axes(edit rng), random_axes(edit rng)[0])
+  for at in 0..3 {
+    (u, v, w) = (axes[at] * 3, axes[(at + 1) % 3] * 3, axes[(at + 2) % 3] * 3)
+    corners: List<Point> = [near, near + u, near + u + v, near + v]
+    walls.push(Panel { label: "near {at}", corners })
+    walls.push(turned_over(Panel { label: "far {at}", corners: corners.map(c => c + w) }))
+  }
+
+  // A wall that's edge-on to within its warp casts no shadow, which leaves a slit twice that wide.
+  way = random_axes(edit rng)[0]
+  may_be_edge_on = axes.any(axis => axis.dot(way).abs() < 0.001)
+  for shading in Scene.new(to_millimeters(walls), 0.003).shade(:toward_sun(way)) {
+    expect shading.lit_area() == 0.0
+      or (may_be_edge_on and lit_cross_section(shading, way) < 0.002 * 3.0)
+  }
+}
+
 test "the tiles of a sloping roof don't shade one another in a grazing light" {
   origin = each(Point.zero(), far_away)
   (u, v) = (point(0.3, 0.1, 0.17), point(-0.1, 0.3, 0))
