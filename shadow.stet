@@ -90,11 +90,12 @@ pub fn cast(
   }
 
   foot_seam = max(widest_seam(face, sides, receiver, tolerance), precision)
+  side_seam = if foot_seam > precision {
+    max(narrowed_for_tips(foot_seam, sides, receiver, tolerance), precision)
+  } else {
+    precision
+  }
 
-  // Moving two sides out takes their corner much further if it's sharp. This keeps that to twice
-  // the tolerance.
-  for_tips = tolerance * sharpest_corner(sides, receiver)
-  side_seam = if for_tips < foot_seam { max(for_tips, precision) } else { foot_seam }
   Shadow { blocker, in_the_way, sides, behind, precision, side_seam, foot_seam }
 }
 
@@ -125,15 +126,21 @@ fn widest_seam(face: Face, sides: [Plane], receiver: Face, tolerance: F64) -> F6
   seam
 }
 
-// Returns twice the sine of half the smallest angle between neighboring sides, on the receiver.
-fn sharpest_corner(sides: [Plane], receiver: Face) -> F64 {
-  var least = 2.0
+// Moving two sides out by a seam takes their corner much further if it's sharp. This narrows the
+// seam until no corner moves by more than twice the tolerance.
+fn narrowed_for_tips(seam: F64, sides: [Plane], receiver: Face, tolerance: F64) -> F64 {
+  claim if seam > 0.0 { result <= seam }
+
+  var narrowed = seam
   for at, side in sides {
     next = sides[(at + 1) % sides.size]
-    least = min(least, (receiver.trace_of(side) + receiver.trace_of(next)).length())
+
+    // The length is twice the sine of half the corner's angle.
+    limit = tolerance * (receiver.trace_of(side) + receiver.trace_of(next)).length()
+    if limit < narrowed { narrowed = limit }
   }
 
-  least
+  narrowed
 }
 
 // Returns the plane through the light and each edge. They face inward if the light is in front.
