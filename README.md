@@ -47,8 +47,8 @@ lit 282.25, shaded 41.75
 - **A piece** is a convex polygon in space, with `corners`, an `area` and an `exposure`, which is `:lit`, `:shaded_by(label)` or `:facing_away`. A shadow that overlaps no earlier one normally comes as one piece. Other regions may take several.
 - **Where shadows overlap,** the blocker that's listed first is named. So list a planned building last, and its share is the shade that it adds.
 - **The tolerance** is the distance that counts as 0. It decides what's flat, convex, coplanar or edge-on. The default is a billionth of the scene's size. If your coordinates were rounded, pass a few times the step, such as 0.003 for meters that were rounded to millimeters.
-- **Thin shadows count, and thin gaps may not.** Whatever tolerance you pass, a shadow isn't dropped for being thin unless it's thinner than the default one, or than about twice its blocker's warp (how far its corners are from flat). But a strip of light beside a shadow may be closed if it's narrower than your tolerance, so that seams don't leak. Those strips add up: a grille whose gaps are all that narrow can come out solid.
-- **A warped panel** casts the shadow of the smallest convex shape around its corners, so panels that share corners leave no seam. A panel that's edge-on to within its warp casts none, so triangles are safest.
+- **Thin shadows count, and thin gaps may not.** Whatever tolerance you pass, a shadow isn't dropped for being thin unless it's thinner than the default one, or its blocker is warped. But so that seams don't leak, a shadow may take in a strip of light beside it that's narrower than your tolerance, and its corners may move by twice that. Those strips add up: a grille whose gaps are all that narrow can come out solid.
+- **A warped panel** is one whose corners aren't quite in a plane, as after rounding. Its shadow is the smallest convex shape around its corners' shadows, so panels that share corners leave no seam. But it casts none if it's edge-on to the light to within about twice its warp, and a near lamp can magnify that slit. Triangles are never warped, so they're safest.
 - **Bad input** fails with a `Problem` that says what's wrong, and with which panel or sample.
 
 ## The demo
@@ -59,13 +59,15 @@ It prints a patio's hours of sun and what takes the rest, or draws it under the 
     tmp/demo svg > tmp/patio.svg
 
 ## Speed
-A town or a tree canopy of 10,000 panels takes about 0.15 s for each light, on one core. Time grows with the square of the count when one panel has thousands of corners, or thousands of parallel shadows that are listed in order: 10,000 louvers take 0.6 s, and 50,000 take 18 s. bench/ has these scenes.
+A town or a tree canopy of 10,000 panels takes about 0.15 s for each light, on one core. Time grows with the square of the count when one panel has thousands of corners, or thousands of parallel shadows that are listed in order: 10,000 louvers take 0.6 s, and 50,000 take 18 s or more. bench/ has these scenes.
+
+It also grows that way when thousands of panels each have thousands of others in or near their light. `shade` takes about 5 s for 10,000 long louvers that are turned off the axes, and 15 s for a stack of 10,000 sheets.
 
 ## What's proved
 These hold for every call of `shade` or `shade_panel` that succeeds. rules.stet and terms/ have them in full.
 - **Each panel gets a result,** in order and with its label.
 - **The pieces come from cutting the panel in two, again and again.** A cut's halves share one chord, and between them go around the outline once. Each half is either cut again or returned, exactly once, so nothing is lost or repeated. There are two exceptions. A part whose area comes out as 0 or less is left out. And several shaded parts may be joined into one, if a check on that call finds the same area to within rounding.
-- **A shaded piece names a panel that's in the way.** Some of that panel is left after clipping it to the space between the light and the receiver. The piece was clipped to the planes through the light and each of that panel's edges, and to its far side from the light, overstepping each by the tolerance at most. So a panel that's beyond the lamp or outside the beam isn't named.
+- **A shaded piece names a panel that's in the way.** Some of that panel is left after clipping it to the space between the light and the receiver, so one that's beyond the lamp or outside the beam isn't named. The piece was clipped to the planes through the light and each of that panel's edges, and to its far side from the light. It oversteps each plane by the tolerance at most.
 - **A panel never shades itself or a coplanar neighbor,** which means that either one's corners are all within the tolerance of the other's plane.
 - **A panel that faces away is one unlit piece,** with the panel's whole outline. One that faces the light is never `:facing_away`, unless moving or tilting it by the tolerance could make it edge-on.
 
@@ -76,12 +78,14 @@ And of the other calls:
 - **Every call ends, and none panics.** That includes every index. It assumes that memory doesn't run out, and that there's stack for `Scene.new`, which recurses once each time that it halves the panels.
 
 ## Where the proofs stop
-The arithmetic is in floats. The proofs say which formulas are used and what's done with their answers, but not how much rounding moves them. They take a panel's plane and edges, a point's height above a plane and a polygon's area as the package works them out, and they rely on Stet's own library.
+The arithmetic is in floats. The proofs say which formulas are used and what's done with their answers, but not how much rounding moves them. They take a panel's plane and edges, a warped panel's outline as the light sees it, a point's height above a plane and a polygon's area as the package works them out, and they rely on Stet's own library.
 
 ## What's only tested
 - **That a lit piece can see the light.** No proof says that every blocker is found, or that an overlap goes to the first one listed.
 - **That the cuts land where they should,** so that the pieces are convex, have the right areas and cover each place once.
+- **How far a shadow reaches at a sharp tip,** where the planes of two edges stay close together.
+- **That panels which were coplanar before rounding don't shade each other,** where that's more than the proved rule says, as for narrow slats that cross. In a light that's as low as their tilt, they can.
 - **That `Scene.new` accepts just the flat, convex panels,** and works out their planes. Every outline of five corners on a small grid is compared with an exact model.
 - Which `Problem` a refusal gives, and `lit_area` and `shaded_area`.
 
-For the first two, random scenes are compared with a separate model that follows single rays. Others have a tolerance from the caller and are disturbed by about that much. There, a lit place may be inside a shadow by no more than twice the blocker's warp, and a shaded one may be outside by no more than that plus the tolerance. Closed surfaces, map coordinates and rounded input are checked for leaks.
+For the first two, random scenes are compared with a separate model that follows single rays. Others have a tolerance from the caller and are disturbed by about that much. There, a lit place may be inside a shadow by no more than twice the blocker's warp, and a shaded one may be outside the line of an edge by no more than that plus the tolerance. A lone panel's shadow has to cover its corners' shadows, and reach no more than twice the tolerance beyond them. Closed surfaces, map coordinates and rounded input are checked for leaks.
