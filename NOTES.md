@@ -1,13 +1,8 @@
 # Notes
 
 ## Open questions about the spec
-- **Where shadows overlap, which blocker is named?** The spec doesn't say. It's the one that comes first in the caller's list, which needn't be the one nearest the light.
-- **How close is "coplanar"?** Floats can't put two tilted panels exactly in one plane, so each scene has a tolerance, which the caller may set.
-- **Is a narrow gap a seam or a real opening?** The coordinates can't say. A strip of light beside a shadow may be closed if it's narrower than both the tolerance and half of that shadow, even where many such strips add up, or no other shadow is near. With a tolerance of 3 mm, a grille of 8 mm bars and 2 mm gaps lets no light through, and a shadow a few millimeters wide can gain a fifth. Closing none would let light through the seams of rounded input.
 - **Which side of a wall is a lamp on, if it's within the tolerance?** It shines to both sides of that wall, and of any coplanar panel. So a lamp 2 mm under a ceiling lights the room above, at a tolerance of 3 mm. The alternative is to shine only to the panel's front.
 - **Should a warped panel that's edge-on cast a shadow?** It casts none, since its corners don't say which side the light is on. That can leave a slit in a closed surface. The alternative is to split it into triangles, which gives more pieces.
-- **Which side of a panel is its front?** The one from which its corners run counterclockwise. Both sides block light.
-- **What is weighted in the totals?** Area, by the caller's weight for each light. The angle at which the light arrives isn't counted.
 
 ## Rules that must always hold
 1. A panel's pieces cover it once: no gap, and no place counted twice, however shadows overlap.
@@ -19,6 +14,11 @@
 7. Input that makes no geometric sense is refused, and never given a plausible answer.
 
 ## Other rules that a user would notice
+- Where shadows overlap, the first listed blocker is named, which needn't be the one nearest the light.
+- The scene's tolerance decides what's coplanar.
+- Gaps narrower than the tolerance may close, even where many add up, or no other shadow is near. With a tolerance of 3 mm, a grille of 8 mm bars and 2 mm gaps lets no light through, and a shadow a few millimeters wide can gain a fifth.
+- A panel's front is the side from which its corners run counterclockwise. Both sides block light.
+- The totals weigh area, by the caller's weight for each light. The angle at which the light arrives isn't counted.
 - A light in a panel's plane, to within the tolerance, leaves it `:facing_away`. The panel still casts its thin shadow.
 - A panel that reaches no further than the tolerance in front of another doesn't shade it. If moving their corners by the tolerance could make them parallel, only the part that's in the way is measured, so slats that cross in one plane don't shade each other.
 - A panel that's no thicker than the tolerance is refused, and so is the whole scene.

@@ -48,6 +48,7 @@ lit 282.25, shaded 41.75
 - **Where shadows overlap,** the blocker that's listed first is named. So list a planned building last, and its share is the shade that it adds.
 - **The tolerance** is the distance that counts as 0. It decides what's flat, convex, coplanar or edge-on. The default is a billionth of the scene's size. If your coordinates were rounded, pass a few times the step, such as 0.003 for meters that were rounded to millimeters.
 - **Thin shadows count, and thin gaps may not.** Whatever tolerance you pass, a shadow isn't dropped for being thin unless it's thinner than the default one, or its blocker is warped. But so that seams don't leak, a shadow may take in a strip of light beside it that's narrower than your tolerance, and its corners may move by twice that. Those strips add up: a grille whose gaps are all that narrow can come out solid.
+- **Rounded T-junctions can leak a little.** Where a panel's corner meets the middle of another's edge, rounding can open a seam that isn't closed. With millimeters, that lets through a few square centimeters of light.
 - **A warped panel** is one whose corners aren't quite in a plane, as after rounding. Its shadow is the smallest convex shape around its corners' shadows, so panels that share corners leave no seam. But it casts none if it's edge-on to the light to within about twice its warp, and a near lamp can magnify that slit. Triangles are never warped, so they're safest.
 - **Bad input** fails with a `Problem` that says what's wrong, and with which panel or sample.
 
