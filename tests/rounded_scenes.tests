@@ -8,6 +8,7 @@ import random { Rng }
 import shadows { Light, Panel, Point, Scene, Shading, point }
 
 import ./generators { blend, grid_point, random_light, random_panel }
+import ./mounts { placed }
 import ./rays { depth_inside }
 
 // What the package and the model may differ by, where they should agree.
@@ -70,21 +71,7 @@ fn Sheet.shadow_depth(self, place: Point, light: Light) -> F64 {
 fn Sheet.is_excused(self, receiver: Sheet, study: Study) -> Bool {
   near = study.tolerance + margin
   @corners.all(corner => receiver.height(corner) <= near)
-    or @is_level_with(receiver.corners, near)
-    or (study.light is :lamp_at(lamp) and @carries(lamp, study.sheets, near))
-}
-
-fn Sheet.is_level_with(self, places: [Point], near: F64) -> Bool {
-  places.all(place => @height(place).abs() <= near)
-}
-
-// Whether a lamp is on this sheet, or on a coplanar one.
-fn Sheet.carries(self, lamp: Point, sheets: [Sheet], near: F64) -> Bool {
-  @is_level_with([lamp], near) and sheets.any(mount => {
-    mount.is_level_with([lamp], near)
-      and depth_inside(mount.corners, mount.normal, lamp) >= -near
-      and (@is_level_with(mount.corners, near) or mount.is_level_with(@corners, near))
-  })
+    or receiver.corners.all(corner => @height(corner).abs() <= near)
 }
 
 // Whether the sheet is parallel to the receiver to within the tolerance, and is that close to it
@@ -169,13 +156,19 @@ fn check_rounded_scene(seed: u64, count: Size) {
   var rng = random.new(seed)
   tolerance = rng.choice([1e-5, 0.003, 0.02]) else panic("there are choices")
   panels = List.filled_by(count, at => disturbed_panel(edit rng, "panel {at}", tolerance))
-  light: Light = match random_light(edit rng) {
+  given: Light = match random_light(edit rng) {
     :toward_sun(direction) => :toward_sun(disturb(edit rng, direction, tolerance))
     :lamp_at(position) => :lamp_at(disturb(edit rng, position, 3.0 * tolerance))
   }
 
+  scene = Scene.new(panels, tolerance)
+  light = placed(given, panels, tolerance) else {
+    expect scene.shade(given) fails _
+    return
+  }
+
   study = Study { sheets: panels.map(panel => Sheet.new(panel)), light, tolerance }
-  for at, shading in Scene.new(panels, tolerance).shade(light) {
+  for at, shading in scene.shade(given) {
     receiver = study.sheets[at]
     study.check_facing(receiver, shading)
     expect shading.pieces.sum(piece => piece.area).is_near(shading.area, 1e-9)
