@@ -1,7 +1,6 @@
 # Notes
 
 ## Open questions about the spec
-- **Which side of a wall is a lamp on, if it's within the tolerance?** It shines to both sides of that wall, and of any coplanar panel. So a lamp 2 mm under a ceiling lights the room above, at a tolerance of 3 mm. The alternative is to shine only to the panel's front.
 - **Should a warped panel that's edge-on cast a shadow?** It casts none, since its corners don't say which side the light is on. That can leave a slit in a closed surface. The alternative is to split it into triangles, which gives more pieces.
 
 ## Rules that must always hold
@@ -12,6 +11,7 @@
 5. A panel that faces away from the light is wholly unlit, and one that faces it by more than the tolerance is never said to face away.
 6. The totals are the weighted sums of the pieces' areas, with no light left out or counted twice.
 7. Input that makes no geometric sense is refused, and never given a plausible answer.
+8. A lamp never shines through the panel that it's on.
 
 ## Other rules that a user would notice
 - Where shadows overlap, the first listed blocker is named, which needn't be the one nearest the light.
@@ -19,6 +19,8 @@
 - Gaps narrower than the tolerance may close, even where many add up, or no other shadow is near. With a tolerance of 3 mm, a grille of 8 mm bars and 2 mm gaps lets no light through, and a shadow a few millimeters wide can gain a fifth.
 - A panel's front is the side from which its corners run counterclockwise. Both sides block light.
 - The totals weigh area, by the caller's weight for each light. The angle at which the light arrives isn't counted.
+- A lamp is on a panel if it's within the tolerance of its plane, and no further than that outside any edge. Beyond a sharp tip, it also has to be within twice the tolerance of the panel's bounding box.
+- A lamp that's refused is reported with the first listed panel that it's on. One that would be moved out of range is a bad light.
 - A light in a panel's plane, to within the tolerance, leaves it `:facing_away`. The panel still casts its thin shadow.
 - A panel that reaches no further than the tolerance in front of another doesn't shade it. If moving their corners by the tolerance could make them parallel, only the part that's in the way is measured, so slats that cross in one plane don't shade each other.
 - A panel that's no thicker than the tolerance is refused, and so is the whole scene.

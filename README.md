@@ -44,6 +44,8 @@ lit 282.25, shaded 41.75
 
 - **A panel** is flat and convex, and has a label of its own. Its front is the side from which its corners run counterclockwise. Only the front can be lit, but both sides block light. Panels may touch or cross. To light both sides, add the panel again with its corners reversed.
 - **A light** is `:toward_sun(direction)`, which points *at* the sun, or `:lamp_at(position)`. There's no horizon, so leave the night out of a series.
+- **A lamp on a panel shines from its front.** If it touches a panel to within the tolerance, it's moved along the normal of the first one listed, until it's twice the tolerance in front. Every call then answers for a lamp in that place. **So a lamp that's meant for a panel's back has to be more than the tolerance behind it.**
+- **A lamp that can't be moved clear is refused,** with `:lamp_on_panel` or `:lamp_on_panel_in_sample`. That's when the move wouldn't leave it more than the tolerance in front of each panel that it was on, or would put it on another, as in a room's corner or on a wall that was given both ways round.
 - **A piece** is a convex polygon in space, with `corners`, an `area` and an `exposure`, which is `:lit`, `:shaded_by(label)` or `:facing_away`. A shadow that overlaps no earlier one normally comes as one piece. Other regions may take several.
 - **Where shadows overlap,** the blocker that's listed first is named. So list a planned building last, and its share is the shade that it adds.
 - **The tolerance** is the distance that counts as 0. It decides what's flat, convex, coplanar or edge-on. The default is a billionth of the scene's size. If your coordinates were rounded, pass a few times the step, such as 0.003 for meters that were rounded to millimeters.
@@ -65,16 +67,17 @@ A town or a tree canopy of 10,000 panels takes about 0.15 s for each light, on o
 It also grows that way when thousands of panels each have thousands of others in or near their light. `shade` takes about 5 s for 10,000 long louvers that are turned off the axes, and 15 s for a stack of 10,000 sheets.
 
 ## What's proved
-These hold for every call of `shade` or `shade_panel` that succeeds. rules.stet and terms/ have them in full.
+These hold for every call of `shade` or `shade_panel` that succeeds, with a lamp taken to be where it was moved to. rules.stet and terms/ have them in full.
 - **Each panel gets a result,** in order and with its label.
 - **The pieces come from cutting the panel in two, again and again.** A cut's halves share one chord, and between them go around the outline once. Each half is either cut again or returned, exactly once, so nothing is lost or repeated. There are two exceptions. A part whose area comes out as 0 or less is left out. And several shaded parts may be joined into one, if a check on that call finds the same area to within rounding.
-- **A shaded piece names a panel that's in the way.** Some of that panel is left after clipping it to the space between the light and the receiver, so one that's beyond the lamp or outside the beam isn't named. The piece was clipped to the planes through the light and each of that panel's edges, and to its far side from the light. It oversteps each plane by the tolerance at most.
+- **A shaded piece names a panel that's in the way.** Some of that panel is left after clipping it to the space between the light and the receiver, widened by a rounding error for a lamp, so one that's beyond the lamp or outside the beam isn't named. The piece was clipped to the planes through the light and each of that panel's edges, and to its far side from the light. It oversteps each plane by the tolerance at most.
 - **A panel never shades itself or a coplanar neighbor,** which means that either one's corners are all within the tolerance of the other's plane.
 - **A panel that faces away is one unlit piece,** with the panel's whole outline. One that faces the light is never `:facing_away`, unless moving or tilting it by the tolerance could make it edge-on.
 
 And of the other calls:
 - **The totals count each light once.** `totals` gives a result for each panel, in order. Each total, there or from `panel_totals`, is the sum of area times weight over the pieces that `shade` gives for each light in turn.
-- **A light, a weight or a label is refused just when it's out of range or unknown.**
+- **All four calls move a lamp by the same rule,** from the first panel that it's found to be on, and it does touch that panel. Finding all such panels, in order, is only tested.
+- **A light, a weight or a label is refused just when it's out of range or unknown,** or is a lamp that the move doesn't take clear of the panels that were found.
 - **A scene that's accepted** has no label twice and no coordinate out of range, and has the tolerance that you passed. Each outline has only corners that you gave, all within the tolerance of its plane.
 - **Every call ends, and none panics.** That includes every index. It assumes that memory doesn't run out, and that there's stack for `Scene.new`, which recurses once each time that it halves the panels.
 
@@ -84,6 +87,7 @@ The arithmetic is in floats. The proofs say which formulas are used and what's d
 ## What's only tested
 - **That a lit piece can see the light.** No proof says that every blocker is found, or that an overlap goes to the first one listed.
 - **That the cuts land where they should,** so that the pieces are convex, have the right areas and cover each place once.
+- **That a lamp never shines through the panel that it's on,** and that every panel that it's on is found.
 - **How far a shadow reaches at a sharp tip,** where the planes of two edges stay close together.
 - **That panels which were coplanar before rounding don't shade each other,** where that's more than the proved rule says, as for narrow slats that cross. In a light that's as low as their tilt, they can.
 - **That `Scene.new` accepts just the flat, convex panels,** and works out their planes. Every outline of five corners on a small grid is compared with an exact model.

@@ -62,10 +62,11 @@ pub fn Face.new(label: Str, corners: [Point], tolerance: F64) -> Face fails Prob
   }
 }
 
+// Whether its corners are further from one plane than the rounding of floats can account for.
+pub fn Face.is_warped(self) -> Bool { @warp > @bounds.rounding_error() }
+
 // Whether the outline is flat, and has all the corners that the caller gave.
-pub fn Face.is_exact(self) -> Bool {
-  @warp <= @bounds.rounding_error() and @corners.size == @outline.corners.size
-}
+pub fn Face.is_exact(self) -> Bool { not @is_warped() and @corners.size == @outline.corners.size }
 
 // Returns the smallest convex polygon around some points in this face's plane, if it has an area.
 pub fn Face.hull_of(self, take points: List<Point>) -> Polygon? {
@@ -117,10 +118,10 @@ pub fn Face.is_parallel_to(self, other: Face, tolerance: F64) -> Bool {
 
 // Returns the middle and the direction of an edge of one of this face's outlines. The direction is
 // kept in the face's plane, since a warp that's within the tolerance could point a short edge
-// almost anywhere.
+// almost anywhere. A flat face's is left alone, so that its neighbor gets exactly the same line.
 pub fn Face.edge(self, outline: Polygon, at: Size) -> (Point, Point) {
   (from, to) = (outline.corner(at), outline.corner(at + 1))
-  ((from + to) / 2, along(@plane, to - from))
+  ((from + to) / 2, if @is_warped() { along(@plane, to - from) } else { to - from })
 }
 
 // Drops each corner that repeats the one before it. Many formats repeat the first one at the end.

@@ -4,6 +4,7 @@ import ./bounds { Bounds }
 import ./box_tree { BoxTree }
 import ./face { Face }
 import ./light { Light }
+import ./polygon { Point }
 import ./shadow { Precision, Shadow, beam_to, cast }
 import ./terms/blocking { is_in_front, is_shadow_of }
 
@@ -36,7 +37,7 @@ pub fn Layout.shadows_on(self, receiver: Face, light: Light) -> List<Shadow> {
   beam = beam_to(receiver, light)
   var shadows = List<Shadow>()
   for blocker in @tree.above_all(beam) {
-    if @faces[blocker].label == receiver.label or @is_lamp_on(@faces[blocker], light) { continue }
+    if @faces[blocker].label == receiver.label { continue }
     if cast(@faces, blocker, receiver, beam, light, @tolerance, @precision) is some(shadow) {
       shadows.push(shadow)
     }
@@ -45,17 +46,11 @@ pub fn Layout.shadows_on(self, receiver: Face, light: Light) -> List<Shadow> {
   shadows
 }
 
-// Whether the light is a lamp that's on the face, or on a coplanar part of the same wall. It then
-// shines to both sides, whichever side rounding has put it on.
-fn Layout.is_lamp_on(self, face: Face, light: Light) -> Bool {
-  :lamp_at(lamp) = light else return false
-  if not light.is_level_with(face, @tolerance) { return false }
+// Returns the positions of the faces that a lamp is on, in order.
+pub fn Layout.mounts_of(self, lamp: Point) -> List<Size> {
+  claim every at in result { at < @faces.size and @faces[at].touches(lamp, @tolerance) }
 
   reach = 2.0 * @tolerance
   nearby = Bounds { low: lamp.map(x => x - reach), high: lamp.map(x => x + reach) }
-  @tree.above_all(nearby.sides()).any(at => {
-    mount = @faces[at]
-    mount.touches(lamp, @tolerance)
-      and (mount.lies_in(face.plane, @tolerance) or face.lies_in(mount.plane, @tolerance))
-  })
+  @tree.above_all(nearby.sides()).filter(at => @faces[at].touches(lamp, @tolerance))
 }

@@ -11,11 +11,29 @@ pub type Point = vectors.Vec3<F64>
 // The side that the normal points to is "above". The normal may have any length.
 pub data Plane { anchor: Point, normal: Point }
 
+// Returns the plane along two directions from a point. If they're nearly parallel, their cross
+// product is mostly rounding, so they're first put at right angles, which leaves it the same.
+pub fn Plane.along(anchor: Point, one: Point, other: Point) -> Plane {
+  normal = one.cross(other)
+  if normal.length_squared() < 1e-4 * one.length_squared() * other.length_squared() {
+    across = one - other * (one.dot(other) / other.length_squared())
+    return Plane { anchor, normal: across.cross(other) }
+  }
+
+  Plane { anchor, normal }
+}
+
 // Returns how far above the plane a point is, times the length of the normal. Measuring from an
 // anchor, and not from the origin, keeps this accurate in a scene that's far from the origin.
 pub fn Plane.height(self, point: Point) -> F64 { @normal.dot(point - @anchor) }
 
 pub fn Plane.flipped(self) -> Plane { Plane { anchor: @anchor, normal: -@normal } }
+
+// Returns the parallel plane that's a distance below this one.
+pub fn Plane.lowered(self, distance: F64) -> Plane {
+  if distance == 0.0 { return self }
+  Plane { anchor: @anchor - @normal.normalize_or_zero() * distance, normal: @normal }
+}
 
 pub data Polygon { corners: List<Point> } where corners.size >= 3
 

@@ -24,10 +24,13 @@ pub type Problem =
   | bad_tolerance(F64)  // It holds the least tolerance that these panels allow.
   | unknown_label(Text)
   | bad_light
-  | bad_light_in_sample(Size)  // These two hold the sample's position in the series.
+  | lamp_on_panel(Text)        // Another panel keeps it from being moved to this one's front.
+  | bad_light_in_sample(Size)  // These three hold the sample's position in the series.
   | bad_weight_in_sample(Size)
+  | lamp_on_panel_in_sample(Size, Text)
 
 const light_fault = "has a coordinate that isn't within ±1e50, or a direction of no length"
+const lamp_fault = "and too close to another, so move the lamp clear of them"
 
 Problem is Shown {
   fn text(self) -> Text {
@@ -41,8 +44,11 @@ Problem is Shown {
       :bad_tolerance(least) => "the tolerance has to be from {least} to 1e50"
       :unknown_label(label) => "no panel is labeled '{label}'"
       :bad_light => "the light {light_fault}"
+      :lamp_on_panel(label) => "the lamp is on panel '{label}' {lamp_fault}"
       :bad_light_in_sample(at) => "the light of sample {at} {light_fault}"
       :bad_weight_in_sample(at) => "the weight of sample {at} isn't from 0 to 1e50"
+      :lamp_on_panel_in_sample(at, label) =>
+        "the lamp of sample {at} is on panel '{label}' {lamp_fault}"
     }
   }
 }

@@ -1,12 +1,14 @@
 // The spec's rules, as they're claimed. terms/ defines their words. None of this is compiled.
 
 import ./face { Face }
+import ./layout { Layout }
 import ./light { Light }
 import ./polygon { Point }
 import ./series { Sample }
 import ./shading { Shading }
 import ./terms/blocking { names_a_blocker }
 import ./terms/covering { is_covered_once }
+import ./terms/mounts { is_accepted }
 
 pub spec fn is_within_limits(point: Point) -> Bool {
   point.x.abs() <= 1e50 and point.y.abs() <= 1e50 and point.z.abs() <= 1e50
@@ -20,8 +22,8 @@ pub spec fn is_valid_light(light: Light) -> Bool {
   }
 }
 
-pub spec fn is_valid_sample(sample: Sample) -> Bool {
-  is_valid_light(sample.light) and 0.0 <= sample.weight <= 1e50
+pub spec fn is_valid_sample(layout: Layout, sample: Sample) -> Bool {
+  is_accepted(layout, sample.light) and 0.0 <= sample.weight <= 1e50
 }
 
 // The face's outline has only corners that the caller gave, and is flat to within the tolerance.

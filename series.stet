@@ -1,21 +1,34 @@
 // Adds up a face's areas over a series of lights.
 
+import ./layout { Layout }
 import ./light { Light }
+import ./mounting { place }
 import ./problem { Problem, largest_number }
 import ./rules { is_valid_sample }
 import ./shading { Shading }
+import ./terms/mounts { all_as_placed }
 import ./terms/sums { Share, share_of, with_pieces }
 
 // One position of the light. The weight might be the hours that it stands for, or its power.
 pub data Sample { light: Light, weight: F64 = 1.0 }
 
-pub fn check_samples(samples: [Sample]) fails Problem {
-  claim succeeds == every sample in samples { is_valid_sample(sample) }
+// Checks the samples, and returns them with each lamp moved off any panel that it's on.
+pub fn place_samples(layout: Layout, samples: [Sample]) -> List<Sample> fails Problem {
+  claim succeeds == every sample in samples { is_valid_sample(layout, sample) }
+  claim if succeeds { identical(result, all_as_placed(layout, samples)) }
 
+  var placed = List<Sample>()
   for at, sample in samples {
-    if not sample.light.is_usable() { fail :bad_light_in_sample(at) }
+    match place(layout, sample.light) {
+      :placed(light) => placed.push(Sample { ..sample, light })
+      :unusable => fail :bad_light_in_sample(at)
+      :hemmed_in(label) => fail :lamp_on_panel_in_sample(at, label)
+    }
+
     if not (0.0 <= sample.weight <= largest_number) { fail :bad_weight_in_sample(at) }
   }
+
+  placed
 }
 
 // Apart from `area`, each number is a sum of area times weight. So `lit`, `shaded` and

@@ -1,9 +1,10 @@
 // The shadow that one face casts on another.
 
+import ./bounds { Bounds }
 import ./face { Face }
 import ./light { Light }
 import ./polygon { Plane, Polygon }
-import ./terms/blocking { is_in_front, is_shadow_of, sides_of_shadow }
+import ./terms/blocking { beam_of, is_in_front, is_shadow_of, sides_of_shadow }
 
 pub type Precision = F64 where it > 0.0
 
@@ -32,9 +33,16 @@ pub data Shadow {
 // Returns the planes that enclose the space between the light and a face that's turned toward it.
 pub fn beam_to(receiver: Face, light: Light) -> List<Plane> {
   proved require is_in_front(light, receiver)
-  claim identical(result, sides_of_shadow(receiver, receiver.outline, light) + [receiver.plane])
+  claim identical(result, beam_of(receiver, light))
 
-  var planes = edge_planes(receiver, receiver.outline, light)
+  // A beam comes to a point at a lamp, where rounding could clip away all of a panel that's close.
+  margin = if light is :lamp_at(lamp) {
+    receiver.bounds.union(Bounds { low: lamp, high: lamp }).rounding_error()
+  } else {
+    0.0
+  }
+
+  var planes = edge_planes(receiver, receiver.outline, light).map(side => side.lowered(margin))
   planes.push(receiver.plane)
   planes
 }
@@ -50,10 +58,7 @@ pub fn cast(
   precision: Precision,
 ) -> Shadow? {
   proved require blocker < faces.size and faces[blocker].label != receiver.label
-  proved require identical(
-    beam,
-    sides_of_shadow(receiver, receiver.outline, light) + [receiver.plane],
-  )
+  proved require identical(beam, beam_of(receiver, light))
   proved require precision <= tolerance
   claim if result is some(shadow) {
     shadow.blocker == blocker and is_shadow_of(shadow, faces[blocker], receiver, light, tolerance)
@@ -152,6 +157,6 @@ fn edge_planes(face: Face, outline: Polygon, light: Light) -> List<Plane> {
 
   List.filled_by(outline.corners.size, at => {
     (middle, direction) = face.edge(outline, at)
-    Plane { anchor: middle, normal: light.seen_from(middle).cross(direction) }
+    Plane.along(middle, light.seen_from(middle), direction)
   })
 }

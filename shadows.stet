@@ -10,18 +10,21 @@ import ./bounds { Bounds }
 import ./face { Face }
 import ./layout { Layout }
 import ./light as lights
+import ./mounting { place }
 import ./polygon
 import ./problem { is_in_range, largest_number }
-import ./rules { is_outline_of, is_valid_light, is_valid_sample, is_within_limits, keeps_the_rules }
-import ./series { check_samples }
+import ./rules { is_outline_of, is_valid_sample, is_within_limits, keeps_the_rules }
+import ./series { place_samples }
 import ./shading { shade_face }
+import ./terms/mounts { all_as_placed, as_placed, is_accepted }
 import ./terms/sums { are_totals_of }
 
 // A position or a direction, with the fields x, y and z. It's std's `vectors.Vec3<F64>`.
 pub type Point = polygon.Point
 
 // `:toward_sun(direction)` is a distant light. The direction points at it, and may have any length.
-// `:lamp_at(position)` is a point that shines in all directions.
+// `:lamp_at(position)` is a point that shines in all directions. If it's on a panel, it's moved
+// to that panel's front.
 pub type Light = lights.Light
 
 // What one light does to one panel: its `label`, its `area` and the `pieces` that cover it once.
@@ -111,65 +114,80 @@ pub fn Scene.tolerance(self) -> F64 { @layout.tolerance }
 // Divides every panel into lit and unlit pieces. The results are in the order of the panels.
 pub fn Scene.shade(self, light: Light) -> List<Shading> fails Problem {
   spec faces = @layout.faces
+  spec source = as_placed(@layout, light)
 
   claim never panics
   claim terminates
-  claim fails == not is_valid_light(light)
+  claim succeeds == is_accepted(@layout, light)
   claim if succeeds {
     result.size == faces.size and every at, shading in result {
-      keeps_the_rules(shading, faces[at], light, faces, @tolerance())
-        and identical(shading, shade_face(@layout, faces[at], light))
+      keeps_the_rules(shading, faces[at], source, faces, @tolerance())
+        and identical(shading, shade_face(@layout, faces[at], source))
     }
   }
 
-  if not light.is_usable() { fail :bad_light }
-  @layout.faces.map(receiver => shade_face(@layout, receiver, light))
+  placed = @place_light(light)
+  @layout.faces.map(receiver => shade_face(@layout, receiver, placed))
 }
 
 // Like `shade`, for just one panel. The others only block the light, which is much less work.
 pub fn Scene.shade_panel(self, label: Str, light: Light) -> Shading fails Problem {
   spec faces = @layout.faces
+  spec source = as_placed(@layout, light)
 
   claim never panics
   claim terminates
-  claim fails == not (is_valid_light(light) and @positions.has(label))
+  claim succeeds == (is_accepted(@layout, light) and @positions.has(label))
   claim if succeeds {
     result.label == label and any receiver in faces {
-      keeps_the_rules(result, receiver, light, faces, @tolerance())
-        and identical(result, shade_face(@layout, receiver, light))
+      keeps_the_rules(result, receiver, source, faces, @tolerance())
+        and identical(result, shade_face(@layout, receiver, source))
     }
   }
 
-  if not light.is_usable() { fail :bad_light }
-  shade_face(@layout, @face_labeled(label), light)
+  placed = @place_light(light)
+  shade_face(@layout, @face_labeled(label), placed)
 }
 
 // Adds up each panel's areas over a series of lights. The results are in the order of the panels.
 pub fn Scene.totals(self, samples: [Sample]) -> List<Totals> fails Problem {
+  spec sources = all_as_placed(@layout, samples)
+
   claim never panics
   claim terminates
-  claim succeeds == every sample in samples { is_valid_sample(sample) }
+  claim succeeds == every sample in samples { is_valid_sample(@layout, sample) }
   claim if succeeds {
     result.size == @layout.faces.size
-      and every at, totals in result { are_totals_of(totals, @layout, @layout.faces[at], samples) }
+      and every at, totals in result { are_totals_of(totals, @layout, @layout.faces[at], sources) }
   }
 
-  check_samples(samples)
-  @layout.faces.map(receiver => @totals_of_face(receiver, samples))
+  placed = place_samples(@layout, samples)
+  @layout.faces.map(receiver => @totals_of_face(receiver, placed))
 }
 
 // Like `totals`, for just one panel.
 pub fn Scene.panel_totals(self, label: Str, samples: [Sample]) -> Totals fails Problem {
+  spec sources = all_as_placed(@layout, samples)
+
   claim never panics
   claim terminates
-  claim succeeds == (@positions.has(label) and every sample in samples { is_valid_sample(sample) })
+  claim succeeds
+    == (@positions.has(label) and every sample in samples { is_valid_sample(@layout, sample) })
   claim if succeeds {
     result.label == label
-      and any receiver in @layout.faces { are_totals_of(result, @layout, receiver, samples) }
+      and any receiver in @layout.faces { are_totals_of(result, @layout, receiver, sources) }
   }
 
-  check_samples(samples)
-  @totals_of_face(@face_labeled(label), samples)
+  placed = place_samples(@layout, samples)
+  @totals_of_face(@face_labeled(label), placed)
+}
+
+fn Scene.place_light(self, light: Light) -> Light fails Problem {
+  match place(@layout, light) {
+    :placed(placed) => placed
+    :unusable => fail :bad_light
+    :hemmed_in(label) => fail :lamp_on_panel(label)
+  }
 }
 
 fn Scene.face_labeled(self, label: Str) -> read Face fails Problem {

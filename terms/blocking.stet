@@ -1,5 +1,6 @@
 // What it means for a panel to be in the way. These terms are for claims, and aren't compiled.
 
+import ../bounds { Bounds }
 import ../face { Face }
 import ../light { Light }
 import ../polygon { Plane, Point, Polygon }
@@ -24,7 +25,7 @@ pub spec fn sides_of_shadow(face: Face, outline: Polygon, light: Light) -> [Plan
   opaque
   range_list(0, outline.corners.size).map(at => {
     (middle, direction) = face.edge(outline, at)
-    side = Plane { anchor: middle, normal: toward(light, middle).cross(direction) }
+    side = Plane.along(middle, toward(light, middle), direction)
     if is_in_front(light, face) { side } else { side.flipped() }
   })
 }
@@ -46,11 +47,21 @@ spec fn toward(light: Light, place: Point) -> Point {
   }
 }
 
-// Some of the blocker is left after clipping it to the space between the light and the receiver.
+// The planes around the space between the light and the receiver. A lamp's allow for rounding.
+pub spec fn beam_of(receiver: Face, light: Light) -> [Plane] {
+  margin = match light {
+    :toward_sun(_) => 0.0
+    :lamp_at(lamp) => receiver.bounds.union(Bounds { low: lamp, high: lamp }).rounding_error()
+  }
+
+  sides_of_shadow(receiver, receiver.outline, light).map(side => side.lowered(margin))
+    + [receiver.plane]
+}
+
+// Some of the blocker is left after clipping it to that space.
 pub spec fn enters_the_beam(blocker: Face, receiver: Face, light: Light) -> Bool {
-  beam = sides_of_shadow(receiver, receiver.outline, light) + [receiver.plane]
   any part: Polygon {
-    is_clipped(part.corners, silhouette(blocker, light), exactly(beam))
+    is_clipped(part.corners, silhouette(blocker, light), exactly(beam_of(receiver, light)))
   }
 }
 

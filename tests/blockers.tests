@@ -34,7 +34,7 @@ test "a panel behind the receiver, beyond the lamp or off to one side casts no s
   blocker = each(
     tile("a", (0, 10), (0, 10), -1),
     tile("a", (0, 10), (0, 10), 5),
-    tile("a", (0, 10), (0, 10), 4),
+    turned_over(tile("a", (0, 10), (0, 10), 4)),  // The lamp is on this, and so goes under it.
     tile("a", (8, 10), (0, 10), 3),
   )
 
@@ -51,7 +51,7 @@ test "a wall that's taller than the lamp shades all the way to the floor's edge"
 }
 
 test "a panel that's edge-on to the light casts no shadow" {
-  light = each(sun(0, 1, 1), lamp(5, 5, 1), lamp(5, 5, 9), lamp(5, 4, 2))
+  light = each(sun(0, 1, 1), lamp(5, 7, 1), lamp(5, 5, 9), lamp(5, 3, 2))
   expect on_floor([wall("wall", 5, (4, 6), (0, 2))], light).pieces.size == 1
 }
 

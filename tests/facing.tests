@@ -12,7 +12,7 @@ test "a lone panel that faces the light is one lit piece" {
 }
 
 test "a light that's behind a panel or in its plane leaves it wholly unlit" {
-  light = each(sun(1, 1, -1), sun(1, 0, 0), sun(1, 0, 1e-12), lamp(5, 5, -1), lamp(5, 5, 1e-12))
+  light = each(sun(1, 1, -1), sun(1, 0, 0), sun(1, 0, 1e-12), lamp(5, 5, -1), lamp(11, 5, 1e-12))
   shading = Scene.new([floor()]).shade(light)[0]
   expect shading.lit_area() == 0.0
   expect shading.pieces == [Piece { exposure: :facing_away, corners: floor().corners, area: 100.0 }]

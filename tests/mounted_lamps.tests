@@ -1,11 +1,11 @@
 // Lamps that are on a panel, which are moved to its front or refused.
 
 import random
-import shadows { Light, Panel, Point, Sample, Scene, point }
+import shadows { Light, Panel, Point, Problem, Sample, Scene, point }
 
 import ./generators { blend, random_axes, random_panel }
 import ./mounts { front_of }
-import ./shapes { lamp, tile, turned_over }
+import ./shapes { lamp, level, tile, turned_over, wall }
 
 fn storey(label: Str, z: F64) -> Panel { tile(label, (0, 4), (0, 4), z) }
 
@@ -17,6 +17,75 @@ test "a lamp on a ceiling lights its own room, and not the one above" {
   [floor, ceiling, roof] = Scene.new(house()).shade(lamp(2, 2, 3)) else panic("three panels")
   expect (floor.lit_area(), ceiling.lit_area(), roof.lit_area()) == (16.0, 16.0, 0.0)
   expect roof.pieces.map(piece => (piece.exposure, piece.area)) == [(:shaded_by("ceiling"), 16.0)]
+}
+
+test "a lamp on either side of a ceiling gives the answer for one twice the tolerance under it" {
+  scene = Scene.new(house() + [tile("table", (1.5, 2.5), (1.5, 2.5), 1)], 0.003)
+  shadings = scene.shade(lamp(2, 2, each(2.998, 3.002)))
+  expect shadings == scene.shade(lamp(2, 2, 2.994))
+  expect shadings[0].shaded_area().round_to(6) == 2.254516 and shadings[2].lit_area() == 0.0
+}
+
+test "a lamp may be on the seam between two parts of a ceiling" {
+  panels: List<Panel> = [
+    house()[0],
+    level("north", 3, [(0, 0), (0, 4), (4, 4)]),
+    level("south", 3, [(0, 0), (4, 4), (4, 0)]),
+    house()[2],
+  ]
+
+  totals = Scene.new(panels, 0.003).totals([Sample { light: lamp(2, 2, 3) }])
+  expect totals[0].lit == 16.0
+  expect totals[3].shaded_by == Map.of_pairs([("north", 8.0), ("south", 8.0)])
+}
+
+test "a lamp on a ceiling that was given both ways round has to be moved clear" {
+  scene = Scene.new(house() + [storey("loft", 3)], 0.003)
+  expect scene.shade(lamp(2, 2, 3)) fails :lamp_on_panel("ceiling")
+  expect scene.shade_panel("floor", lamp(2, 2, 3)) fails :lamp_on_panel("ceiling")
+
+  (z, on_floor, on_roof) = each((2.996, 16.0, 0.0), (3.004, 0.0, 16.0))
+  shadings = scene.shade(lamp(2, 2, z))
+  expect (shadings[0].lit_area(), shadings[2].lit_area()) == (on_floor, on_roof)
+}
+
+test "a lamp in a room's corner is refused with its position in the series, whatever its weight" {
+  scene = Scene.new(house() + [wall("wall", 0, (0, 4), (0, 3))], 0.003)
+  samples = [
+    Sample { light: lamp(2, 2, 3) },
+    Sample { light: lamp(0, 2, 3), weight: each(0.0, 1.0) },
+  ]
+  expect scene.panel_totals("floor", samples) fails :lamp_on_panel_in_sample(1, "ceiling")
+  expect scene.totals(samples) fails :lamp_on_panel_in_sample(1, "ceiling")
+}
+
+test "a lamp is refused if moving it would put it on another panel" {
+  scene = Scene.new(house() + [turned_over(storey("lining", 2.993))], 0.003)
+  expect scene.shade(lamp(2, 2, 3)) fails :lamp_on_panel("ceiling")
+}
+
+test "a lamp is refused if moving it would put it out of range" {
+  scene = Scene.new([tile("lid", (0, 1e49), (0, 1e49), 1e50)])
+  expect scene.shade(lamp(1e48, 1e48, 1e50)) fails :bad_light
+}
+
+test "a lamp on a shallow fold is moved along the normal of the panel that's listed first" {
+  flat = tile("flat", (-4, 0), (0, 4), 0)
+  ramp = Panel {
+    label: "ramp",
+    corners: [point(0, 0, 0), point(4, 0, 3), point(4, 4, 3), point(0, 4, 0)],
+  }
+
+  (first, second, moved) =
+    each((flat, ramp, lamp(0, 2, 0.006)), (ramp, flat, lamp(-0.0036, 2, 0.0048)))
+  scene = Scene.new([first, second, tile("kite", (-1, 1), (1, 3), 4), house()[2]], 0.003)
+  expected = scene.shade_panel("roof", moved).shaded_area()
+  expect scene.shade_panel("roof", lamp(0, 2, 0)).shaded_area().is_near(expected, 1e-12)
+}
+
+test "a refusal names the panel, and says to move the lamp clear" {
+  problem: Problem = each(:lamp_on_panel("wall"), :lamp_on_panel_in_sample(1, "wall"))
+  expect "{problem}".contains("'wall'") and "{problem}".contains("move the lamp clear")
 }
 
 test "a lamp on a panel lights what's in front of it, and nothing behind it" (seed: u64) {
@@ -46,4 +115,18 @@ test "a lamp on a panel lights what's in front of it, and nothing behind it" (se
     expect scene.shade_panel(panel.label, light) == shadings[at]
     expect scene.panel_totals(panel.label, [Sample { light }]) == totals[at]
   }
+}
+
+test "a lamp on a seam doesn't shine through either part, at any tilt" (seed: u64) {
+  var rng = random.new(seed)
+  ([u, v, front], spot) = (random_axes(edit rng), random_axes(edit rng)[0])
+  (from, to, behind) = (spot - u * (0.1 + rng.float()), spot + u * 9, spot - front * 2)
+  panels: List<Panel> = [
+    Panel { label: "left", corners: [from, to, spot + v] },
+    Panel { label: "right", corners: [to, from, spot - v] },
+    Panel { label: "behind", corners: [u, v, -u, -v].map(spoke => behind + spoke / 10) },
+  ]
+
+  tolerance: F64? = if rng.chance(0.5) { none } else { 0.003 }
+  expect Scene.new(panels, tolerance).shade_panel("behind", :lamp_at(spot)).lit_area() == 0.0
 }

@@ -118,6 +118,7 @@ test "every problem's message says where the fault is" {
     :unknown_label("7"),
     :bad_light_in_sample(7),
     :bad_weight_in_sample(7),
+    :lamp_on_panel_in_sample(7, "a"),
   )
 
   expect "{problem}".contains("7")

@@ -5,9 +5,10 @@
 // all of those coincidences slightly.
 
 import random { Rng }
-import shadows { Light, Panel, Point, Scene, Shading, point }
+import shadows { Exposure, Light, Panel, Piece, Point, Scene, Shading, point }
 
 import ./generators { blend, grid_point, random_axes, random_light, random_panel }
+import ./mounts { placed }
 import ./rays { depth_inside, exposure_at, normal_of }
 
 // Takes the grid to the coordinates that the package is given.
@@ -35,10 +36,12 @@ fn Placement.undo(self, placed: Point) -> Point {
   point(offset.dot(@axes[0]), offset.dot(@axes[1]), offset.dot(@axes[2]))
 }
 
-// Shades the panels where the placement puts them, and brings the results back to the grid.
-fn Placement.shade(self, panels: [Panel], light: Light) -> List<Shading> {
-  scene =
-    Scene.new(panels.map(panel => Panel { ..panel, corners: panel.corners.map(c => @place(c)) }))
+fn Placement.scene(self, panels: [Panel]) -> Scene {
+  Scene.new(panels.map(panel => Panel { ..panel, corners: panel.corners.map(c => @place(c)) }))
+}
+
+// Shades a scene that this placement made, and brings the results back to the grid.
+fn Placement.shade(self, scene: Scene, light: Light) -> List<Shading> {
   var shadings = scene.shade(match light {
     :toward_sun(direction) => :toward_sun(@turn(direction))
     :lamp_at(position) => :lamp_at(@place(position))
@@ -64,46 +67,96 @@ fn area_within(corners: [Point], normal: Point) -> F64 {
   doubled / normal.length() / 2.0
 }
 
+// The light is the one that was given, or where that lamp was moved to.
+data Model { panels: List<Panel>, given: Light, light: Light }
+
+// A lamp that was moved is off the grid by a hair, so it makes real slivers, and edges that are too
+// short to have an accurate direction.
+fn Model.is_moved(self) -> Bool { @light != @given }
+
+// How close to a piece's border is too close to call.
+fn Model.blur(self) -> F64 {
+  if @is_moved() { 1e-4 } else { 1e-7 }
+}
+
+fn Model.depth_in(self, piece: Piece, panel: Panel, place: Point) -> F64 {
+  if not @is_moved() { return depth_inside(piece.corners, normal_of(panel), place) }
+
+  // The two corners at the end of a sliver may be rounded to one.
+  var distinct = List<Point>()
+  for corner in piece.corners { distinct.push_unique(corner) }
+  depth_inside(distinct, normal_of(panel), place)
+}
+
+// A panel that a lamp was level with, but not on, may still face away once the lamp has moved.
+fn Model.agrees(self, exposure: Exposure, place: Point, panel: Panel) -> Bool {
+  if exposure is :facing_away and @given is :lamp_at(lamp) {
+    normal = normal_of(panel)
+    is_level = normal.dot(lamp - panel.corners[0]) == 0.0
+    if is_level and depth_inside(panel.corners, normal, lamp) < 0.0 { return true }
+  }
+
+  margin = if @is_moved() { 1e-15 } else { 1e-9 }
+  exposure_at(place, panel, @panels, @light, margin) == exposure
+}
+
 // Each piece is a convex part of the panel, with the right area and exposure. A sliver that
 // rounding made would fail too, since the model finds its middle too close to call.
-fn check_pieces(shading: Shading, panel: Panel, panels: [Panel], light: Light) {
+fn Model.check_pieces(self, edit rng: Rng, shading: Shading, panel: Panel) {
   normal = normal_of(panel)
   expect shading.label == panel.label
   expect shading.area.is_near(area_within(panel.corners, normal), 1e-9)
   expect shading.pieces.sum(piece => piece.area).is_near(shading.area, 1e-9)
   for piece in shading.pieces {
     expect piece.area > 0.0 and piece.area.is_near(area_within(piece.corners, normal), 1e-9)
-    expect exposure_at(blend(piece.corners, () => 1.0), panel, panels, light) == piece.exposure
+
+    // The exact middle could be on the grid, and so on a panel that's edge-on.
+    middle = blend(piece.corners, () => 1.0 + rng.float())
+    is_sliver = @is_moved() and @depth_in(piece, panel, middle) <= @blur()
+    expect is_sliver or @agrees(piece.exposure, middle, panel)
     for corner in piece.corners {
       expect normal.dot(corner - panel.corners[0]).abs() < 1e-9
       expect depth_inside(panel.corners, normal, corner) > -1e-9
-      expect depth_inside(piece.corners, normal, corner) > -1e-7
+      expect is_sliver or @depth_in(piece, panel, corner) > -@blur()
     }
   }
 }
 
 // A place is in one piece, unless it's on a border between pieces, and the model agrees with it.
-fn check_place(place: Point, shading: Shading, panel: Panel, panels: [Panel], light: Light) {
-  depths = shading.pieces.map(piece => depth_inside(piece.corners, normal_of(panel), place))
+fn Model.check_place(self, place: Point, shading: Shading, panel: Panel) {
+  depths = shading.pieces.map(piece => @depth_in(piece, panel, place))
   expect depths.count(depth => depth > 1e-7) <= 1
   holder = depths.find_max_by(depth => depth) else panic("a panel has pieces")
-  expect depths[holder] > -1e-7
-  if depths[holder] > 1e-7 {
-    expect exposure_at(place, panel, panels, light) == shading.pieces[holder].exposure
+  expect depths[holder] > -@blur()
+  if depths[holder] > @blur() {
+    expect @agrees(shading.pieces[holder].exposure, place, panel)
   }
 }
 
 fn check_random_scene(seed: u64, count: Size) {
   var rng = random.new(seed)
   panels = List.filled_by(count, at => random_panel(edit rng, "panel {at}"))
-  light = random_light(edit rng)
-  shadings = random_placement(edit rng).shade(panels, light)
+  var given = random_light(edit rng)
+  placement = random_placement(edit rng)
+  scene = placement.scene(panels)
+  tolerance = scene.tolerance() / placement.scale
+
+  // On a fold of 60 degrees, a lamp ends up at just the tolerance, so rounding decides.
+  while placed(given, panels, tolerance, 1.001) is none {
+    if placed(given, panels, tolerance, 0.999) is none {
+      expect placement.shade(scene, given) fails :lamp_on_panel(_)
+    }
+
+    given = random_light(edit rng)
+  }
+
+  model = Model { panels, given, light: placed(given, panels, tolerance) else panic("it's clear") }
+  shadings = placement.shade(scene, given)
   expect shadings.size == count
   for at, panel in panels {
-    check_pieces(shadings[at], panel, panels, light)
+    model.check_pieces(edit rng, shadings[at], panel)
     for _ in 0..20 {
-      place = blend(panel.corners, () => rng.float().powi(3))
-      check_place(place, shadings[at], panel, panels, light)
+      model.check_place(blend(panel.corners, () => rng.float().powi(3)), shadings[at], panel)
     }
   }
 }
@@ -112,6 +165,18 @@ test "a few panels are shaded as rays say" (seed: u64) { check_random_scene(seed
 
 test "a thicket of panels is shaded as rays say" {
   for seed in 0..40 { check_random_scene(u64(seed), 40) }
+}
+
+test "a lamp that was moved may cast a needle whose end is rounded to a point" {
+  check_random_scene(3350049812512804363, 6)
+}
+
+test "a lamp that was moved may be edge-on to a panel that crosses a piece's middle" {
+  check_random_scene(7520974374500878811, 6)
+}
+
+test "a lamp that was moved may be a hair from the line through an edge" {
+  check_random_scene(5191354369682284700, 6)
 }
 
 // Here the model can't say what's lit, since that turns on the tolerance.
@@ -144,7 +209,11 @@ test "any numbers are either refused or shaded" (triangles: List<[Point; 3]>, li
     panels.push(panel)
   }
 
-  shadings = Scene.new(panels).shade(light) catch :bad_light { return }
+  shadings = Scene.new(panels).shade(light) catch problem {
+    expect problem is :bad_light or (problem is :lamp_on_panel(_) and light is :lamp_at(_))
+    return
+  }
+
   for shading in shadings {
     expect shading.area > 0.0 and shading.area.is_finite()
     expect shading.pieces.sum(piece => piece.area).is_near(shading.area, shading.area * 1e-6)

@@ -3,9 +3,6 @@
 
 import shadows { Exposure, Light, Panel, Point }
 
-// Anything closer than this to a boundary is too close to call.
-const margin = 1e-9
-
 pub fn normal_of(panel: Panel) -> Point {
   [a, b, c, ..] = panel.corners else panic("a panel has three corners")
   (b - a).cross(c - a)
@@ -22,8 +19,14 @@ pub fn depth_inside(corners: [Point], normal: Point, place: Point) -> F64 {
   depth
 }
 
-// Returns the exposure of a place on a panel, or none if it's on the edge of a shadow.
-pub fn exposure_at(place: Point, receiver: Panel, panels: [Panel], light: Light) -> Exposure? {
+// Returns the exposure of a place on a panel, or none if it's within the margin of a shadow's edge.
+pub fn exposure_at(
+  place: Point,
+  receiver: Panel,
+  panels: [Panel],
+  light: Light,
+  margin: F64,
+) -> Exposure? {
   (ray, reach) = match light {
     :toward_sun(direction) => (direction, F64.infinity())
     :lamp_at(position) => (position - place, 1.0)

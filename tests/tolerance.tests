@@ -60,21 +60,25 @@ test "the shadow of a sign that's nearly edge-on is as long as the sign" {
   expect (ends.min(), ends.max()) == (0.25, 0.75)
 }
 
-test "a lamp that's within the tolerance of a wall shines to both sides of it" {
+test "a lamp that's within the tolerance of a wall shines only to its front" {
   screen = wall("screen", 0.5, (0, 1), (0, 2))
-  expect on_unit_floor([screen], lamp(each(0.498, 0.502), 0.5, 1)).lit_area() == 1.0
-  expect on_unit_floor([screen], lamp(each(0.496, 0.504), 0.5, 1)).lit_area().is_near(0.5, 1e-12)
+  expect on_unit_floor([screen], lamp(each(0.498, 0.502), 0.5, 1))
+    == on_unit_floor([screen], lamp(0.506, 0.5, 1))
+  expect on_unit_floor([screen], lamp(each(0.496, 0.504, 0.506), 0.5, 1))
+    .lit_area()
+    .is_near(0.5, 1e-12)
 }
 
-test "a lamp that's on one part of a wall shines to both sides of the rest" {
+test "a lamp that's on one part of a wall doesn't shine through the rest" {
   parts: List<Panel> = [wall("near", 0.5, (0, 0.51), (0, 2)), wall("far", 0.5, (0.51, 1), (0, 2))]
-  expect on_unit_floor(parts, lamp(each(0.498, 0.502), 0.5, 1)).lit_area() == 1.0
+  expect on_unit_floor(parts, lamp(each(0.498, 0.502), 0.5, 1)).lit_area().is_near(0.5, 1e-12)
 }
 
 test "a lamp that's nearly level with a wall, but isn't on it, doesn't shine through it" {
   // The wall runs from 0.1 to 1 away from the lamp, and the floor from 1 to 2.
   screen = wall("screen", 0.5, (-0.9, 0), (0, 2))
-  ceiling = tile("ceiling", (0, 1), (-2, -0.95), each(1.0, 3.0))  // The lamp may be on that.
+  height = each(1.0, 3.0)  // The lamp is on the lower ceiling.
+  ceiling = turned_over(tile("ceiling", (0, 1), (-2, -0.95), height))
   shading = on_unit_floor([screen, ceiling], lamp(each(0.498, 0.502), -1, 1))
   expect shading.shaded_area().is_near(1.5 * (0.002 / 0.1 - 0.002 / 1.0), 1e-12)
 }
@@ -97,8 +101,9 @@ test "a shadow isn't made whole if that would move a closed gap from one side to
 
 test "a panel is edge-on only if tilting or moving it by the tolerance could make it so" {
   // The floor's diagonal is 1.41, so the tolerance can tilt it by 0.0021.
-  expect on_unit_floor([], each(sun(1, 0, 0.002), lamp(0.5, 0.5, 0.0029))).lit_area() == 0.0
-  expect on_unit_floor([], each(sun(1, 0, 0.0022), lamp(0.5, 0.5, 0.0031))).lit_area() == 1.0
+  expect on_unit_floor([], each(sun(1, 0, 0.002), lamp(1.1, 0.5, 0.0029))).lit_area() == 0.0
+  expect on_unit_floor([], each(sun(1, 0, 0.0022), lamp(each(0.5, 1.1), 0.5, 0.0031))).lit_area()
+    == 1.0
 }
 
 test "a seam is closed beside a shadow that's only a few tolerances wide" {

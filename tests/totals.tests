@@ -1,6 +1,6 @@
 // Weighted totals over a series of lights.
 
-import shadows { Sample, Scene, Totals }
+import shadows { Light, Sample, Scene, Totals }
 
 import ./shapes { floor, lamp, sun, tile, wall }
 
@@ -42,12 +42,21 @@ test "a bad light or weight is refused with its position" {
 
 type Small = Int where -4 <= it <= 12
 
+fn is_at_foot_of_fence(light: Light) -> Bool {
+  light is :lamp_at(place) and place.x == 10.0 and 0.0 <= place.y <= 10.0 and place.z == 0.0
+}
+
 test "the totals agree with shading each light alone" (lamps: List<(Small, Small, Small, u8)>) {
-  samples = lamps.map(((x, y, z, weight)) => {
+  var samples = lamps.map(((x, y, z, weight)) => {
     Sample { light: lamp(F64(x), F64(y), F64(z)), weight: F64(weight) }
   })
 
   scene = yard()
+  while samples.find_where(sample => is_at_foot_of_fence(sample.light)) is some(at) {
+    expect scene.totals(samples) fails :lamp_on_panel_in_sample(at, "floor")
+    expect scene.shade(samples.remove(at).light) fails :lamp_on_panel("floor")
+  }
+
   for at, totals in scene.totals(samples) {
     lit = samples.sum(sample => scene.shade(sample.light)[at].lit_area() * sample.weight)
     shaded = samples.sum(sample => scene.shade(sample.light)[at].shaded_area() * sample.weight)
