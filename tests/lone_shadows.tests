@@ -7,7 +7,7 @@ import random { Rng }
 import shadows { Light, Panel, Point, Scene }
 
 import ./generators { random_axes }
-import ./rays { depth_inside }
+import ./rays { depth_inside, distance_to_segment }
 
 const tolerance = 0.003
 
@@ -36,7 +36,8 @@ fn Projector.random(edit rng: Rng) -> Projector {
     }
   }
 
-  // The light stays further from the panel's plane than the warp can account for.
+  // The light stays further from the panel's plane than the warp can account for, so that the
+  // shadow is one piece. warped_panels.tests has the other directions.
   var doubled = Point.zero()
   for at, corner in outline { doubled += corner.cross(outline[(at + 1) % count]) }
   normal = doubled.normalize_or_zero()
@@ -78,12 +79,6 @@ test "a shadow covers those of its blocker's corners and edges" (seed: u64) {
   for corner in projector.corners {
     expect depth_inside(shadow, projector.way, projector.project(corner)) > -1e-6
   }
-}
-
-fn distance_to_segment(place: Point, from: Point, to: Point) -> F64 {
-  if from == to { return (place - from).length() }
-  share = (place - from).dot(to - from) / (to - from).length_squared()
-  (place - from.mix(to, share.clamp(0.0, 1.0))).length()
 }
 
 test "a shadow reaches no more than twice the tolerance beyond those of its corners" (seed: u64) {

@@ -152,12 +152,11 @@ test "no sun gets into a closed room whose coordinates were rounded" (seed: u64)
     walls.push(turned_over(Panel { label: "far {at}", corners: corners.map(c => c + w) }))
   }
 
-  // A wall that's edge-on to within its warp casts no shadow, which leaves a slit twice that wide.
-  way = random_axes(edit rng)[0]
-  may_be_edge_on = axes.any(axis => axis.dot(way).abs() < 0.001)
+  // Half the time, the sun is nearly edge-on to two of the walls.
+  var way = random_axes(edit rng)[0]
+  if rng.chance(0.5) { way += axes[0] * (0.001 * rng.normal() - axes[0].dot(way)) }
   for shading in Scene.new(to_millimeters(walls), 0.003).shade(:toward_sun(way)) {
     expect shading.lit_area() == 0.0
-      or (may_be_edge_on and lit_cross_section(shading, way) < 0.002 * 3.0)
   }
 }
 

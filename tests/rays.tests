@@ -19,6 +19,12 @@ pub fn depth_inside(corners: [Point], normal: Point, place: Point) -> F64 {
   depth
 }
 
+pub fn distance_to_segment(place: Point, from: Point, to: Point) -> F64 {
+  if from == to { return (place - from).length() }
+  share = (place - from).dot(to - from) / (to - from).length_squared()
+  (place - from.mix(to, share.clamp(0.0, 1.0))).length()
+}
+
 // Returns the exposure of a place on a panel, or none if it's within the margin of a shadow's edge.
 pub fn exposure_at(
   place: Point,

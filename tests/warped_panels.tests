@@ -1,7 +1,11 @@
 // A warped panel blocks all the light that the fan of triangles from its first corner would.
 
-import shadows { Panel, Scene, point }
+import math { tau }
+import random { Rng }
+import shadows { Light, Panel, Point, Scene, point }
 
+import ./generators { blend, random_axes }
+import ./rays { depth_inside, distance_to_segment }
 import ./shapes { lamp }
 
 test "a warped shelf that's level with a lamp shades the wall behind it" {
@@ -28,4 +32,93 @@ test "a warped shelf that's level with a lamp shades the wall behind it" {
   expect 0.64 < wall.shaded_area() < 0.70
   expect (wall.lit_area() + wall.shaded_area()).is_near(24.0, 1e-12)
   expect wall.pieces.all(piece => piece.exposure is :lit or piece.exposure == :shaded_by("shelf"))
+}
+
+const tolerance = 0.003
+
+// A warped blocker at the origin, and a screen that faces the light.
+data Stage { corners: List<Point>, light: Light, screen: List<Point>, normal: Point }
+
+fn Stage.random(edit rng: Rng) -> Stage {
+  [x, y, z] = random_axes(edit rng)
+  (count, length, width) = (rng.between(3, 8), 0.1 + 0.4 * rng.float(), 0.02 + 0.08 * rng.float())
+  start = rng.float()
+  outline = List.filled_by(count, at => {
+    angle = tau * (start + F64(at) / F64(count))
+    x * length * angle.cos() + y * width * angle.sin()
+  })
+
+  // Some corners nearly repeat the last, and some are in the middle of an edge.
+  var corners = List<Point>()
+  for at, corner in outline {
+    corners.push(corner)
+    if rng.chance(0.1) { corners.push(corner + z * 0.001) }
+    if rng.chance(0.1) { corners.push(corner.mix(outline[(at + 1) % count], 0.5)) }
+  }
+
+  // The light is edge-on about half the time.
+  heading = tau * rng.float()
+  slope = rng.normal() * F64(10).powi(-rng.between(0, 4))
+  way = (x * heading.cos() + y * heading.sin() + z * slope).normalize_or_zero()
+  light: Light = if rng.chance(0.5) { :toward_sun(way) } else { :lamp_at(way * length * 2.0) }
+
+  // The screen is behind the blocker, or passes through it.
+  normal = (way + random_axes(edit rng)[0] * 0.7).normalize_or_zero()
+  middle = way * if rng.chance(0.5) { -2.0 } else { length * (rng.float() - 0.5) }
+  u = (normal.unit_perpendicular() else panic("the normal has a length")) * 99.0
+  screen = [u, normal.cross(u), -u, u.cross(normal)].map(spoke => middle + spoke)
+  Stage { corners: corners.map(corner => corner.map(c => c.round_to(3))), light, screen, normal }
+}
+
+// Returns the outlines of the screen's lit pieces, or of its shaded ones.
+fn Stage.outlines(self, is_lit: Bool) -> List<List<Point>> {
+  panels = [
+    Panel { label: "screen", corners: @screen },
+    Panel { label: "blocker", corners: @corners },
+  ]
+  pieces = Scene.new(panels, tolerance).shade_panel("screen", @light).pieces
+  pieces.filter(piece => (piece.exposure is :lit) == is_lit).map(piece => piece.corners)
+}
+
+fn Stage.height(self, place: Point) -> F64 { @normal.dot(place - @screen[0]) }
+
+// Returns where the line through a place and the light meets the screen.
+fn Stage.project(self, place: Point) -> Point {
+  ray = match @light {
+    :toward_sun(direction) => direction
+    :lamp_at(position) => position - place
+  }
+
+  place - ray * @height(place) / ray.dot(@normal)
+}
+
+test "a warped panel's shadow covers its fan's, from any direction" (seed: u64) {
+  var rng = random.new(seed)
+  stage = Stage.random(edit rng)
+  lit = stage.outlines(is_lit: true)
+  for at in 2..stage.corners.size {
+    triangle = [stage.corners[0], stage.corners[at - 1], stage.corners[at]]
+    for _ in 0..20 {
+      source = blend(triangle, () => rng.float().powi(3))
+      if stage.height(source) < 1e-6 { continue }
+      place = stage.project(source)
+      expect lit.all(outline => depth_inside(outline, stage.normal, place) < 1e-6)
+    }
+  }
+}
+
+// Whether a place is inside the smallest convex shape around some others, or near its outline.
+fn is_near_hull(place: Point, others: [Point], normal: Point, near: F64) -> Bool {
+  others.any(a => others.any(b => {
+    distance_to_segment(place, a, b) <= near or depth_inside([others[0], a, b], normal, place) > 0.0
+  }))
+}
+
+test "a warped panel's shadow stays within its corners', give or take the seams" (seed: u64) {
+  var rng = random.new(seed)
+  stage = Stage.random(edit rng)
+  places = stage.corners.map(corner => stage.project(corner))
+  for outline in stage.outlines(is_lit: false) {
+    expect outline.all(corner => is_near_hull(corner, places, stage.normal, 2.0 * tolerance))
+  }
 }
