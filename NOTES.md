@@ -1,7 +1,7 @@
 # Notes
 
 ## Open questions about the spec
-- **Should a warped panel that's edge-on cast a shadow?** It casts none, since its corners don't say which side the light is on. That can leave a slit in a closed surface. The alternative is to split it into triangles, which gives more pieces.
+None.
 
 ## Rules that must always hold
 1. A panel's pieces cover it once: no gap, and no place counted twice, however shadows overlap.
@@ -12,6 +12,7 @@
 6. The totals are the weighted sums of the pieces' areas, with no light left out or counted twice.
 7. Input that makes no geometric sense is refused, and never given a plausible answer.
 8. A lamp never shines through the panel that it's on.
+9. Being warped never lets light through a panel.
 
 ## Other rules that a user would notice
 - Where shadows overlap, the first listed blocker is named, which needn't be the one nearest the light.

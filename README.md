@@ -49,9 +49,9 @@ lit 282.25, shaded 41.75
 - **A piece** is a convex polygon in space, with `corners`, an `area` and an `exposure`, which is `:lit`, `:shaded_by(label)` or `:facing_away`. A shadow that overlaps no earlier one normally comes as one piece. Other regions may take several.
 - **Where shadows overlap,** the blocker that's listed first is named. So list a planned building last, and its share is the shade that it adds.
 - **The tolerance** is the distance that counts as 0. It decides what's flat, convex, coplanar or edge-on. The default is a billionth of the scene's size. If your coordinates were rounded, pass a few times the step, such as 0.003 for meters that were rounded to millimeters.
-- **Thin shadows count, and thin gaps may not.** Whatever tolerance you pass, a shadow isn't dropped for being thin unless it's thinner than the default one, or its blocker is warped. But so that seams don't leak, a shadow may take in a strip of light beside it that's narrower than your tolerance, and its corners may move by twice that. Those strips add up: a grille whose gaps are all that narrow can come out solid.
+- **Thin shadows count, and thin gaps may not.** Whatever tolerance you pass, a shadow isn't dropped for being thin unless it's thinner than the default one. But so that seams don't leak, a shadow may take in a strip of light beside it that's narrower than your tolerance, and its corners may move by twice that. Those strips add up: a grille whose gaps are all that narrow can come out solid.
 - **Rounded T-junctions can leak a little.** Where a panel's corner meets the middle of another's edge, rounding can open a seam that isn't closed. With millimeters, that lets through a few square centimeters of light.
-- **A warped panel** is one whose corners aren't quite in a plane, as after rounding. Its shadow is the smallest convex shape around its corners' shadows, so panels that share corners leave no seam. But it casts none if it's edge-on to the light to within about twice its warp, and a near lamp can magnify that slit. Triangles are never warped, so they're safest.
+- **A warped panel** is one whose corners aren't quite in a plane, as after rounding. From any direction, its shadow covers what the fan of triangles from its first corner would, so panels that share corners leave no seam. It stays within the smallest convex shape around its corners' shadows, and is normally just that. It may take several pieces if the panel is nearly edge-on to the light, or meets the one that it shades.
 - **Bad input** fails with a `Problem` that says what's wrong, and with which panel or sample.
 
 ## The demo
@@ -70,7 +70,7 @@ It also grows that way when thousands of panels each have thousands of others in
 These hold for every call of `shade` or `shade_panel` that succeeds, with a lamp taken to be where it was moved to. rules.stet and terms/ have them in full.
 - **Each panel gets a result,** in order and with its label.
 - **The pieces come from cutting the panel in two, again and again.** A cut's halves share one chord, and between them go around the outline once. Each half is either cut again or returned, exactly once, so nothing is lost or repeated. There are two exceptions. A part whose area comes out as 0 or less is left out. And several shaded parts may be joined into one, if a check on that call finds the same area to within rounding.
-- **A shaded piece names a panel that's in the way.** Some of that panel is left after clipping it to the space between the light and the receiver, widened by a rounding error for a lamp, so one that's beyond the lamp or outside the beam isn't named. The piece was clipped to the planes through the light and each of that panel's edges, and to its far side from the light. It oversteps each plane by the tolerance at most.
+- **A shaded piece names a panel that's in the way.** Some of that panel is left after clipping it to the space between the light and the receiver, widened by a rounding error for a lamp, so one that's beyond the lamp or outside the beam isn't named. The piece was clipped to the planes through the light and each of that panel's edges, and to its far side from the light. It oversteps each plane by the tolerance at most. For a warped panel, all of that may instead hold of one triangle of its fan.
 - **A panel never shades itself or a coplanar neighbor,** which means that either one's corners are all within the tolerance of the other's plane.
 - **A panel that faces away is one unlit piece,** with the panel's whole outline. One that faces the light is never `:facing_away`, unless moving or tilting it by the tolerance could make it edge-on.
 
@@ -88,6 +88,7 @@ The arithmetic is in floats. The proofs say which formulas are used and what's d
 - **That a lit piece can see the light.** No proof says that every blocker is found, or that an overlap goes to the first one listed.
 - **That the cuts land where they should,** so that the pieces are convex, have the right areas and cover each place once.
 - **That a lamp never shines through the panel that it's on,** and that every panel that it's on is found.
+- **That a warped panel's shadow covers its fan's,** and stays within its corners' shadows.
 - **How far a shadow reaches at a sharp tip,** where the planes of two edges stay close together.
 - **That panels which were coplanar before rounding don't shade each other,** where that's more than the proved rule says, as for narrow slats that cross. In a light that's as low as their tilt, they can.
 - **That `Scene.new` accepts just the flat, convex panels,** and works out their planes. Every outline of five corners on a small grid is compared with an exact model.

@@ -19,7 +19,7 @@ pub type Face {
   pub readonly warp: F64,
   // Roughly how far it is across, the short way.
   width: F64,
-}
+} where corners.size > 0
 
 // The corners have to be in range. They may be off by `tolerance` from a flat, convex shape.
 pub fn Face.new(label: Str, corners: [Point], tolerance: F64) -> Face fails Problem {
@@ -67,6 +67,24 @@ pub fn Face.is_warped(self) -> Bool { @warp > @bounds.rounding_error() }
 
 // Whether the outline is flat, and has all the corners that the caller gave.
 pub fn Face.is_exact(self) -> Bool { not @is_warped() and @corners.size == @outline.corners.size }
+
+// Returns the triangle of the first corner that was given, the one at a position and the one before
+// that, unless they're in a line. These make up the face's fan.
+pub fn Face.fan_triangle(self, at: Int) -> Face? {
+  proved require 2 <= at < @corners.size
+  claim if result is some(triangle) {
+    identical(triangle.corners, [@corners[0], @corners[at - 1], @corners[at]])
+      and identical(triangle.outline.corners, triangle.corners)
+  }
+
+  outline = Polygon { corners: [@corners[0], @corners[at - 1], @corners[at]] }
+  (bounds, area_vector) = (Bounds.around(outline.corners), steady_area_vector(outline))
+  width = area_vector.length() / bounds.diagonal()
+  if not (width > bounds.rounding_error()) { return none }
+
+  plane = Plane { anchor: middle(outline), normal: area_vector / area_vector.length() }
+  Face { label: @label, corners: outline.corners, outline, plane, bounds, warp: 0.0, width }
+}
 
 // Returns the smallest convex polygon around some points in this face's plane, if it has an area.
 pub fn Face.hull_of(self, take points: List<Point>) -> Polygon? {

@@ -5,8 +5,8 @@ import ./box_tree { BoxTree }
 import ./face { Face }
 import ./light { Light }
 import ./polygon { Point }
-import ./shadow { Precision, Shadow, beam_to, cast }
-import ./terms/blocking { is_in_front, is_shadow_of }
+import ./shadow { Precision, Shadow, add_shadows, beam_to }
+import ./terms/blocking { are_shadows_on, is_in_front }
 
 pub type Layout {
   pub readonly faces: List<Face>,
@@ -22,25 +22,21 @@ pub type Layout {
 pub fn Layout.new(take faces: List<Face>, tolerance: F64, precision: Precision) -> Layout {
   proved require precision <= tolerance
 
-  tree = BoxTree.new(faces.map(face => face.bounds))
+  // A face's own bounds leave out the corners that nearly repeat, but those cast shadows too.
+  tree = BoxTree.new(faces.map(face => Bounds.around(face.corners)))
   Layout { faces, tolerance, precision, tree }
 }
 
 // Returns the shadows that fall on a face that's turned toward the light, in their blockers' order.
 pub fn Layout.shadows_on(self, receiver: Face, light: Light) -> List<Shadow> {
   proved require is_in_front(light, receiver)
-  claim every shadow in result {
-    shadow.blocker < @faces.size
-      and is_shadow_of(shadow, @faces[shadow.blocker], receiver, light, @tolerance)
-  }
+  claim are_shadows_on(result, receiver, light, @faces, @tolerance)
 
   beam = beam_to(receiver, light)
   var shadows = List<Shadow>()
   for blocker in @tree.above_all(beam) {
     if @faces[blocker].label == receiver.label { continue }
-    if cast(@faces, blocker, receiver, beam, light, @tolerance, @precision) is some(shadow) {
-      shadows.push(shadow)
-    }
+    add_shadows(edit shadows, @faces, blocker, receiver, beam, light, @tolerance, @precision)
   }
 
   shadows

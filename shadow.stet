@@ -2,9 +2,11 @@
 
 import ./bounds { Bounds }
 import ./face { Face }
-import ./light { Light }
+import ./light { Light, Side }
 import ./polygon { Plane, Polygon }
-import ./terms/blocking { beam_of, is_in_front, is_shadow_of, sides_of_shadow }
+import ./terms/blocking {
+  are_shadows_on, beam_of, is_cast_by, is_in_front, is_part_of, sides_of_shadow,
+}
 
 pub type Precision = F64 where it > 0.0
 
@@ -47,8 +49,10 @@ pub fn beam_to(receiver: Face, light: Light) -> List<Plane> {
   planes
 }
 
-// Returns the shadow that `faces[blocker]` casts within the receiver's beam, if it casts one.
-pub fn cast(
+// Adds the shadows that `faces[blocker]` casts within the receiver's beam. Only a warped face can
+// cast more than one.
+pub fn add_shadows(
+  edit shadows: List<Shadow>,
   faces: [Face],
   blocker: Size,
   receiver: Face,
@@ -56,38 +60,84 @@ pub fn cast(
   light: Light,
   tolerance: F64,
   precision: Precision,
-) -> Shadow? {
+) {
+  spec were_sound = are_shadows_on(old shadows, receiver, light, faces, tolerance)
+
   proved require blocker < faces.size and faces[blocker].label != receiver.label
   proved require identical(beam, beam_of(receiver, light))
   proved require precision <= tolerance
-  claim if result is some(shadow) {
-    shadow.blocker == blocker and is_shadow_of(shadow, faces[blocker], receiver, light, tolerance)
-  }
+  claim if were_sound { are_shadows_on(shadows, receiver, light, faces, tolerance) }
 
   face = faces[blocker]
 
   // A coplanar neighbor, or one that only touches as the side of a box does its lid, may poke
   // through by a rounding error, which a low light would draw out into a shadow.
-  if not face.outline.rises_above(receiver.plane, tolerance) { return none }
+  if not face.outline.rises_above(receiver.plane, tolerance) { return }
 
   // A small receiver's plane is too uncertain to judge a large neighbor by, so ask the other way
   // too.
-  if receiver.lies_in(face.plane, tolerance) { return none }
+  if receiver.lies_in(face.plane, tolerance) { return }
 
-  // However thin a shadow is, it counts, unless the blocker is too warped to say where it falls.
-  // A lamp has to be well clear of the warp, or a corner's ray could miss the plane.
-  side = light.side_of(face, max(face.warp, precision))
-  if side is :edge_on or light.is_level_with(face, 2.0 * face.warp) { return none }
+  prove is_part_of(face, face)
+  if cast(face, blocker, receiver, beam, light, tolerance, precision) is some(shadow) {
+    if not lies_on(face, shadow.in_the_way, receiver, tolerance) { shadows.push(shadow) }
+  }
+
+  if not needs_its_fan(face, receiver, light, precision) { return }
+  for at in 2..face.corners.size {
+    invariant if were_sound { are_shadows_on(shadows, receiver, light, faces, tolerance) }
+
+    triangle = face.fan_triangle(at) else continue
+    prove is_part_of(triangle, face)
+    shadow = cast(triangle, blocker, receiver, beam, light, tolerance, precision) else continue
+    if not lies_on(face, shadow.in_the_way, receiver, tolerance) { shadows.push(shadow) }
+  }
+}
+
+// If both are narrow, neither plane can judge the other's far end, so go by where they overlap.
+fn lies_on(face: Face, in_the_way: Polygon, receiver: Face, tolerance: F64) -> Bool {
+  not in_the_way.rises_above(receiver.plane, tolerance) and face.is_parallel_to(receiver, tolerance)
+}
+
+// A warped face's silhouette blocks all that its fan of triangles does, with two exceptions. It has
+// none if it's edge-on. And sliding a corner onto its plane can take that behind the receiver.
+fn needs_its_fan(face: Face, receiver: Face, light: Light, precision: Precision) -> Bool {
+  if not face.is_warped() { return false }
+  lit_side(face, light, precision) is :edge_on
+    or face.corners.any(
+      corner => receiver.plane.height(light.slide(corner, face.plane)) < receiver.warp
+    )
+}
+
+// However thin a shadow is, it counts, so a blocker is only edge-on if it's too warped to say which
+// side is lit. A lamp has to be well clear of the warp, or a corner's ray could miss the plane.
+fn lit_side(blocker: Face, light: Light, precision: Precision) -> Side {
+  if light.is_level_with(blocker, 2.0 * blocker.warp) { return :edge_on }
+  light.side_of(blocker, max(blocker.warp, precision))
+}
+
+// Returns the shadow of a face's silhouette within the receiver's beam, if it casts one. The face
+// is the blocker, or a triangle of its fan.
+fn cast(
+  face: Face,
+  blocker: Size,
+  receiver: Face,
+  beam: [Plane],
+  light: Light,
+  tolerance: F64,
+  precision: Precision,
+) -> Shadow? {
+  proved require identical(beam, beam_of(receiver, light))
+  proved require precision <= tolerance
+  claim if result is some(shadow) {
+    shadow.blocker == blocker and is_cast_by(shadow, face, receiver, light, tolerance)
+  }
+
+  side = lit_side(face, light, precision)
+  if side is :edge_on { return none }
 
   outline = silhouette(face, light)
   in_the_way = try outline.clip(beam)
-
-  // If both are narrow, neither plane can judge the other's far end, so go by where they overlap.
-  if not in_the_way.rises_above(receiver.plane, tolerance)
-      and face.is_parallel_to(receiver, tolerance) {
-    return none
-  }
-
   (sides, behind) = if side is :front {
     (edge_planes(face, outline, light), face.plane.flipped())
   } else {

@@ -100,6 +100,30 @@ pub spec fn is_in_shadow(
   }
 }
 
+// What casts a shadow is a whole panel, or a triangle of a warped one's fan.
+pub spec fn is_part_of(caster: Face, blocker: Face) -> Bool {
+  opaque
+  identical(caster, blocker)
+    or (blocker.is_warped() and any at in 2..blocker.corners.size {
+      blocker.fan_triangle(at) is some(triangle) and identical(caster, triangle)
+    })
+}
+
+pub spec fn is_cast_by(
+  shadow: Shadow,
+  caster: Face,
+  receiver: Face,
+  light: Light,
+  tolerance: F64,
+) -> Bool {
+  opaque
+  enters_the_beam(caster, receiver, light)
+    and identical(shadow.sides, sides_of_shadow(caster, silhouette(caster, light), light))
+    and identical(shadow.behind, far_side(caster, light))
+    and shadow.side_seam <= tolerance
+    and shadow.foot_seam <= tolerance
+}
+
 pub spec fn is_shadow_of(
   shadow: Shadow,
   blocker: Face,
@@ -107,12 +131,22 @@ pub spec fn is_shadow_of(
   light: Light,
   tolerance: F64,
 ) -> Bool {
-  may_shade(blocker, receiver, tolerance)
-    and enters_the_beam(blocker, receiver, light)
-    and identical(shadow.sides, sides_of_shadow(blocker, silhouette(blocker, light), light))
-    and identical(shadow.behind, far_side(blocker, light))
-    and shadow.side_seam <= tolerance
-    and shadow.foot_seam <= tolerance
+  may_shade(blocker, receiver, tolerance) and any caster: Face {
+    is_part_of(caster, blocker) and is_cast_by(shadow, caster, receiver, light, tolerance)
+  }
+}
+
+pub spec fn are_shadows_on(
+  shadows: [Shadow],
+  receiver: Face,
+  light: Light,
+  faces: [Face],
+  tolerance: F64,
+) -> Bool {
+  every shadow in shadows {
+    shadow.blocker < faces.size
+      and is_shadow_of(shadow, faces[shadow.blocker], receiver, light, tolerance)
+  }
 }
 
 pub spec fn is_cut_to(tile: Polygon, shadow: Shadow, receiver: Face) -> Bool {
@@ -161,11 +195,13 @@ pub spec fn is_in_the_way(
   tolerance: F64,
 ) -> Bool {
   opaque
-  may_shade(blocker, receiver, tolerance)
-    and enters_the_beam(blocker, receiver, light)
-    and is_in_shadow(corners, blocker, receiver, light, tolerance)
-    // So a panel that's beyond the lamp, or behind the piece, is never named.
-    and any corner in corners { is_above(corner, far_side(blocker, light)) }
+  may_shade(blocker, receiver, tolerance) and any caster: Face {
+    is_part_of(caster, blocker)
+      and enters_the_beam(caster, receiver, light)
+      and is_in_shadow(corners, caster, receiver, light, tolerance)
+      // So a panel that's beyond the lamp, or behind the piece, is never named.
+      and any corner in corners { is_above(corner, far_side(caster, light)) }
+  }
 }
 
 pub proof fn a_tile_has_its_blocker(

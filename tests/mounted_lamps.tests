@@ -4,7 +4,7 @@ import random
 import shadows { Light, Panel, Point, Problem, Sample, Scene, point }
 
 import ./generators { blend, random_axes, random_panel }
-import ./mounts { front_of }
+import ./mounts { front_of, height_above }
 import ./shapes { lamp, level, tile, turned_over, wall }
 
 fn storey(label: Str, z: F64) -> Panel { tile(label, (0, 4), (0, 4), z) }
@@ -92,8 +92,14 @@ test "a lamp on a panel lights what's in front of it, and nothing behind it" (se
   var rng = random.new(seed)
   origin = if rng.chance(0.5) { Point.zero() } else { point(512_345.678, 5_432_109.876, 321.0) }
   tolerance: F64? = if rng.chance(0.5) { none } else { 0.003 }
-  mount = random_panel(edit rng, "mount")
-  (front, spot) = (front_of(mount), blend(mount.corners, () => 1.0 + rng.float()))
+  var mount = random_panel(edit rng, "mount")
+  if tolerance is not none and rng.chance(0.5) {
+    lift = front_of(mount) * 0.003
+    for edit corner in mount.corners { corner += lift * (rng.float() - 0.5) }
+  }
+
+  (front, near) = (front_of(mount), blend(mount.corners, () => 1.0 + rng.float()))
+  spot = near - front * height_above(mount, near)
 
   // Two targets of any size face the lamp from opposite sides.
   way = (front + random_axes(edit rng)[0] * 0.9).normalize_or_zero()

@@ -67,6 +67,17 @@ fn Sheet.shadow_depth(self, place: Point, light: Light) -> F64 {
   depth
 }
 
+// Returns how far a place is inside the shadow of any triangle of the sheet's fan.
+fn Sheet.fan_depth(self, place: Point, light: Light) -> F64 {
+  var depth = -F64.infinity()
+  for at in 2..@corners.size {
+    triangle = Panel { label: @label, corners: [@corners[0], @corners[at - 1], @corners[at]] }
+    depth = max(depth, Sheet.new(triangle).shadow_depth(place, light))
+  }
+
+  depth
+}
+
 // Whether NOTES.md says that the tolerance stops this sheet from shading the receiver.
 fn Sheet.is_excused(self, receiver: Sheet, study: Study) -> Bool {
   near = study.tolerance + margin
@@ -99,20 +110,21 @@ fn Study.check_facing(self, receiver: Sheet, shading: Shading) {
 }
 
 // A place is in one piece. If it's lit, it's in no shadow, however thin, except by the blocker's
-// own warp. If it's shaded, it's within the tolerance of the named blocker's shadow.
+// own warp, and never in its fan's. If it's shaded, it's within the tolerance of the named
+// blocker's shadow.
 fn Study.check_place(self, place: Point, receiver: Sheet, shading: Shading) {
   depths = shading.pieces.map(piece => depth_inside(piece.corners, receiver.normal, place))
   expect depths.count(depth => depth > margin) <= 1
   holder = depths.find_max_by(depth => depth) else panic("a panel has pieces")
   expect depths[holder] > -margin
   for sheet in @sheets {
-    depth = sheet.shadow_depth(place, @light)
+    (depth, in_fan) = (sheet.shadow_depth(place, @light), sheet.fan_depth(place, @light))
     is_excused =
       sheet.is_excused(receiver, self) or sheet.lies_on(receiver, place, @light, @tolerance)
     match shading.pieces[holder].exposure {
-      :lit => expect is_excused or not (depth > margin + 2.0 * sheet.warp)
+      :lit => expect is_excused or not (depth > margin + 2.0 * sheet.warp or in_fan > margin)
       :shaded_by(label) => if label == sheet.label {
-        expect depth > -(margin + @tolerance + 2.0 * sheet.warp)
+        expect max(depth, in_fan) > -(margin + @tolerance + 2.0 * sheet.warp)
       }
       :facing_away => {}
     }
@@ -195,4 +207,8 @@ test "a warped blocker may have an edge that points at the sun" {
 
 test "a panel may lie on another where they overlap, and rise above it elsewhere" {
   check_rounded_scene(34359738372, 8)
+}
+
+test "a warped panel that's edge-on to a lamp may shade either side of its plane" {
+  check_rounded_scene(1048592, 8)
 }

@@ -116,11 +116,12 @@ test "a low sun doesn't make a wide gap count as a seam" {
   expect on_unit_floor(roofs, sun(1, 0, 0.01)).lit_area().is_near(0.05, 1e-12)
 }
 
-test "a panel that's edge-on to within its own warp casts no shadow" {
+test "a panel that's edge-on to within its own warp casts the shadow of its two triangles" {
   var screen = wall("screen", 0.5, (0.2, 0.8), (1, 2))
   screen.corners[0].x += 0.001
   screen.corners[2].x += 0.001
-  expect on_unit_floor([screen], sun(0.0001, 0, 1)).lit_area() == 1.0
+  (both, overlap) = (0.6 * (0.0009 + 0.0011) / 2.0, 0.6 * 0.000495 / 2.0)
+  expect on_unit_floor([screen], sun(0.0001, 0, 1)).shaded_area().is_near(both - overlap, 1e-12)
   expect on_unit_floor([screen], sun(0.002, 0, 1)).shaded_area().is_near(0.6 * 0.002, 1e-5)
 }
 

@@ -5,8 +5,9 @@ import random { Rng }
 import shadows { Light, Panel, Point, Scene, point }
 
 import ./generators { blend, random_axes }
+import ./mounts { front_of }
 import ./rays { depth_inside, distance_to_segment }
-import ./shapes { lamp }
+import ./shapes { lamp, sun, tile, wall }
 
 test "a warped shelf that's level with a lamp shades the wall behind it" {
   scene = Scene.new(
@@ -32,6 +33,13 @@ test "a warped shelf that's level with a lamp shades the wall behind it" {
   expect 0.64 < wall.shaded_area() < 0.70
   expect (wall.lit_area() + wall.shaded_area()).is_near(24.0, 1e-12)
   expect wall.pieces.all(piece => piece.exposure is :lit or piece.exposure == :shaded_by("shelf"))
+}
+
+test "a corner that nearly repeats the last still shades a target that only it can reach" {
+  var shelf = tile("shelf", (1, 2), (-1, 1), 0)
+  shelf.corners.insert(2, point(2, -1, 0.002))
+  scene = Scene.new([wall("target", 0, (-1, 1), (0.001, 1)), shelf], 0.003)
+  expect scene.shade_panel("target", sun(1, 0, 0)).shaded_area().is_near(0.001 / 2.0, 1e-12)
 }
 
 const tolerance = 0.003
@@ -62,10 +70,13 @@ fn Stage.random(edit rng: Rng) -> Stage {
   way = (x * heading.cos() + y * heading.sin() + z * slope).normalize_or_zero()
   light: Light = if rng.chance(0.5) { :toward_sun(way) } else { :lamp_at(way * length * 2.0) }
 
-  // The screen is behind the blocker, or passes through it.
+  // The screen is behind the blocker, or passes through it. A blocker that only poked through by
+  // the tolerance would count as touching.
   normal = (way + random_axes(edit rng)[0] * 0.7).normalize_or_zero()
-  middle = way * if rng.chance(0.5) { -2.0 } else { length * (rng.float() - 0.5) }
-  u = (normal.unit_perpendicular() else panic("the normal has a length")) * 99.0
+  reach = outline.map(corner => normal.dot(corner)).max() else panic("there are corners")
+  through = min(reach - 2.0 * tolerance, length * (rng.float() - 0.5))
+  middle = normal * if rng.chance(0.5) { -2.0 } else { through }
+  u = (normal.unit_perpendicular() else panic("the normal has a length")) * 9.0
   screen = [u, normal.cross(u), -u, u.cross(normal)].map(spoke => middle + spoke)
   Stage { corners: corners.map(corner => corner.map(c => c.round_to(3))), light, screen, normal }
 }
@@ -92,19 +103,33 @@ fn Stage.project(self, place: Point) -> Point {
   place - ray * @height(place) / ray.dot(@normal)
 }
 
+// Returns how deep the light gets into the shadows of the fan's triangles, at some random places.
+fn Stage.worst_leak(self, edit rng: Rng) -> F64 {
+  lit = @outlines(is_lit: true)
+
+  // Where a blocker is nearly parallel to the screen and within the tolerance, they're coplanar.
+  tilt = front_of(Panel { label: "blocker", corners: @corners }).cross(@normal).length()
+  least_height = if tilt < 0.2 { tolerance } else { 1e-6 }
+  var worst = 0.0
+  for at in 2..@corners.size {
+    triangle = [@corners[0], @corners[at - 1], @corners[at]]
+    shadow = triangle.map(corner => @project(corner))
+    for _ in 0..20 {
+      source = blend(triangle, () => rng.float().powi(3))
+      place = @project(source)
+      depth = max(depth_inside(shadow, @normal, place), depth_inside(shadow, -@normal, place))
+      is_lit = lit.any(piece => depth_inside(piece, @normal, place) > 1e-6)
+      if is_lit and @height(source) > least_height and depth > worst { worst = depth }
+    }
+  }
+
+  worst
+}
+
 test "a warped panel's shadow covers its fan's, from any direction" (seed: u64) {
   var rng = random.new(seed)
   stage = Stage.random(edit rng)
-  lit = stage.outlines(is_lit: true)
-  for at in 2..stage.corners.size {
-    triangle = [stage.corners[0], stage.corners[at - 1], stage.corners[at]]
-    for _ in 0..20 {
-      source = blend(triangle, () => rng.float().powi(3))
-      if stage.height(source) < 1e-6 { continue }
-      place = stage.project(source)
-      expect lit.all(outline => depth_inside(outline, stage.normal, place) < 1e-6)
-    }
-  }
+  expect stage.worst_leak(edit rng) < 1e-6
 }
 
 // Whether a place is inside the smallest convex shape around some others, or near its outline.
