@@ -45,18 +45,18 @@ pub spec fn faces_away(face: Face, light: Light) -> Bool {
   }
 }
 
-// The light is in front, and moving the face's corners by the tolerance couldn't make it edge-on.
+// The light is in front, and a lamp is more than the tolerance in front. It's either more than one
+// degree up, or so far up that tilting the face by the tolerance couldn't make it edge-on.
 pub spec fn faces_the_light(face: Face, light: Light, tolerance: F64) -> Bool {
-  match light {
-    :toward_sun(direction) => {
-      height = face.plane.normal.dot(direction)
-      height > 0.0 and height > tolerance * direction.length() / face.bounds.diagonal()
-    }
-    :lamp_at(position) => {
-      (height, distance) = (face.plane.height(position), (position - face.plane.anchor).length())
-      height > 0.0 and height > tolerance and height > tolerance * distance / face.bounds.diagonal()
-    }
+  (height, distance) = match light {
+    :toward_sun(direction) => (face.plane.normal.dot(direction), direction.length())
+    :lamp_at(position) => (face.plane.height(position), (position - face.plane.anchor).length())
   }
+
+  is_over_one_degree = height > 0.01745240643728351 * distance
+  height > 0.0
+    and (light is :toward_sun(_) or height > tolerance)
+    and (is_over_one_degree or height > tolerance * distance / face.bounds.diagonal())
 }
 
 pub spec fn is_wholly_unlit(shading: Shading, face: Face) -> Bool {

@@ -1,7 +1,11 @@
 // Panels that are only a few tolerances wide, in a low light.
 
-import shadows { Panel, Scene }
+import math { tau }
+import random { Rng }
+import shadows { Light, Panel, Point, Scene }
 
+import ./generators { blend, random_axes }
+import ./mounts { front_of }
 import ./shapes { sun, tile, wall }
 
 fn sensor() -> Panel { tile("sensor", (0, 0.01), (0, 0.01), 0) }
@@ -21,4 +25,42 @@ test "a fence shades half of a small sensor in a low sun" {
   pieces = scene.shade_panel("sensor", sun(5, 0, 1)).pieces
   expect pieces.map(piece => (piece.exposure, piece.area.round_to(12)))
     == [(:lit, 0.00005), (:shaded_by("fence"), 0.00005)]
+}
+
+// Returns a panel at the origin that's from 1 to 10 cm across, and was warped by rounding.
+fn random_sensor(edit rng: Rng) -> Panel {
+  (axes, count) = (random_axes(edit rng), rng.between(3, 6))
+  radius = 0.005 + 0.045 * rng.float().powi(4)
+  corners = List.filled_by(count, at => {
+    angle = tau * F64(at) / F64(count)
+    ((axes[0] * angle.cos() + axes[1] * angle.sin()) * radius).map(x => x.round_to(3))
+  })
+
+  Panel { label: "sensor", corners }
+}
+
+// Returns a direction of length 1 that's some degrees above a panel's plane.
+fn random_way(edit rng: Rng, panel: Panel, degrees: F64) -> Point {
+  level = front_of(panel).cross(random_axes(edit rng)[0]).normalize_or_zero()
+  level * degrees.to_radians().cos() + front_of(panel) * degrees.to_radians().sin()
+}
+
+test "a small panel faces a light just if it's over one degree up, and clear of its plane" (
+  seed: u64,
+) {
+  var rng = random.new(seed)
+  panel = random_sensor(edit rng)
+  (degrees, distance) = (1.0 + 10.0 * rng.normal().clamp(-2.0, 2.0).powi(3), 0.1 + rng.float())
+  if degrees.is_near(1.0, 1e-9) { return }
+
+  (way, is_sun) = (random_way(edit rng, panel, degrees) * distance, rng.chance(0.5))
+  light: Light = if is_sun {
+    :toward_sun(way)
+  } else {
+    :lamp_at(blend(panel.corners, () => 1.0) + way)
+  }
+
+  is_lit = degrees > 1.0 and (is_sun or front_of(panel).dot(way) > 0.003)
+  [piece] = Scene.new([panel], 0.003).shade(light)[0].pieces else panic("nothing divides it")
+  expect piece.exposure == if is_lit { :lit } else { :facing_away }
 }
