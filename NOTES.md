@@ -8,7 +8,7 @@ None.
 2. A place that's called lit can see the light.
 3. Every shaded piece on a panel that faces the light names a panel that really is between it and the light.
 4. A panel never shades itself or a coplanar neighbor.
-5. A panel that faces away from the light is wholly unlit, and one that faces it by more than the tolerance is never said to face away.
+5. A panel that faces away from the light is wholly unlit, and one that faces it is never said to face away. However small it is, it faces a light that's more than one degree above its plane, unless that's a lamp within the tolerance of the plane.
 6. The totals are the weighted sums of the pieces' areas, with no light left out or counted twice.
 7. Input that makes no geometric sense is refused, and never given a plausible answer.
 8. A lamp never shines through the panel that it's on.
@@ -22,7 +22,7 @@ None.
 - The totals weigh area, by the caller's weight for each light. The angle at which the light arrives isn't counted.
 - A lamp is on a panel if it's within the tolerance of its plane, and no further than that outside any edge. Beyond a sharp tip, it also has to be within twice the tolerance of the panel's bounding box.
 - A lamp that's refused is reported with the first listed panel that it's on. One that would be moved out of range is a bad light.
-- A light in a panel's plane, to within the tolerance, leaves it `:facing_away`. The panel still casts its thin shadow.
+- A light's angle is measured from the panel's middle, which is the mean of its corners, without repeats. At one degree or less, the panel is `:facing_away` if tilting it by the tolerance could make it edge-on. It still casts its thin shadow.
 - A panel that reaches no further than the tolerance in front of another doesn't shade it. If moving their corners by the tolerance could make them parallel, only the part that's in the way is measured, so slats that cross in one plane don't shade each other.
 - A panel that's no thicker than the tolerance is refused, and so is the whole scene.
 - Repeated corners, and corners where an outline doesn't turn, are accepted and left out of the pieces. An outline that doubles back along an edge by more than the tolerance is refused.

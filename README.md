@@ -46,6 +46,7 @@ lit 282.25, shaded 41.75
 - **A light** is `:toward_sun(direction)`, which points *at* the sun, or `:lamp_at(position)`. There's no horizon, so leave the night out of a series.
 - **A lamp on a panel shines from its front.** If it touches a panel to within the tolerance, it's moved along the normal of the first one listed, until it's twice the tolerance in front. Every call then answers for a lamp in that place. **So a lamp that's meant for a panel's back has to be more than the tolerance behind it.**
 - **A lamp that can't be moved clear is refused,** with `:lamp_on_panel` or `:lamp_on_panel_in_sample`. That's when the move wouldn't leave it more than the tolerance in front of each panel that it was on, or would put it on another, as in a room's corner or on a wall that was given both ways round.
+- **A panel of any size faces a light that's more than one degree above its plane,** as seen from its middle. It faces a lower one unless tilting it by the tolerance could make it edge-on. A lamp beside it that's within the tolerance of its plane leaves it facing away.
 - **A piece** is a convex polygon in space, with `corners`, an `area` and an `exposure`, which is `:lit`, `:shaded_by(label)` or `:facing_away`. A shadow that overlaps no earlier one normally comes as one piece. Other regions may take several.
 - **Where shadows overlap,** the blocker that's listed first is named. So list a planned building last, and its share is the shade that it adds.
 - **The tolerance** is the distance that counts as 0. It decides what's flat, convex, coplanar or edge-on. The default is a billionth of the scene's size. If your coordinates were rounded, pass a few times the step, such as 0.003 for meters that were rounded to millimeters.
@@ -72,7 +73,7 @@ These hold for every call of `shade` or `shade_panel` that succeeds, with a lamp
 - **The pieces come from cutting the panel in two, again and again.** A cut's halves share one chord, and between them go around the outline once. Each half is either cut again or returned, exactly once, so nothing is lost or repeated. There are two exceptions. A part whose area comes out as 0 or less is left out. And several shaded parts may be joined into one, if a check on that call finds the same area to within rounding.
 - **A shaded piece names a panel that's in the way.** Some of that panel is left after clipping it to the space between the light and the receiver, widened by a rounding error for a lamp, so one that's beyond the lamp or outside the beam isn't named. The piece was clipped to the planes through the light and each of that panel's edges, and to its far side from the light. It oversteps each plane by the tolerance at most. For a warped panel, all of that may instead hold of one triangle of its fan.
 - **A panel never shades itself or a coplanar neighbor,** which means that either one's corners are all within the tolerance of the other's plane.
-- **A panel that faces away is one unlit piece,** with the panel's whole outline. One that faces the light is never `:facing_away`, unless moving or tilting it by the tolerance could make it edge-on.
+- **A panel that faces away is one unlit piece,** with the panel's whole outline. One that faces the light is never `:facing_away`, unless a lamp is within the tolerance of its plane, or the light is at most one degree up and tilting the panel by the tolerance could make it edge-on.
 
 And of the other calls:
 - **The totals count each light once.** `totals` gives a result for each panel, in order. Each total, there or from `panel_totals`, is the sum of area times weight over the pieces that `shade` gives for each light in turn.

@@ -41,8 +41,6 @@ pub type Side = front | back | edge_on
 // Says which side of a face the light is on. It's on neither if moving the face's corners by the
 // tolerance could put it in the face's plane.
 internal fn Light.side_of(self, face: Face, tolerance: F64) -> Side {
-  claim if faces_away(face, self) { result is not :front }
-  claim if faces_the_light(face, self, tolerance) { result is :front }
   claim if result is not :edge_on { (result is :front) == is_in_front(self, face) }
 
   way = @seen_from(face.plane.anchor)
@@ -50,4 +48,18 @@ internal fn Light.side_of(self, face: Face, tolerance: F64) -> Side {
   by_tilting = tolerance * way.length() / face.bounds.diagonal()
   if height.abs() <= by_tilting or @is_level_with(face, tolerance) { return :edge_on }
   if height > 0.0 { :front } else { :back }
+}
+
+const sine_of_one_degree = 0.01745240643728351
+
+// Whether the light can reach a face's front. The tolerance could tilt a small face a long way, so
+// that only counts against a light that's up to one degree above its plane.
+internal fn Light.shines_on(self, face: Face, tolerance: F64) -> Bool {
+  claim if result { is_in_front(self, face) and not faces_away(face, self) }
+  claim if faces_the_light(face, self, tolerance) { result }
+
+  way = @seen_from(face.plane.anchor)
+  height = face.plane.normal.dot(way)
+  if not (height > 0.0) or @is_level_with(face, tolerance) { return false }
+  height > sine_of_one_degree * way.length() or @side_of(face, tolerance) is :front
 }

@@ -34,7 +34,7 @@ pub fn shade_face(layout: Layout, receiver: Face, light: Light) -> Shading {
   claim keeps_the_rules(result, receiver, light, layout.faces, layout.tolerance)
 
   var pieces = List<Piece>()
-  if light.side_of(receiver, layout.tolerance) is :front {
+  if light.shines_on(receiver, layout.tolerance) {
     shadows = layout.shadows_on(receiver, light)
     mosaic = subtract(receiver, shadows)
     add_pieces(edit pieces, receiver, mosaic.lit, :lit)
