@@ -64,3 +64,12 @@ test "a small panel faces a light just if it's over one degree up, and clear of 
   [piece] = Scene.new([panel], 0.003).shade(light)[0].pieces else panic("nothing divides it")
   expect piece.exposure == if is_lit { :lit } else { :facing_away }
 }
+
+test "a warped sensor behind a wall gets none of a low sun" {
+  var warped = sensor()
+  for at in [0, 2] { warped.corners[at].z = 0.001 }
+  seam = each(0.0002, 0.0005, 0.0009) + 1.0 / 50.0
+  walls = [wall("lower", 1, (-1, 1), (-1, seam)), wall("upper", 1, (-1, 1), (seam, 1))]
+  scene = Scene.new([warped, walls[0], walls[1]], 0.003)
+  expect scene.shade_panel("sensor", sun(50, 0, 1)).lit_area() == 0.0
+}
