@@ -73,3 +73,23 @@ test "a warped sensor behind a wall gets none of a low sun" {
   scene = Scene.new([warped, walls[0], walls[1]], 0.003)
   expect scene.shade_panel("sensor", sun(50, 0, 1)).lit_area() == 0.0
 }
+
+fn light_behind_wall(edit rng: Rng) -> F64 {
+  panel = random_sensor(edit rng)
+  degrees = 1.0 + 20.0 * rng.float().powi(3)
+  way = random_way(edit rng, panel, degrees)
+
+  // The wall's four parts often meet right in front of the sensor.
+  u = way.cross(random_axes(edit rng)[0]).normalize_or_zero()
+  rim = [u, way.cross(u), -u, u.cross(way)].map(spoke => way + spoke)
+  hub = way + random_axes(edit rng)[0] * 0.2 * rng.float().powi(4)
+  parts =
+    List.filled_by(4, at => Panel { label: "{at}", corners: [hub, rim[at], rim[(at + 1) % 4]] })
+  light: Light = if rng.chance(0.5) { :toward_sun(way) } else { :lamp_at(way * 2) }
+  Scene.new([panel] + parts, 0.003).shade_panel("sensor", light).lit_area()
+}
+
+test "no low light gets through a wall to a rounded sensor" (seed: u64) {
+  var rng = random.new(seed)
+  for _ in 0..20 { expect light_behind_wall(edit rng) == 0.0 }
+}
