@@ -71,7 +71,7 @@ It also grows that way when thousands of panels each have thousands of others in
 These hold for every call of `shade` or `shade_panel` that succeeds, with a lamp taken to be where it was moved to. rules.stet and terms/ have them in full.
 - **Each panel gets a result,** in order and with its label.
 - **The pieces come from cutting the panel in two, again and again.** A cut's halves share one chord, and between them go around the outline once. Each half is either cut again or returned, exactly once, so nothing is lost or repeated. There are two exceptions. A part whose area comes out as 0 or less is left out. And several shaded parts may be joined into one, if a check on that call finds the same area to within rounding.
-- **A shaded piece names a panel that's in the way.** Some of that panel is left after clipping it to the space between the light and the receiver, widened by a rounding error for a lamp, so one that's beyond the lamp or outside the beam isn't named. The piece was clipped to the planes through the light and each of that panel's edges, and to its far side from the light. It oversteps each plane by the tolerance at most. For a warped panel, all of that may instead hold of one triangle of its fan.
+- **A shaded piece names a panel that's in the way.** Some of that panel is left after clipping it to the space between the light and the receiver, widened by twice the receiver's warp and by a rounding error, so one that's beyond the lamp or outside the beam isn't named. The piece was clipped to the planes through the light and each of that panel's edges, and to its far side from the light. It oversteps each plane by the tolerance at most. For a warped panel, all of that may instead hold of one triangle of its fan.
 - **A panel never shades itself or a coplanar neighbor,** which means that either one's corners are all within the tolerance of the other's plane.
 - **A panel that faces away is one unlit piece,** with the panel's whole outline. One that faces the light is never `:facing_away`, unless a lamp is within the tolerance of its plane, or the light is at most one degree up and tilting the panel by the tolerance could make it edge-on.
 

@@ -18,7 +18,7 @@ pub type Face {
   // How far the furthest of those is from the plane.
   pub readonly warp: F64,
   // Roughly how far it is across, the short way.
-  width: F64,
+  pub readonly width: F64,
 } where corners.size > 0
 
 // The corners have to be in range. They may be off by `tolerance` from a flat, convex shape.
@@ -84,6 +84,15 @@ pub fn Face.fan_triangle(self, at: Int) -> Face? {
 
   plane = Plane { anchor: middle(outline), normal: area_vector / area_vector.length() }
   Face { label: @label, corners: outline.corners, outline, plane, bounds, warp: 0.0, width }
+}
+
+// Returns the upright planes through the outline's first corner that cut it into triangles. Each
+// has the next triangle above it.
+pub fn Face.creases(self) -> List<Plane> {
+  first = @outline.corners[0]
+  @outline.corners[2..@outline.corners.size - 1].map(corner => {
+    Plane { anchor: first, normal: (corner - first).cross(@plane.normal).normalize_or_zero() }
+  })
 }
 
 // Returns the smallest convex polygon around some points in this face's plane, if it has an area.

@@ -63,3 +63,19 @@ internal fn Light.shines_on(self, face: Face, tolerance: F64) -> Bool {
   if not (height > 0.0) or @is_level_with(face, tolerance) { return false }
   height > sine_of_one_degree * way.length() or @side_of(face, tolerance) is :front
 }
+
+// Whether the light is so low over a warped face that part of the outline is turned from it. One
+// edge of a shadow can then cross that outline four times. In a higher light, only a sliver at a
+// very blunt corner can be turned away, which doesn't count.
+internal fn Light.sees_fold_in(self, face: Face) -> Bool {
+  if not face.is_warped() { return false }
+  way = @seen_from(face.plane.anchor)
+  if face.plane.normal.dot(way) * face.width > 16.0 * face.warp * way.length() { return false }
+
+  for at, corner in face.outline.corners {
+    (before, after) = (face.outline.corner(at - 1), face.outline.corner(at + 1))
+    if (corner - before).cross(after - corner).dot(@seen_from(corner)) < 0.0 { return true }
+  }
+
+  false
+}

@@ -22,19 +22,37 @@ pub data Mosaic { lit: List<Polygon>, shaded: List<List<Polygon>>, history: Proo
 // A part of the face that's lit so far, and the positions of the shadows that may yet fall on it.
 data Region { polygon: Polygon, pending: List<Size> }
 
-// Where shadows overlap, the first of them gets the tile.
-pub fn subtract(receiver: Face, shadows: [Shadow]) -> Mosaic {
+fn Region.new(take polygon: Polygon, shadows: [Shadow]) -> Region {
+  Region { polygon, pending: List.filled_by(shadows.size, at => at) }
+}
+
+// The face is first cut along any creases. Where shadows overlap, the first of them gets the tile.
+pub fn subtract(receiver: Face, shadows: [Shadow], creases: [Plane]) -> Mosaic {
   claim result.shaded.size == shadows.size
   claim covers_once(result, receiver)
   claim are_in_their_shadows(result.shaded, shadows, receiver)
 
   var lit = List<Polygon>(), shaded = List.filled(shadows.size, List<Polygon>())
   var is_overlapped = List.filled(shadows.size, false)
-  var regions: List<Region> = [
-    Region { polygon: receiver.outline, pending: List.filled_by(shadows.size, at => at) },
-  ]
-
+  var regions = List<Region>()
   spec var ledger = Ledger { cuts: [] }
+  var rest = receiver.outline
+  for crease in creases {
+    invariant is_sound(ledger)
+    invariant every waiting in regions { are_positions(waiting.pending, shadows) }
+    invariant every shape: Polygon {
+      one_if(receiver.outline, shape) + gained(ledger, shape)
+        == one_if(rest, shape) + waiting_copies(regions, shape)
+    }
+
+    halves = (copy rest).split(crease, receiver.bounds.rounding_error())
+    (some(triangle), some(others)) = (halves.above, halves.below) else continue
+    spec ledger = with_split(ledger, rest, crease, halves)
+    regions.push(Region.new(triangle, shadows))
+    rest = others
+  }
+
+  regions.push(Region.new(rest, shadows))
   while regions.pop() is some(region) {
     invariant shaded.size == shadows.size and is_sound(ledger)
     invariant are_in_their_shadows(shaded, shadows, receiver)

@@ -36,7 +36,8 @@ pub fn shade_face(layout: Layout, receiver: Face, light: Light) -> Shading {
   var pieces = List<Piece>()
   if light.shines_on(receiver, layout.tolerance) {
     shadows = layout.shadows_on(receiver, light)
-    mosaic = subtract(receiver, shadows)
+    is_creased = not shadows.is_empty() and light.sees_fold_in(receiver)
+    mosaic = subtract(receiver, shadows, if is_creased { receiver.creases() } else { [] })
     add_pieces(edit pieces, receiver, mosaic.lit, :lit)
     for at, shadow in shadows {
       invariant are_made_of(

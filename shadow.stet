@@ -38,14 +38,17 @@ pub fn beam_to(receiver: Face, light: Light) -> List<Plane> {
   claim identical(result, beam_of(receiver, light))
 
   // A beam comes to a point at a lamp, where rounding could clip away all of a panel that's close.
-  margin = if light is :lamp_at(lamp) {
+  for_rounding = if light is :lamp_at(lamp) {
     receiver.bounds.union(Bounds { low: lamp, high: lamp }).rounding_error()
   } else {
     0.0
   }
 
-  var planes = edge_planes(receiver, receiver.outline, light).map(side => side.lowered(margin))
-  planes.push(receiver.plane)
+  // A warped face's corners stick out of its plane, and so out of those along its edges.
+  warp = if receiver.is_warped() { receiver.warp } else { 0.0 }
+  sides = edge_planes(receiver, receiver.outline, light)
+  var planes = sides.map(side => side.lowered(for_rounding + 2.0 * warp))
+  planes.push(receiver.plane.lowered(warp))
   planes
 }
 

@@ -47,15 +47,17 @@ spec fn toward(light: Light, place: Point) -> Point {
   }
 }
 
-// The planes around the space between the light and the receiver. A lamp's allow for rounding.
+// The planes around the space between the light and the receiver. They allow for its warp, and a
+// lamp's for rounding.
 pub spec fn beam_of(receiver: Face, light: Light) -> [Plane] {
-  margin = match light {
+  for_rounding = match light {
     :toward_sun(_) => 0.0
     :lamp_at(lamp) => receiver.bounds.union(Bounds { low: lamp, high: lamp }).rounding_error()
   }
 
-  sides_of_shadow(receiver, receiver.outline, light).map(side => side.lowered(margin))
-    + [receiver.plane]
+  warp = if receiver.is_warped() { receiver.warp } else { 0.0 }
+  sides = sides_of_shadow(receiver, receiver.outline, light)
+  sides.map(side => side.lowered(for_rounding + 2.0 * warp)) + [receiver.plane.lowered(warp)]
 }
 
 // Some of the blocker is left after clipping it to that space.
