@@ -24,6 +24,7 @@ None.
 - A lamp that's refused is reported with the first listed panel that it's on. One that would be moved out of range is a bad light.
 - A light's angle is measured from the panel's middle, which is the mean of its corners, without repeats. At one degree or less, the panel is `:facing_away` if tilting it by the tolerance could make it edge-on. It still casts its thin shadow.
 - A panel that reaches no further than the tolerance in front of another doesn't shade it. If moving their corners by the tolerance could make them parallel, only the part that's in the way is measured, so slats that cross in one plane don't shade each other.
+- Rule 4 comes before rules 8 and 9. A lamp on a panel still lights a coplanar one just behind it, and what's coplanar is judged for a whole warped panel, not for each triangle of its fan.
 - A warped panel in a light so low that part of it is turned away is shaded triangle by triangle, so it may come in more pieces. It still never shades itself.
 - A panel that's no thicker than the tolerance is refused, and so is the whole scene.
 - Repeated corners, and corners where an outline doesn't turn, are accepted and left out of the pieces. An outline that doubles back along an edge by more than the tolerance is refused.

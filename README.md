@@ -51,7 +51,7 @@ lit 282.25, shaded 41.75
 - **Where shadows overlap,** the blocker that's listed first is named. So list a planned building last, and its share is the shade that it adds.
 - **The tolerance** is the distance that counts as 0. It decides what's flat, convex, coplanar or edge-on. The default is a billionth of the scene's size. If your coordinates were rounded, pass a few times the step, such as 0.003 for meters that were rounded to millimeters.
 - **Thin shadows count, and thin gaps may not.** Whatever tolerance you pass, a shadow isn't dropped for being thin unless it's thinner than the default one. But so that seams don't leak, a shadow may take in a strip of light beside it that's narrower than your tolerance, and its corners may move by twice that. Those strips add up: a grille whose gaps are all that narrow can come out solid.
-- **Rounded T-junctions can leak a little.** Where a panel's corner meets the middle of another's edge, rounding can open a seam that isn't closed. With millimeters, that lets through a few square centimeters of light.
+- **Rounded T-junctions can leak a little.** Where a panel's corner meets the middle of another's edge, rounding can open a seam that isn't closed. With millimeters, that lets through a few square centimeters of sun, and a lamp that's close to the seam magnifies it.
 - **A warped panel** is one whose corners aren't quite in a plane, as after rounding. From any direction, its shadow covers what the fan of triangles from its first corner would, so panels that share corners leave no seam. It stays within the smallest convex shape around its corners' shadows, and is normally just that. It may take several pieces if the panel is nearly edge-on to the light, or meets the one that it shades.
 - **Bad input** fails with a `Problem` that says what's wrong, and with which panel or sample.
 
@@ -65,7 +65,7 @@ It prints a patio's hours of sun and what takes the rest, or draws it under the 
 ## Speed
 A town or a tree canopy of 10,000 panels takes about 0.15 s for each light, on one core. Time grows with the square of the count when one panel has thousands of corners, or thousands of parallel shadows that are listed in order: 10,000 louvers take 0.6 s, and 50,000 take 18 s or more. bench/ has these scenes.
 
-It also grows that way when thousands of panels each have thousands of others in or near their light. `shade` takes about 5 s for 10,000 long louvers that are turned off the axes, and 15 s for a stack of 10,000 sheets.
+It also grows that way when thousands of panels each have thousands of others in or near their light. `shade` takes about 5 s for 10,000 long louvers that are turned off the axes, and 15 s for a stack of 10,000 sheets. A warped panel of 10,000 corners takes about 1 s when it's edge-on.
 
 ## What's proved
 These hold for every call of `shade` or `shade_panel` that succeeds, with a lamp taken to be where it was moved to. rules.stet and terms/ have them in full.
@@ -83,7 +83,7 @@ And of the other calls:
 - **Every call ends, and none panics.** That includes every index. It assumes that memory doesn't run out, and that there's stack for `Scene.new`, which recurses once each time that it halves the panels.
 
 ## Where the proofs stop
-The arithmetic is in floats. The proofs say which formulas are used and what's done with their answers, but not how much rounding moves them. They take a panel's plane and edges, a warped panel's outline as the light sees it, a point's height above a plane and a polygon's area as the package works them out, and they rely on Stet's own library.
+The arithmetic is in floats. The proofs say which formulas are used and what's done with their answers, but not how much rounding moves them. They take a panel's plane and edges, a warped panel's outline as the light sees it, the planes of its fan's triangles, whether a lamp touches a panel, a point's height above a plane and a polygon's area as the package works them out, and they rely on Stet's own library.
 
 ## What's only tested
 - **That a lit piece can see the light.** No proof says that every blocker is found, or that an overlap goes to the first one listed.
@@ -95,4 +95,4 @@ The arithmetic is in floats. The proofs say which formulas are used and what's d
 - **That `Scene.new` accepts just the flat, convex panels,** and works out their planes. Every outline of five corners on a small grid is compared with an exact model.
 - Which `Problem` a refusal gives, and `lit_area` and `shaded_area`.
 
-For the first two, random scenes are compared with a separate model that follows single rays. Others have a tolerance from the caller and are disturbed by about that much. There, a lit place may be inside a shadow by no more than twice the blocker's warp, and a shaded one may be outside the line of an edge by no more than that plus the tolerance. A lone panel's shadow has to cover its corners' shadows, and reach no more than twice the tolerance beyond them. Closed surfaces, map coordinates and rounded input are checked for leaks.
+For the first two, random scenes are compared with a separate model that follows single rays. Others have a tolerance from the caller and are disturbed by about that much. There, a lit place may be inside a shadow by no more than twice the blocker's warp, and never inside its fan's. A shaded one may be outside the line of an edge, of the panel or of its fan, by no more than twice the warp plus the tolerance. A lone panel's shadow has to cover its corners' shadows, and reach no more than twice the tolerance beyond them. Closed surfaces, map coordinates and rounded input are checked for leaks.
