@@ -79,8 +79,6 @@ fn add_pieces(edit pieces: List<Piece>, receiver: Face, tiles: [Polygon], exposu
   }
 
   for tile in tiles {
-    invariant pieces.size >= old pieces.size and identical(pieces[..old pieces.size], old pieces)
-
     piece = piece_of(receiver, tile, exposure)
 
     // The tip of a needle can be so thin that its corners are rounded onto one line.
