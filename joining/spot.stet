@@ -1,0 +1,25 @@
+// Places on a face, with coordinates along it.
+
+import vectors
+
+import ../polygon { Plane, Point }
+
+pub type Flat = vectors.Vec2<F64>
+
+// Borders are joined by their flat coordinates. The place in space is kept and not worked out again
+// from those, since a warped face isn't in its plane.
+pub data Spot { flat: Flat, place: Point }
+
+// Two directions along a plane. From above it, north is counterclockwise from east.
+pub data Chart { origin: Point, east: Point, north: Point }
+
+// The plane's normal has to have a length of 1.
+pub fn Chart.new(plane: Plane) -> Chart {
+  east = plane.normal.unit_perpendicular() else panic("a face's normal has a length")
+  Chart { origin: plane.anchor, east, north: plane.normal.cross(east) }
+}
+
+pub fn Chart.spot(self, place: Point) -> Spot {
+  offset = place - @origin
+  Spot { flat: Flat { x: offset.dot(@east), y: offset.dot(@north) }, place }
+}
