@@ -17,6 +17,6 @@ test "the tree finds what trying every spot does" (seed: u64, count: u8) {
     if is_near_line and outside_box.max_abs_component() <= reach { expected.push(at) }
   }
 
-  SpotTree.new(spots).visit_near(from, to, reach, at => found.push(at))
+  SpotTree.new(spots).find_near(from, to, reach, edit found)
   expect found.sorted() == expected
 }
