@@ -60,6 +60,22 @@ pub fn Net.weld(edit self, reach: F64) -> Bool {
   has_moved
 }
 
+// Bends two edges that cross through a new spot where they do.
+pub fn Net.add_crossing(edit self, one: Size, other: Size) {
+  proved require one < @edges.size and other < @edges.size
+  claim @edges.size >= old @edges.size
+
+  (start, end) = (@spots[@edges[one].from], @spots[@edges[one].to])
+  (from, to) = (@spots[@edges[other].from].flat, @spots[@edges[other].to].flat)
+  (before, after) = ((to - from).cross(start.flat - from), (to - from).cross(end.flat - from))
+  crossing = @spots.size
+  @spots.push(start.toward(end, before / (before - after)))
+  for at in [one, other] {
+    @edges.push(Edge { from: crossing, to: @edges[at].to })
+    @edges[at].to = crossing
+  }
+}
+
 // Returns the position of the spot that stands for each one, which is the first within reach that
 // stands for itself. So a row of spots that are each near the next doesn't shrink to a point.
 fn leaders_of(spots: [Spot], tree: SpotTree, reach: F64) -> List<Size> {

@@ -10,6 +10,14 @@ pub type Flat = vectors.Vec2<F64>
 // from those, since a warped face isn't in its plane.
 pub data Spot { flat: Flat, place: Point }
 
+// Returns the spot that's a share of the way to another.
+pub fn Spot.toward(self, other: Spot, share: F64) -> Spot {
+  Spot {
+    flat: @flat + (other.flat - @flat) * share,
+    place: @place + (other.place - @place) * share,
+  }
+}
+
 // Two directions along a plane. From above it, north is counterclockwise from east.
 pub data Chart { origin: Point, east: Point, north: Point }
 
