@@ -1,0 +1,88 @@
+// Follows a net's edges around, and leaves out the corners where they don't turn.
+
+import ../polygon { Point }
+import ./net { Edge, Net, stay_under }
+import ./spot { Spot }
+
+// Returns loops that use each edge once, and have no spot twice. As many of the edges have to leave
+// each spot as arrive at it.
+//
+// Around one connected part, no edge is in two such loops, or the places on its two sides would
+// both be cut off from the part. So it doesn't matter which way the walk goes where loops touch.
+pub fn loops_of(net: Net, edges: [Edge]) -> List<List<Spot>> {
+  proved require stay_under(net.spots.size, edges)
+
+  // Each edge that's still to be walked, with the one that comes after it.
+  leaving = edges.sorted_by(edge => edge.from)
+  var unwalked = Map<Int, Int>()
+  for next, at in leaving.sorted_indexes((one, other) => one.to < other.to) {
+    if leaving[at].to != leaving[next].from { panic("an edge leaves for each that arrives") }
+    unwalked[at] = next
+  }
+
+  var loops = List<List<Spot>>(), path = List<Size>(), on_path = Set<Size>()
+  for start in 0..leaving.size {
+    var at = start
+    while unwalked.swap_remove(at) is some(next) {
+      decreases unwalked.size
+
+      edge = leaving[at]
+      at = next
+      path.push(edge.from)
+      on_path.add(edge.from)
+      if not on_path.has(edge.to) { continue }
+
+      closed = path.split_off(path.find_last(edge.to) else panic("it's on the path"))
+      for spot in closed { on_path.swap_remove(spot) }
+      loops.push(closed.map(spot => net.spots[spot]))
+    }
+  }
+
+  loops
+}
+
+// Returns a loop without the corners where it runs straight on in space. No corner that's left out
+// is further than `slack` from the edge that passes it, so a fine curve isn't flattened bit by bit.
+pub fn straightened(corners: [Spot], slack: F64) -> List<Spot> {
+  claim result.size >= min(corners.size, 3)
+
+  var kept = Deque<Size>(), tried = 0
+  for at in 0..corners.size { kept.push_back(at) }
+  while kept.size > 3 and tried < kept.size {
+    decreases (kept.size, kept.size - tried)
+
+    if runs_straight(corners, kept[kept.size - 1], kept[1], slack) {
+      _ = kept.pop_front()
+      tried = 0
+    } else {
+      tried += 1
+    }
+
+    // After a corner is dropped, this passes over the next. A long run is then halved on each lap,
+    // and isn't measured again for each of its corners.
+    kept.push_back(kept[0])
+    _ = kept.pop_front()
+  }
+
+  kept.map(at => corners[at])
+}
+
+fn runs_straight(corners: [Spot], from: Size, to: Size, slack: F64) -> Bool {
+  proved require from < corners.size and to < corners.size
+
+  (start, end) = (corners[from].place, corners[to].place)
+  (early, late) = if from < to {
+    (corners[from + 1..to], corners[..0])
+  } else {
+    (corners[from + 1..], corners[..to])
+  }
+
+  early.all(corner => is_near_edge(corner.place, start, end, slack))
+    and late.all(corner => is_near_edge(corner.place, start, end, slack))
+}
+
+fn is_near_edge(place: Point, start: Point, end: Point, slack: F64) -> Bool {
+  (edge, offset) = (end - start, place - start)
+  share = (offset.dot(edge) / edge.length_squared()).clamp(0.0, 1.0)
+  (offset - edge * share).length_squared() <= slack * slack
+}
