@@ -3,9 +3,10 @@
 import ./face { Face }
 import ./layout { Layout }
 import ./light { Light }
-import ./mosaic { subtract }
+import ./mosaic { Mosaic, subtract }
 import ./polygon { Point, Polygon }
 import ./rules { keeps_the_rules }
+import ./shadow { Shadow }
 import ./terms/blocking { a_tile_has_its_blocker, is_in_the_way, names_a_blocker }
 import ./terms/covering { are_made_of, is_covered_once }
 
@@ -36,8 +37,7 @@ pub fn shade_face(layout: Layout, receiver: Face, light: Light) -> Shading {
   var pieces = List<Piece>()
   if light.shines_on(receiver, layout.tolerance) {
     shadows = layout.shadows_on(receiver, light)
-    is_creased = not shadows.is_empty() and light.sees_fold_in(receiver)
-    mosaic = subtract(receiver, shadows, if is_creased { receiver.creases() } else { [] })
+    mosaic = mosaic_of(receiver, shadows, light)
     add_pieces(edit pieces, receiver, mosaic.lit, :lit)
     for at, shadow in shadows {
       invariant are_made_of(
@@ -69,6 +69,11 @@ pub fn shade_face(layout: Layout, receiver: Face, light: Light) -> Shading {
   }
 
   Shading { label: receiver.label, area: receiver.area_of(receiver.outline), pieces }
+}
+
+pub fn mosaic_of(receiver: Face, shadows: [Shadow], light: Light) -> Mosaic {
+  is_creased = not shadows.is_empty() and light.sees_fold_in(receiver)
+  subtract(receiver, shadows, if is_creased { receiver.creases() } else { [] })
 }
 
 fn add_pieces(edit pieces: List<Piece>, receiver: Face, tiles: [Polygon], exposure: Exposure) {

@@ -8,9 +8,11 @@ must terminate
 
 import ./bounds { Bounds }
 import ./face { Face }
+import ./joining/join
 import ./layout { Layout }
 import ./light as lights
 import ./mounting { place }
+import ./outlining { outline_face }
 import ./polygon
 import ./problem { is_in_range, largest_number }
 import ./rules { is_outline_of, is_valid_sample, is_within_limits, keeps_the_rules }
@@ -42,6 +44,15 @@ pub type Sample = series.Sample
 // A panel's `lit`, `shaded` and `facing_away` areas, weighted and summed over a series of lights,
 // and each blocker's share in `shaded_by`.
 pub type Totals = series.Totals
+
+// What to outline: `:lit` or `:shaded`.
+pub type Part = outlining.Part
+
+// A connected part of a panel, with its `outer` ring, its `holes` and its `area`.
+pub type Region = join.Region
+
+// A panel's `label`, and the `regions` of the part that was chosen.
+pub type Outlines = outlining.Outlines
 
 // Why some input was refused.
 pub type Problem = problem.Problem
@@ -180,6 +191,21 @@ pub fn Scene.panel_totals(self, label: Str, samples: [Sample]) -> Totals fails P
 
   placed = place_samples(@layout, samples)
   @totals_of_face(@face_labeled(label), placed)
+}
+
+// Outlines a part of every panel. The results are in the order of the panels.
+pub fn Scene.regions(self, light: Light, part: Part) -> List<Outlines> fails Problem {
+  placed = @place_light(light)
+  @layout.faces.map(receiver => {
+    Outlines { label: receiver.label, regions: outline_face(@layout, receiver, placed, part) }
+  })
+}
+
+// Like `regions`, for just one panel.
+pub fn Scene.panel_regions(self, label: Str, light: Light, part: Part) -> List<Region>
+    fails Problem {
+  placed = @place_light(light)
+  outline_face(@layout, @face_labeled(label), placed, part)
 }
 
 fn Scene.place_light(self, light: Light) -> Light fails Problem {

@@ -1,0 +1,167 @@
+// The regions of small scenes whose outlines are known.
+
+import shadows { Panel, Part, Point, Region, Scene, point }
+
+import ./shapes { floor, level, sun, tile, wall }
+
+// How a scene is given to the package. Its corners are brought back before they're compared.
+type Pose = upright | turned | on_a_map
+
+const map_origin = point(500_000, 5_400_000, 100)
+
+fn about_x(way: Point, degrees: F64) -> Point {
+  (cos, sin) = (degrees.to_radians().cos(), degrees.to_radians().sin())
+  point(way.x, way.y * cos - way.z * sin, way.y * sin + way.z * cos)
+}
+
+fn about_z(way: Point, degrees: F64) -> Point {
+  (cos, sin) = (degrees.to_radians().cos(), degrees.to_radians().sin())
+  point(way.x * cos - way.y * sin, way.x * sin + way.y * cos, way.z)
+}
+
+fn Pose.turn(self, way: Point) -> Point {
+  if self is :upright { way } else { about_z(about_x(way, 30), 40) }
+}
+
+fn Pose.place(self, place: Point) -> Point {
+  if self is :on_a_map { @turn(place) + map_origin } else { @turn(place) }
+}
+
+fn Pose.undo(self, placed: Point) -> Point {
+  way = if self is :on_a_map { placed - map_origin } else { placed }
+  if self is :upright { way } else { about_x(about_z(way, -40), -30) }
+}
+
+// A region of the floor, rounded to six places. Each ring starts at its least corner.
+data Plan { area: F64, outer: List<(F64, F64)>, holes: List<List<(F64, F64)>> = [] }
+
+fn from_least(take ring: List<(F64, F64)>) -> List<(F64, F64)> {
+  ring.rotate_left(ring.find_min_by(corner => corner) else panic("a ring has corners"))
+  ring
+}
+
+fn Pose.ring(self, corners: [Point]) -> List<(F64, F64)> {
+  places = corners.map(corner => @undo(corner).map(x => x.round_to(6)))
+  expect places.all(place => place.z == 0.0)
+  from_least(places.map(place => (place.x, place.y)))
+}
+
+fn Pose.plan(self, region: Region) -> Plan {
+  holes = region.holes.map(hole => @ring(hole))
+  Plan { area: region.area.round_to(6), outer: @ring(region.outer), holes }
+}
+
+fn Pose.plans(self, blockers: [Panel], part: Part, way: Point = point(0, 0, 1)) -> List<Plan> {
+  scene = Scene.new(([floor()] + blockers).map(panel => {
+    Panel { ..panel, corners: panel.corners.map(corner => @place(corner)) }
+  }))
+
+  scene.panel_regions("floor", :toward_sun(@turn(way)), part).map(region => @plan(region))
+}
+
+fn square(from: F64, to: F64) -> List<(F64, F64)> {
+  [(from, from), (to, from), (to, to), (from, to)]
+}
+
+fn hole(ring: [(F64, F64)]) -> List<(F64, F64)> { from_least(ring.reversed()) }
+
+fn house() -> List<Panel> {
+  across = [4.0, 6.0][..].map(y => {
+    corners: List<Point> = [point(4, y, 0), point(6, y, 0), point(6, y, 2), point(4, y, 2)]
+    Panel { label: "wall at {y}", corners }
+  })
+
+  across
+    + [wall("west", 4, (4, 6), (0, 2)), wall("east", 6, (4, 6), (0, 2))]
+    + [level("roof", 2, square(4, 6))]
+}
+
+test "a house casts one outline of six corners" {
+  (pose, way) = (each(Pose.all), point(-1, -1, 1))
+  outer: List<(F64, F64)> = [(4, 4), (6, 4), (8, 6), (8, 8), (6, 8), (4, 6)]
+  expect pose.plans(house(), :shaded, way) == [Plan { area: 12, outer }]
+  expect pose.plans(house(), :lit, way)
+    == [Plan { area: 88, outer: square(0, 10), holes: [hole(outer)] }]
+}
+
+test "a panel that faces away has no regions" {
+  part = each(Part.lit, :shaded)
+  expect each(Pose.all).plans(house(), part, point(0, 0, -1)) == []
+}
+
+test "an island in a hole is a region of its own" {
+  pose = each(Pose.all)
+  blockers = [
+    tile("south", (1, 9), (1, 3), 2),
+    tile("north", (1, 9), (7, 9), 2),
+    tile("west", (1, 3), (3, 7), 2),
+    tile("east", (7, 9), (3, 7), 2),
+    level("middle", 3, square(4, 6)),
+  ]
+
+  expect pose.plans(blockers, :shaded) == [
+    Plan { area: 48, outer: square(1, 9), holes: [hole(square(3, 7))] },
+    Plan { area: 4, outer: square(4, 6) },
+  ]
+
+  expect pose.plans(blockers, :lit) == [
+    Plan { area: 36, outer: square(0, 10), holes: [hole(square(1, 9))] },
+    Plan { area: 12, outer: square(3, 7), holes: [hole(square(4, 6))] },
+  ]
+}
+
+test "shadows that meet at a point are separate regions, and separate holes" {
+  pose = each(Pose.all)
+  blockers = [level("small", 1, square(2, 4)), level("large", 1, square(4, 7))]
+  expect pose.plans(blockers, :shaded)
+    == [Plan { area: 9, outer: square(4, 7) }, Plan { area: 4, outer: square(2, 4) }]
+  expect pose.plans(blockers, :lit)
+    == [Plan { area: 87, outer: square(0, 10), holes: [hole(square(4, 7)), hole(square(2, 4))] }]
+}
+
+test "a hole may touch the outer ring, which has no corner there" {
+  pose = each(Pose.all)
+  outer: List<(F64, F64)> = [(3, 2), (5, 0), (7, 2), (5, 4)]
+  kite = level("kite", 1, [(5, 0), (7, 2), (5, 4), (3, 2)])
+  expect pose.plans([kite], :shaded) == [Plan { area: 8, outer }]
+  expect pose.plans([kite], :lit) == [Plan { area: 92, outer: square(0, 10), holes: [hole(outer)] }]
+}
+
+test "a shadow that's thinner than the caller's tolerance still divides the light" {
+  corners: List<Point> = [
+    point(-1, 5, 1),
+    point(11, 5, 1),
+    point(11, 5.001, 2),
+    point(-1, 5.001, 2),
+  ]
+  scene = Scene.new([floor(), Panel { label: "fin", corners }], 0.003)
+  expect scene.panel_regions("floor", sun(0, 0, 1), :shaded).map(found => Pose.upright.plan(found))
+    == [Plan { area: 0.01, outer: [(0, 5), (10, 5), (10, 5.001), (0, 5.001)] }]
+  expect scene.panel_regions("floor", sun(0, 0, 1), :lit).map(found => Pose.upright.plan(found))
+    == [
+      Plan { area: 50, outer: [(0, 0), (10, 0), (10, 5), (0, 5)] },
+      Plan { area: 49.99, outer: [(0, 5.001), (10, 5.001), (10, 10), (0, 10)] },
+    ]
+}
+
+test "a shadow or a gap counts if it's three times the default tolerance across" {
+  edge = 5.0 + 3.0 * Scene.new([floor(), level("sheet", 1, square(0, 10))]).tolerance()
+  halves = [tile("south", (0, 10), (0, 5), 1), tile("north", (0, 10), (edge, 10), 1)]
+  expect Pose.upright.plans([tile("strip", (0, 10), (5, edge), 1)], :lit).size == 2
+  expect Pose.upright.plans(halves, :shaded).size == 2
+}
+
+test "a panel that's hardly wider than the tolerance has a region" {
+  scene = Scene.new([floor(), tile("thread", (0, 10), (5, 5.00000002), 1)])
+  expect scene.panel_regions("thread", sun(0, 0, 1), :lit).map(region => region.outer.size) == [4]
+}
+
+test "every panel gets its regions, in order and with its label" {
+  (panels, part) = ([floor()] + house(), each(Part.lit, :shaded))
+  scene = Scene.new(panels)
+  all = scene.regions(sun(-1, -1, 1), part)
+  expect all.map(outlines => outlines.label) == panels.map(panel => panel.label)
+  for outlines in all {
+    expect outlines.regions == scene.panel_regions(outlines.label, sun(-1, -1, 1), part)
+  }
+}
