@@ -5,19 +5,60 @@ import ./joining/join { Region, join }
 import ./layout { Layout }
 import ./light { Light }
 import ./shading { mosaic_of }
+import ./shadow { Shadow }
 
-pub type Part = lit | shaded
+pub type Part =
+  | lit
+  | shaded
+  | cast_by(List<Text>)  // Every place that these panels hide from the light, even where others do.
+  | added_by(List<Text>)  // The shade that would be lit without these panels.
+
+internal fn Part.labels(self) -> [Text] {
+  match self {
+    :lit | :shaded => []
+    :cast_by(labels) | :added_by(labels) => labels
+  }
+}
 
 // The regions of one panel's chosen part, with the largest first.
 pub data Outlines { label: Text, regions: List<Region> }
 
-// Each part is worked out from lit tiles alone, which in a low light are far fewer than the shaded.
-pub fn outline_face(layout: Layout, receiver: Face, light: Light, part: Part) -> List<Region> {
+// `listed` has the positions of the faces that the part names.
+pub fn outline_face(
+  layout: Layout,
+  receiver: Face,
+  light: Light,
+  part: Part,
+  listed: Set<Size>,
+) -> List<Region> {
   if not light.shines_on(receiver, layout.tolerance) { return [] }
 
-  lit = mosaic_of(receiver, layout.shadows_on(receiver, light), light).lit
+  shadows = layout.shadows_on(receiver, light)
+  theirs = shadows.filter(shadow => listed.has(shadow.blocker))
   match part {
-    :lit => join(receiver, lit, [], layout.precision)
-    :shaded => join(receiver, [receiver.outline], lit, layout.precision)
+    :lit => join(receiver, mosaic_of(receiver, shadows, light).lit, [], layout.precision)
+    :shaded => shade_added(layout, receiver, light, [], shadows)
+    :cast_by(_) => shade_added(layout, receiver, light, [], theirs)
+    :added_by(_) => {
+      others = shadows.filter(shadow => not listed.has(shadow.blocker))
+      shade_added(layout, receiver, light, others, theirs)
+    }
   }
+}
+
+// Returns what's lit under the earlier shadows, and isn't once the later ones fall too. That only
+// takes lit tiles, which in a low light are far fewer than the shaded ones.
+fn shade_added(
+  layout: Layout,
+  receiver: Face,
+  light: Light,
+  earlier: [Shadow],
+  later: [Shadow],
+) -> List<Region> {
+  if later.is_empty() { return [] }
+
+  // In this order, the second mosaic begins with the cuts of the first, and closes the same seams.
+  before = mosaic_of(receiver, earlier, light).lit
+  after = mosaic_of(receiver, earlier + later, light).lit
+  join(receiver, before, after, layout.precision)
 }

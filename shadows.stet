@@ -45,7 +45,9 @@ pub type Sample = series.Sample
 // and each blocker's share in `shaded_by`.
 pub type Totals = series.Totals
 
-// What to outline: `:lit` or `:shaded`.
+// What to outline. `:lit` and `:shaded` are what those pieces cover. `:cast_by(labels)` is every
+// place that those panels hide from the light, and `:added_by(labels)` is what would be lit without
+// them.
 pub type Part = outlining.Part
 
 // A connected part of a panel, with its `outer` ring, its `holes` and its `area`.
@@ -196,8 +198,10 @@ pub fn Scene.panel_totals(self, label: Str, samples: [Sample]) -> Totals fails P
 // Outlines a part of every panel. The results are in the order of the panels.
 pub fn Scene.regions(self, light: Light, part: Part) -> List<Outlines> fails Problem {
   placed = @place_light(light)
+  listed = @positions_of(part.labels())
   @layout.faces.map(receiver => {
-    Outlines { label: receiver.label, regions: outline_face(@layout, receiver, placed, part) }
+    regions = outline_face(@layout, receiver, placed, part, listed)
+    Outlines { label: receiver.label, regions }
   })
 }
 
@@ -205,7 +209,8 @@ pub fn Scene.regions(self, light: Light, part: Part) -> List<Outlines> fails Pro
 pub fn Scene.panel_regions(self, label: Str, light: Light, part: Part) -> List<Region>
     fails Problem {
   placed = @place_light(light)
-  outline_face(@layout, @face_labeled(label), placed, part)
+  receiver = @face_labeled(label)
+  outline_face(@layout, receiver, placed, part, @positions_of(part.labels()))
 }
 
 fn Scene.place_light(self, light: Light) -> Light fails Problem {
@@ -219,6 +224,15 @@ fn Scene.place_light(self, light: Light) -> Light fails Problem {
 fn Scene.face_labeled(self, label: Str) -> read Face fails Problem {
   position = @positions.get(label) else fail :unknown_label(label)
   @layout.faces[position]
+}
+
+fn Scene.positions_of(self, labels: [Text]) -> Set<Size> fails Problem {
+  var found = Set<Size>()
+  for label in labels {
+    found.add(@positions.get(label) else fail :unknown_label(label))
+  }
+
+  found
 }
 
 fn Scene.totals_of_face(self, receiver: Face, samples: [Sample]) -> Totals {

@@ -2,7 +2,7 @@
 
 import shadows { Panel, Part, Point, Region, Scene, point }
 
-import ./shapes { floor, level, sun, tile, wall }
+import ./shapes { floor, lamp, level, sun, tile, turned_over, wall }
 
 // How a scene is given to the package. Its corners are brought back before they're compared.
 type Pose = upright | turned | on_a_map
@@ -85,7 +85,7 @@ test "a house casts one outline of six corners" {
 }
 
 test "a panel that faces away has no regions" {
-  part = each(Part.lit, :shaded)
+  part = each(Part.lit, :shaded, :cast_by(["roof"]), :added_by(["roof"]))
   expect each(Pose.all).plans(house(), part, point(0, 0, -1)) == []
 }
 
@@ -157,11 +157,67 @@ test "a panel that's hardly wider than the tolerance has a region" {
 }
 
 test "every panel gets its regions, in order and with its label" {
-  (panels, part) = ([floor()] + house(), each(Part.lit, :shaded))
+  panels = [floor()] + house()
+  part = each(Part.lit, :shaded, :cast_by(["west"]), :added_by(["roof", "east"]))
   scene = Scene.new(panels)
   all = scene.regions(sun(-1, -1, 1), part)
   expect all.map(outlines => outlines.label) == panels.map(panel => panel.label)
   for outlines in all {
     expect outlines.regions == scene.panel_regions(outlines.label, sun(-1, -1, 1), part)
   }
+}
+
+test "a new building's whole shadow and its added shade don't depend on any order" {
+  (pose, older) = (each(Pose.all), [level("old", 2, square(1, 5))][..])
+  newer = [tile("new 1", (3, 7), (3, 5), 4), tile("new 2", (3, 7), (5, 7), 4)]
+  blockers = if each(true, false) { older + newer } else { newer + older }
+  labels =
+    each("new 1,new 2", "new 2,new 1", "new 1,new 2,new 1").split(',').map(word => Text(word))
+  expect pose.plans(blockers, :cast_by(labels)) == [Plan { area: 16, outer: square(3, 7) }]
+  expect pose.plans(blockers, :added_by(labels))
+    == [Plan { area: 12, outer: [(3, 5), (5, 5), (5, 3), (7, 3), (7, 7), (3, 7)] }]
+  expect pose.plans(blockers, :shaded)
+    == [Plan { area: 28, outer: [(1, 1), (5, 1), (5, 3), (7, 3), (7, 7), (3, 7), (3, 5), (1, 5)] }]
+
+  expect pose.plans(blockers, each(Part.added_by([]), :cast_by([]))) == []
+  expect pose.plans(blockers, :cast_by(["new 3"])) fails :unknown_label("new 3")
+}
+
+test "an unknown label is refused and named, even if the panel faces away" {
+  (scene, light) = (Scene.new([floor()]), sun(0, 0, each(1.0, -1.0)))
+  part = each(Part.cast_by(["floor", "shed", "barn"]), :added_by(["shed"]))
+  expect scene.regions(light, part) fails :unknown_label("shed")
+  expect scene.panel_regions("floor", light, part) fails :unknown_label("shed")
+  expect scene.panel_regions("lawn", light, part) fails :unknown_label("lawn")
+  expect Scene.new([]).regions(light, part) fails :unknown_label(_)
+}
+
+test "the whole scene moves a lamp, whichever panels are listed" {
+  panels = [
+    floor(),
+    turned_over(level("ceiling", 3, square(0, 10))),
+    level("table", 1, square(4, 6)),
+  ]
+  scene = Scene.new(panels, 0.003)
+  found = scene.panel_regions("floor", lamp(5, 5, 3), :cast_by(["table", "floor"]))
+  expect found.map(region => (region.area.round_to(6), region.outer.size)) == [(9.018063, 4)]
+  expect scene.panel_regions("floor", lamp(5, 5, 3), :cast_by(["ceiling"])) == []
+}
+
+test "a bad light is refused, whichever panels are listed" {
+  scene = Scene.new([floor(), wall("wall", 0, (0, 10), (0, 3))])
+  part = each(Part.lit, :cast_by([]), :added_by(["shed"]))
+  expect scene.regions(sun(0, 0, 0), part) fails :bad_light
+  expect scene.panel_regions("floor", lamp(0, 5, 0), part) fails :lamp_on_panel("floor")
+}
+
+test "a panel doesn't shade itself or a coplanar neighbor, even if they're listed" {
+  labels: List<Text> = ["floor", "rug"]
+  part = each(Part.cast_by(labels), :added_by(labels))
+  expect each(Pose.all).plans([level("rug", 0, square(2, 4))], part, point(5, 0, 1)) == []
+}
+
+test "a building that stands in the shade, right up to its edge, adds none" {
+  blockers = [tile("new", (3, 5), (1, 4), 1), level("old", 2, square(1, 5))]
+  expect each(Pose.all).plans(blockers, :added_by(["new"])) == []
 }
