@@ -3,8 +3,8 @@
 import ../face { Face }
 import ../polygon { Point, Polygon }
 import ./net { Net }
-import ./rings { loops_of, straightened }
-import ./spot { Chart, Spot }
+import ./rings { junctions_of, loops_of, straightened, without_kinks }
+import ./spot { Chart, Spot, SpotKey }
 import ./sweep { survey }
 
 // A connected part of a panel. The outer ring runs the same way around as the panel, and the holes
@@ -46,9 +46,12 @@ fn rings_by_part(loops: [List<Spot>], slack: F64) -> List<List<List<Spot>>> {
     if net.weld(reach) { continue }
     match survey(net) {
       :crossings(crossings) => for (one, other) in crossings { net.add_crossing(one, other) }
-      :borders(borders) => return borders.map(border => {
-        loops_of(net, border).map(corners => straightened(corners, slack))
-      })
+      :borders(borders) => {
+        junctions = junctions_of(net)
+        return borders.map(border => {
+          loops_of(net, border).map(corners => without_kinks(corners, slack, junctions))
+        })
+      }
     }
   }
 

@@ -2,7 +2,7 @@
 
 import ../polygon { Point }
 import ./net { Edge, Net, stay_under }
-import ./spot { Spot }
+import ./spot { Spot, SpotKey }
 
 // Returns loops that use each edge once, and have no spot twice. As many of the edges have to leave
 // each spot as arrive at it.
@@ -41,9 +41,21 @@ pub fn loops_of(net: Net, edges: [Edge]) -> List<List<Spot>> {
   loops
 }
 
-// Returns a loop without the corners where it runs straight on in space. No corner that's left out
-// is further than `slack` from the edge that passes it, so a fine curve isn't flattened bit by bit.
-pub fn straightened(corners: [Spot], slack: F64) -> List<Spot> {
+// Returns the spots that more than one of a net's edges leave, which is where its loops touch.
+pub fn junctions_of(net: Net) -> Set<SpotKey> {
+  var is_left = List.filled(net.spots.size, false), junctions = Set<SpotKey>()
+  for edge in net.edges {
+    if is_left[edge.from] { junctions.add(net.spots[edge.from].key()) }
+    is_left[edge.from] = true
+  }
+
+  junctions
+}
+
+// Returns a loop without the corners where it runs straight on in space, unless they're pinned. No
+// corner that's left out is further than `slack` from the edge that passes it, so a fine curve
+// isn't flattened bit by bit.
+pub fn straightened(corners: [Spot], slack: F64, pinned: Set<SpotKey> = Set()) -> List<Spot> {
   claim result.size >= min(corners.size, 3)
 
   var kept = Deque<Size>(), tried = 0
@@ -51,7 +63,8 @@ pub fn straightened(corners: [Spot], slack: F64) -> List<Spot> {
   while kept.size > 3 and tried < kept.size {
     decreases (kept.size, kept.size - tried)
 
-    if runs_straight(corners, kept[kept.size - 1], kept[1], slack) {
+    is_straight = runs_straight(corners, kept[kept.size - 1], kept[1], slack)
+    if is_straight and not pinned.has(corners[kept[0]].key()) {
       _ = kept.pop_front()
       tried = 0
     } else {
@@ -65,6 +78,20 @@ pub fn straightened(corners: [Spot], slack: F64) -> List<Spot> {
   }
 
   kept.map(at => corners[at])
+}
+
+// Straightens a ring for good. Where another touches it, it only gives way by a little, or that one
+// would poke through. A pass can also keep a corner that's in line with its neighbors, for the sake
+// of one that it dropped, so the finer passes go on until there's none.
+pub fn without_kinks(corners: [Spot], slack: F64, junctions: Set<SpotKey>) -> List<Spot> {
+  var ring = straightened(corners, slack, junctions)
+  loop {
+    decreases ring.size
+
+    straighter = straightened(ring, slack / 8.0)
+    if straighter.size >= ring.size { return ring }
+    ring = straighter
+  }
 }
 
 fn runs_straight(corners: [Spot], from: Size, to: Size, slack: F64) -> Bool {

@@ -10,6 +10,10 @@ pub type Flat = vectors.Vec2<F64>
 // from those, since a warped face isn't in its plane.
 pub data Spot { flat: Flat, place: Point }
 
+pub type SpotKey = (u64, u64)
+
+pub fn Spot.key(self) -> SpotKey { (@flat.x.bits(), @flat.y.bits()) }
+
 // Returns the spot that's a share of the way to another.
 pub fn Spot.toward(self, other: Spot, share: F64) -> Spot {
   Spot {
