@@ -4,6 +4,7 @@ import ./face { Face }
 import ./joining/join { Region, join }
 import ./layout { Layout }
 import ./light { Light }
+import ./polygon { Polygon }
 import ./shading { mosaic_of }
 import ./shadow { Shadow }
 
@@ -60,5 +61,16 @@ fn shade_added(
   // In this order, the second mosaic begins with the cuts of the first, and closes the same seams.
   before = mosaic_of(receiver, earlier, light).lit
   after = mosaic_of(receiver, earlier + later, light).lit
-  join(receiver, before, after, layout.precision)
+
+  // One new building leaves most tiles as they were, and those would only cancel.
+  join(receiver, not_among(before, after), not_among(after, before), layout.precision)
+}
+
+fn not_among(tiles: [Polygon], others: [Polygon]) -> List<Polygon> {
+  keys = Set.of(others.map(key_of))
+  tiles.filter(tile => not keys.has(key_of(tile)))
+}
+
+fn key_of(tile: Polygon) -> List<(u64, u64, u64)> {
+  tile.corners.map(corner => (corner.x.bits(), corner.y.bits(), corner.z.bits()))
 }

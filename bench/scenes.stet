@@ -1,8 +1,8 @@
-// Times large scenes of several kinds, and checks that their pieces still add up.
+// Times large scenes of several kinds, and checks that their pieces and regions still add up.
 
 import math { tau }
 import random
-import shadows { Light, Panel, Point, Scene, point }
+import shadows { Light, Panel, Part, Point, Scene, point }
 
 fn rectangle(label: Str, corner: Point, u: Point, v: Point) -> Panel {
   Panel { label, corners: [corner, corner + u, corner + u + v, corner + v] }
@@ -80,6 +80,39 @@ fn time(name: Str, panels: [Panel], light: Light) {
   Console.print("{name}: {panels.size} panels, {pieces} pieces, {taken.ms()} ms")
 }
 
+pub data WrongArea { name: Text }
+
+// Times each part of the ground. The list is the last five panels, which in a town are one house.
+fn time_regions(name: Str, panels: [Panel], light: Light) {
+  (scene, labels) = (Scene.new(panels), panels[1..].last_items(5).map(panel => panel.label))
+  var start = Clock.monotonic()
+  ground = scene.shade_panel("ground", light)
+  var line = "{name}: {ground.pieces.size} pieces, {(Clock.monotonic() - start).ms()} ms"
+
+  // Panels that are listed last are named for the shade that they add.
+  added = ground.pieces.sum(piece => {
+    if piece.exposure is :shaded_by(label) and labels.has(label) { piece.area } else { 0.0 }
+  })
+
+  parts: List<(Text, Part, F64)> = [
+    ("lit", :lit, ground.lit_area()),
+    ("shaded", :shaded, ground.shaded_area()),
+    ("cast by all", :cast_by(panels.map(panel => panel.label)), ground.shaded_area()),
+    ("added by five", :added_by(labels), added),
+  ]
+
+  for (title, part, expected) in parts {
+    start = Clock.monotonic()
+    regions = scene.panel_regions("ground", light, part)
+    line.add("; {title} {(Clock.monotonic() - start).ms()} ms")
+    if not regions.sum(region => region.area).is_near(expected, ground.area * 1e-8) {
+      fail WrongArea { name: "{name}, {title}" }
+    }
+  }
+
+  Console.print(line)
+}
+
 pub fn time_all(count: Size) {
   sun = Light.toward_sun(point(2, -3, 2))
   time("town, sun", town(count), sun)
@@ -87,4 +120,8 @@ pub fn time_all(count: Size) {
   time("canopy", canopy(count), sun)
   time("louvers", louvers(count), sun)
   time("disk", disk(count), sun)
+  time_regions("town's ground, low sun", town(count), :toward_sun(point(-1, 3, 1.5)))
+  time_regions("canopy's ground", canopy(count), sun)
+  time_regions("fewer louvers' ground", louvers(count / 4), sun)
+  time_regions("disk's ground", disk(count), sun)
 }
