@@ -1,7 +1,8 @@
-// Draws a scene's pieces as SVG, as they're seen from above the southeast.
+// Draws a scene's pieces and its shadows' outlines as SVG, as they're seen from above the
+// southeast.
 
 import markup
-import shadows { Piece, Point, Scene, Shading, point }
+import shadows { Light, Piece, Point, Region, Scene, point }
 
 import ./patio
 
@@ -11,18 +12,18 @@ pub fn draw(scene: Scene) -> Html {
   """
     <svg xmlns="http://www.w3.org/2000/svg" viewBox="0 0 1000 470" font-family="sans-serif" text-anchor="middle">
     <rect width="1000" height="470" fill="white"/>
-    <g>{view(scene.shade(patio.sun_at(10.5)))}<text x="250" y="455">The sun at 10:30</text></g>
-    <g transform="translate(500 0)">{view(scene.shade(:lamp_at(bulb)))}
+    <g>{view(scene, patio.sun_at(10.5))}<text x="250" y="455">The sun at 10:30</text></g>
+    <g transform="translate(500 0)">{view(scene, :lamp_at(bulb))}
     <circle cx="{x}" cy="{y}" r="6" fill="white" stroke="#d9730d" stroke-width="2"/>
     <text x="250" y="455">A lamp</text></g>
     </svg>
     """
 }
 
-fn view(shadings: [Shading]) -> List<Html> {
-  panels = patio.panels()
+fn view(scene: Scene, light: Light) -> List<Html> {
+  (panels, shaded) = (patio.panels(), scene.regions(light, :shaded))
   var paths = List<Html>()
-  for at, shading in shadings {
+  for at, shading in scene.shade(light) {
     corners = panels[at].corners
     is_level = corners.all(corner => corner.z == corners[0].z)
     (bright, dark) = if is_level { ("#fff0c4", "#8e9cc0") } else { ("#f6c98b", "#74739e") }
@@ -32,6 +33,7 @@ fn view(shadings: [Shading]) -> List<Html> {
     unlit = outlines(shading.pieces.filter(piece => piece.exposure is not :lit))
     paths.push("""
       <path d="{lit}" fill="{bright}"/><path d="{unlit}" fill="{dark}"/>
+      <path d="{rings(shaded[at].regions)}" fill="none" stroke="#3d4a8a" stroke-linejoin="round"/>
       <path d="{outline(corners)}" fill="none" stroke="#2f3650" stroke-linejoin="round"/>
       """)
   }
@@ -40,6 +42,10 @@ fn view(shadings: [Shading]) -> List<Html> {
 }
 
 fn outlines(pieces: [Piece]) -> Text { pieces.map(piece => outline(piece.corners)).join("") }
+
+fn rings(regions: [Region]) -> Text {
+  regions.flat_map(region => [outline(region.outer)] + region.holes.map(outline)).join("")
+}
 
 fn outline(corners: [Point]) -> Text {
   places = corners.map(corner => {
