@@ -5,6 +5,7 @@ import ./joining/join { Region, join }
 import ./layout { Layout }
 import ./light { Light }
 import ./polygon { Polygon }
+import ./rules { are_positions_of, has_whole_rings, keeps_the_region_rules }
 import ./shading { mosaic_of }
 import ./shadow { Shadow }
 
@@ -32,6 +33,9 @@ pub fn outline_face(
   part: Part,
   listed: Set<Size>,
 ) -> List<Region> {
+  proved require are_positions_of(listed, part.labels(), layout.faces)
+  claim keeps_the_region_rules(result, receiver, light, part, layout.faces, layout.tolerance)
+
   if not light.shines_on(receiver, layout.tolerance) { return [] }
 
   shadows = layout.shadows_on(receiver, light)
@@ -56,6 +60,9 @@ fn shade_added(
   earlier: [Shadow],
   later: [Shadow],
 ) -> List<Region> {
+  claim result.is_empty() or not later.is_empty()
+  claim every region in result { has_whole_rings(region) }
+
   if later.is_empty() { return [] }
 
   // In this order, the second mosaic begins with the cuts of the first, and closes the same seams.

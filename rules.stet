@@ -1,12 +1,14 @@
 // The spec's rules, as they're claimed. terms/ defines their words. None of this is compiled.
 
 import ./face { Face }
+import ./joining/join { Region }
 import ./layout { Layout }
 import ./light { Light }
+import ./outlining { Part }
 import ./polygon { Point }
 import ./series { Sample }
 import ./shading { Shading }
-import ./terms/blocking { names_a_blocker }
+import ./terms/blocking { may_shade, names_a_blocker }
 import ./terms/covering { is_covered_once }
 import ./terms/mounts { is_accepted }
 
@@ -87,4 +89,38 @@ pub spec fn keeps_the_rules(
           is_wholly_unlit(shading, receiver) and not faces_the_light(receiver, light, tolerance)
       }
     }
+}
+
+// The set has the positions of just the faces that have one of the labels.
+pub spec fn are_positions_of(listed: Set<Size>, labels: [Text], faces: [Face]) -> Bool {
+  every at, face in faces { listed.has(at) == labels.has(face.label) }
+}
+
+// Whether shade that's cast by a panel can be in the part.
+pub spec fn counts_toward(part: Part, blocker: Face) -> Bool {
+  match part {
+    :lit => false
+    :shaded => true
+    :cast_by(labels) | :added_by(labels) => labels.has(blocker.label)
+  }
+}
+
+pub spec fn has_whole_rings(region: Region) -> Bool {
+  region.outer.size >= 3 and every hole in region.holes { hole.size >= 3 }
+}
+
+// What's proved of each panel's regions.
+pub spec fn keeps_the_region_rules(
+  regions: [Region],
+  receiver: Face,
+  light: Light,
+  part: Part,
+  faces: [Face],
+  tolerance: F64,
+) -> Bool {
+  (regions.is_empty() or not faces_away(receiver, light))
+    and (regions.is_empty() or part is :lit or any blocker in faces {
+      counts_toward(part, blocker) and may_shade(blocker, receiver, tolerance)
+    })
+    and every region in regions { has_whole_rings(region) }
 }

@@ -15,7 +15,10 @@ import ./mounting { place }
 import ./outlining { outline_face }
 import ./polygon
 import ./problem { is_in_range, largest_number }
-import ./rules { is_outline_of, is_valid_sample, is_within_limits, keeps_the_rules }
+import ./rules {
+  are_positions_of, is_outline_of, is_valid_sample, is_within_limits, keeps_the_region_rules,
+  keeps_the_rules,
+}
 import ./series { place_samples }
 import ./shading { shade_face }
 import ./terms/mounts { all_as_placed, as_placed, is_accepted }
@@ -197,12 +200,28 @@ pub fn Scene.panel_totals(self, label: Str, samples: [Sample]) -> Totals fails P
 
 // Outlines a part of every panel. The results are in the order of the panels.
 pub fn Scene.regions(self, light: Light, part: Part) -> List<Outlines> fails Problem {
+  spec faces = @layout.faces
+  spec source = as_placed(@layout, light)
+
+  claim terminates
+  claim succeeds
+    == (is_accepted(@layout, light) and every listed in part.labels() { @positions.has(listed) })
+  claim if succeeds {
+    result.size == faces.size and every at, outlines in result {
+      outlines.label == faces[at].label
+        and keeps_the_region_rules(outlines.regions, faces[at], source, part, faces, @tolerance())
+    }
+  }
+
   placed = @place_light(light)
   listed = @positions_of(part.labels())
-  @layout.faces.map(receiver => {
+  var found = List<Outlines>()
+  for receiver in @layout.faces {
     regions = outline_face(@layout, receiver, placed, part, listed)
-    Outlines { label: receiver.label, regions }
-  })
+    found.push(Outlines { label: receiver.label, regions })
+  }
+
+  found
 }
 
 // Like `regions`, for just one panel.
@@ -227,6 +246,9 @@ fn Scene.face_labeled(self, label: Str) -> read Face fails Problem {
 }
 
 fn Scene.positions_of(self, labels: [Text]) -> Set<Size> fails Problem {
+  claim succeeds == every label in labels { @positions.has(label) }
+  claim if succeeds { are_positions_of(result, labels, @layout.faces) }
+
   var found = Set<Size>()
   for label in labels {
     found.add(@positions.get(label) else fail :unknown_label(label))

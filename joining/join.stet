@@ -2,6 +2,7 @@
 
 import ../face { Face }
 import ../polygon { Point, Polygon }
+import ../rules { has_whole_rings }
 import ./net { Net }
 import ./rings { junctions_of, loops_of, straightened, without_kinks }
 import ./spot { Chart, Spot, SpotKey }
@@ -13,6 +14,8 @@ pub data Region { outer: List<Point>, holes: List<List<Point>>, area: F64 }
 
 // Returns the regions that `tiles` cover and `less` doesn't, with the largest first.
 pub fn join(face: Face, tiles: [Polygon], less: [Polygon], precision: F64) -> List<Region> {
+  claim every region in result { has_whole_rings(region) }
+
   // A face that's hardly wider than the precision mustn't be taken for a sliver itself.
   slack = min(precision, face.width / 8.0)
   chart = Chart.new(face.plane)
@@ -62,6 +65,8 @@ fn rings_by_part(loops: [List<Spot>], slack: F64) -> List<List<List<Spot>>> {
 data Ring { corners: List<Point>, area: F64 }
 
 fn region_of(face: Face, loops: [List<Spot>]) -> Region {
+  claim has_whole_rings(result)
+
   var rings = loops.map(spots => {
     if spots.size < 3 { panic("two edges that undo each other were dropped") }
     outline = Polygon { corners: spots.map(spot => spot.place) }

@@ -16,14 +16,21 @@ pub fn loops_of(net: Net, edges: [Edge]) -> List<List<Spot>> {
   leaving = edges.sorted_by(edge => edge.from)
   var unwalked = Map<Int, Int>()
   for next, at in leaving.sorted_indexes((one, other) => one.to < other.to) {
+    invariant every from, to in unwalked { 0 <= from < leaving.size and 0 <= to < leaving.size }
+
     if leaving[at].to != leaving[next].from { panic("an edge leaves for each that arrives") }
     unwalked[at] = next
   }
 
   var loops = List<List<Spot>>(), path = List<Size>(), on_path = Set<Size>()
   for start in 0..leaving.size {
+    invariant every from, to in unwalked { 0 <= from < leaving.size and 0 <= to < leaving.size }
+    invariant every spot in path { spot < net.spots.size }
+
     var at = start
     while unwalked.swap_remove(at) is some(next) {
+      invariant every from, to in unwalked { 0 <= from < leaving.size and 0 <= to < leaving.size }
+      invariant every spot in path { spot < net.spots.size }
       decreases unwalked.size
 
       edge = leaving[at]
@@ -59,8 +66,14 @@ pub fn straightened(corners: [Spot], slack: F64, pinned: Set<SpotKey> = Set()) -
   claim result.size >= min(corners.size, 3)
 
   var kept = Deque<Size>(), tried = 0
-  for at in 0..corners.size { kept.push_back(at) }
+  for at in 0..corners.size {
+    invariant kept.all(position => position < corners.size)
+
+    kept.push_back(at)
+  }
+
   while kept.size > 3 and tried < kept.size {
+    invariant kept.all(position => position < corners.size)
     decreases (kept.size, kept.size - tried)
 
     is_straight = runs_straight(corners, kept[kept.size - 1], kept[1], slack)
@@ -73,8 +86,8 @@ pub fn straightened(corners: [Spot], slack: F64, pinned: Set<SpotKey> = Set()) -
 
     // After a corner is dropped, this passes over the next. A long run is then halved on each lap,
     // and isn't measured again for each of its corners.
-    kept.push_back(kept[0])
-    _ = kept.pop_front()
+    passed = kept.pop_front() else panic("there are three or more")
+    kept.push_back(passed)
   }
 
   kept.map(at => corners[at])

@@ -12,11 +12,18 @@ pub type Survey =
   | borders(List<List<Edge>>)      // It has the edges around each connected part of the area.
   | crossings(List<(Size, Size)>)  // It has the positions of some edges that cross, each once.
 
+pub spec fn are_under(limit: Int, pairs: [(Size, Size)]) -> Bool {
+  every pair in pairs { pair.0 < limit and pair.1 < limit }
+}
+
 pub fn survey(net: Net) -> Survey {
   claim if result is :borders(borders) {
     every border in borders { stay_under(net.spots.size, border) }
   }
 
+  claim if result is :crossings(crossings) { are_under(net.edges.size, crossings) }
+
+  if net.edges.size > 1 << 32 { panic("memory runs out before there are this many edges") }
   line = swept_across(net)
   if not line.crossings.is_empty() { return :crossings(line.crossings) }
 
@@ -68,24 +75,40 @@ fn will_cross(south: Strand, north: Strand) -> Bool {
 // Two edges that had nothing between them at some time. The southernmost has none to its south.
 data Gap { south: Size?, north: Size }
 
-data Line {
+type Line {
+  edge_count: Size,
   // The edges that the line is on, from south to north.
   strands: List<Strand> = [],
   // Each gap's southern edge is the northern one of an earlier gap.
   gaps: List<Gap> = [],
   crossings: List<(Size, Size)> = [],
 }
+  claim every strand in @strands { strand.edge < @edge_count }
+  claim every gap in @gaps {
+    gap.north < @edge_count and if gap.south is some(edge) { edge < @edge_count }
+  }
+  claim are_under(@edge_count, @crossings)
 
 fn swept_across(net: Net) -> Line {
+  claim result.edge_count == net.edges.size
+
   var leaving = List.filled(net.spots.size, List<Strand>())
   for at, edge in net.edges {
+    invariant every strands in leaving {
+      every strand in strands { strand.edge < net.edges.size }
+    }
+
     (west, east) = if runs_east(net, edge) { (edge.from, edge.to) } else { (edge.to, edge.from) }
     leaving[west].push(Strand { edge: at, west: net.spots[west].flat, east: net.spots[east].flat })
   }
 
-  var line = Line {}
+  var line = Line { edge_count: net.edges.size }
   for at in net.spots.sorted_indexes((one, other) => comes_first(one.flat, other.flat)) {
-    line.pass(net.spots[at].flat, leaving[at].take().sorted_by(strand => strand.slope()))
+    invariant every strands in leaving {
+      every strand in strands { strand.edge < net.edges.size }
+    }
+
+    line.pass(net.spots[at].flat, leaving[at].sorted_by(strand => strand.slope()))
   }
 
   line
@@ -93,6 +116,8 @@ fn swept_across(net: Net) -> Line {
 
 // Replaces the strands that end at a place with those that leave it.
 fn Line.pass(edit self, place: Flat, take leaving: List<Strand>) {
+  proved require every strand in leaving { strand.edge < @edge_count }
+
   first = @strands.partition_point(strand => strand.northing(place) > 0.0)
   var end = first
   while end < @strands.size and @strands[end].east == place { end += 1 }
