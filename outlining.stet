@@ -5,7 +5,7 @@ import ./joining/join { Region, join }
 import ./layout { Layout }
 import ./light { Light }
 import ./polygon { Polygon }
-import ./rules { are_positions_of, has_whole_rings, keeps_the_region_rules }
+import ./rules { are_largest_first, are_positions_of, has_whole_rings, keeps_the_region_rules }
 import ./shading { mosaic_of }
 import ./shadow { Shadow }
 
@@ -61,6 +61,7 @@ fn shade_added(
   later: [Shadow],
 ) -> List<Region> {
   claim result.is_empty() or not later.is_empty()
+  claim are_largest_first(result)
   claim every region in result { has_whole_rings(region) }
 
   if later.is_empty() { return [] }

@@ -109,6 +109,10 @@ pub spec fn has_whole_rings(region: Region) -> Bool {
   region.outer.size >= 3 and every hole in region.holes { hole.size >= 3 }
 }
 
+pub spec fn are_largest_first(regions: [Region]) -> Bool {
+  every at in 1..regions.size { not (regions[at].area > regions[at - 1].area) }
+}
+
 // What's proved of each panel's regions.
 pub spec fn keeps_the_region_rules(
   regions: [Region],
@@ -122,5 +126,6 @@ pub spec fn keeps_the_region_rules(
     and (regions.is_empty() or part is :lit or any blocker in faces {
       counts_toward(part, blocker) and may_shade(blocker, receiver, tolerance)
     })
+    and are_largest_first(regions)
     and every region in regions { has_whole_rings(region) }
 }

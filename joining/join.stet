@@ -2,7 +2,7 @@
 
 import ../face { Face }
 import ../polygon { Point, Polygon }
-import ../rules { has_whole_rings }
+import ../rules { are_largest_first, has_whole_rings }
 import ./net { Net }
 import ./rings { junctions_of, loops_of, straightened, without_kinks }
 import ./spot { Chart, Spot, SpotKey }
@@ -14,6 +14,7 @@ pub data Region { outer: List<Point>, holes: List<List<Point>>, area: F64 }
 
 // Returns the regions that `tiles` cover and `less` doesn't, with the largest first.
 pub fn join(face: Face, tiles: [Polygon], less: [Polygon], precision: F64) -> List<Region> {
+  claim are_largest_first(result)
   claim every region in result { has_whole_rings(region) }
 
   // A face that's hardly wider than the precision mustn't be taken for a sliver itself.
