@@ -1,6 +1,6 @@
 # shadows
 
-A Stet package that projects flat panels onto one another from the sun or a lamp. It returns the lit and shaded parts of each panel as polygons with areas, names the panel that casts each shadow, and adds up weighted areas over a series of lights. It's for shading studies and vector illustrations.
+A Stet package that projects flat panels onto one another from the sun or a lamp. It returns the lit and shaded parts of each panel as polygons with areas, names the panel that casts each shadow, gives whole outlines of light and shade, and adds up weighted areas over a series of lights. It's for shading studies and vector illustrations.
 
 ## Using it
 Add it to your project with `stet add PATH/TO/THIS/FOLDER local/shadows`.
@@ -40,14 +40,15 @@ lit 282.25, shaded 41.75
 | `Scene.new(panels, tolerance)` | A checked scene. The tolerance is optional. |
 | `scene.shade(light)` | A `Shading` for each panel: its `label`, `area` and `pieces`, with `lit_area()` and `shaded_area()`. |
 | `scene.totals(samples)` | `Totals` for each panel: the sums of area times weight that are `lit`, `shaded` and `facing_away`, and each blocker's share in `shaded_by`. |
-| `scene.shade_panel(label, light)`, `scene.panel_totals(label, samples)` | The same for one panel, which is much quicker if the rest are only scenery. |
+| `scene.regions(light, part)` | `Outlines` for each panel: its `label`, and the `regions` of the part that you chose. |
+| `scene.shade_panel(label, light)`, `scene.panel_totals(label, samples)`, `scene.panel_regions(label, light, part)` | The same for one panel, which is much quicker if the rest are only scenery. |
 
 - **A panel** is flat and convex, and has a label of its own. Its front is the side from which its corners run counterclockwise. Only the front can be lit, but both sides block light. Panels may touch or cross. To light both sides, add the panel again with its corners reversed.
 - **A light** is `:toward_sun(direction)`, which points *at* the sun, or `:lamp_at(position)`. There's no horizon, so leave the night out of a series.
 - **A lamp on a panel shines from its front.** If it touches a panel to within the tolerance, it's moved along the normal of the first one listed, until it's twice the tolerance in front. Every call then answers for a lamp in that place. **So a lamp that's meant for a panel's back has to be more than the tolerance behind it.**
 - **A lamp that can't be moved clear is refused,** with `:lamp_on_panel` or `:lamp_on_panel_in_sample`. That's when the move wouldn't leave it more than the tolerance in front of each panel that it was on, or would put it on another, as in a room's corner or on a wall that was given both ways round.
 - **A panel of any size faces a light that's more than one degree above its plane,** as seen from its middle. It faces a lower one unless tilting it by the tolerance could make it edge-on. A lamp beside it that's within the tolerance of its plane leaves it facing away.
-- **A piece** is a convex polygon in space, with `corners`, an `area` and an `exposure`, which is `:lit`, `:shaded_by(label)` or `:facing_away`. A shadow that overlaps no earlier one normally comes as one piece. Other regions may take several.
+- **A piece** is a convex polygon in space, with `corners`, an `area` and an `exposure`, which is `:lit`, `:shaded_by(label)` or `:facing_away`. A shadow that overlaps no earlier one normally comes as one piece. Other areas may take several.
 - **Where shadows overlap,** the blocker that's listed first is named. So list a planned building last, and its share is the shade that it adds.
 - **The tolerance** is the distance that counts as 0. It decides what's flat, convex, coplanar or edge-on. The default is a billionth of the scene's size. If your coordinates were rounded, pass a few times the step, such as 0.003 for meters that were rounded to millimeters.
 - **Thin shadows count, and thin gaps may not.** Whatever tolerance you pass, a shadow isn't dropped for being thin unless it's thinner than the default one. But so that seams don't leak, a shadow may take in a strip of light beside it that's narrower than your tolerance, and its corners may move by twice that. Those strips add up: a grille whose gaps are all that narrow can come out solid.
@@ -55,8 +56,68 @@ lit 282.25, shaded 41.75
 - **A warped panel** is one whose corners aren't quite in a plane, as after rounding. From any direction, its shadow covers what the fan of triangles from its first corner would, so panels that share corners leave no seam. It stays within the smallest convex shape around its corners' shadows, and is normally just that. It may take several pieces if the panel is nearly edge-on to the light, or meets the one that it shades.
 - **Bad input** fails with a `Problem` that says what's wrong, and with which panel or sample.
 
+## Whole outlines
+This planning study prints a new tower's whole shadow, and the shade that it adds to an old hall's.
+
+```stet
+import local/shadows { Panel, Part, Point, Scene, point }
+
+fn square(x: F64, y: F64, side: F64) -> List<Point> {
+  [point(x, y, 0), point(x + side, y, 0), point(x + side, y + side, 0), point(x, y + side, 0)]
+}
+
+// Returns the walls and the flat roof.
+fn building(name: Str, feet: [Point], height: F64) -> List<Panel> {
+  up = point(0, 0, height)
+  walls = List.filled_by(feet.size, at => {
+    (from, to) = (feet[at], feet[(at + 1) % feet.size])
+    Panel { label: "{name} wall {at}", corners: [from, to, to + up, from + up] }
+  })
+
+  walls + [Panel { label: "{name} roof", corners: feet.map(foot => foot + up) }]
+}
+
+fn main() {
+  (tower, hall) =
+    (building("tower", square(10, 10, 10), 30), building("hall", square(15, 40, 9), 9))
+  scene = Scene.new(tower + hall + [Panel { label: "ground", corners: square(0, 0, 99) }])
+  planned = tower.map(panel => panel.label)
+
+  for (title, part) in [("whole", Part.cast_by(planned)), ("added", Part.added_by(planned))] {
+    for region in scene.panel_regions("ground", :toward_sun(point(0, -1, 1)), part) {
+      ring = region.outer.map(corner => (corner.x.round_to(3), corner.y.round_to(3)))
+      Console.print("{title}: {region.area.round_to(3)} in {ring}, {region.holes.size} holes")
+    }
+  }
+}
+```
+```text
+whole: 400 in [(20, 10), (20, 50), (10, 50), (10, 10)], 0 holes
+added: 350 in [(20, 10), (20, 40), (15, 40), (15, 50), (10, 50), (10, 10)], 0 holes
+```
+
+| Part | What its regions cover |
+|-|-|
+| `:lit` | What the lit pieces do. |
+| `:shaded` | What the shaded pieces do, whoever casts them. |
+| `:cast_by(labels)` | Every place that those panels hide from the light, even where others do too. |
+| `:added_by(labels)` | The shade that would be lit without those panels. |
+
+- **A region** has an `outer` ring, any `holes`, and an `area` that leaves them out. Regions come largest first, as do a region's holes. Places that share a length of border are in one region. Those that meet only at points are in separate ones, and so is an island in a hole.
+- **A ring** is a list of corners in space, starting anywhere. An outer ring runs the same way around as the panel, and a hole runs the other way. It never crosses or touches itself, but a hole may touch the outer ring, or another hole, at a point. It has no corner where it runs straight on. On a warped panel it keeps those where it bends in space.
+- **A list** may be in any order, and so may the scene, give or take the narrow gaps that may close. A repeated label counts once, an empty list gives no regions, and an unknown label is refused. The whole scene still sets the tolerance, and moves or refuses a lamp.
+- **A panel that faces away has no regions,** and none shades itself or a coplanar neighbor, even if they're listed.
+
+### Limits of the joining
+Here the *precision* is the default tolerance, or yours if that's smaller. A larger tolerance closes only the gaps that it closes between pieces.
+- **Borders may move by a few times the precision.** A shadow or a gap that's up to 2.5 times that wide may vanish, or leave its two sides touching. So a needle can be cut short, where it's that thin, by much more than its width.
+- **Where many borders crowd within that distance of one another,** their moves can add up. The rings are still simple, and the tests allow six times the precision.
+- **Each call is joined by itself.** So the lit and shaded regions' common border may differ by that much, and so may their total area from the panel's.
+- **A corner that touches another ring's edge** is on it to within about a quarter of the precision, and may be on either side. A program that tests polygons exactly may need to snap them first.
+- **On a warped panel,** a place is only fixed to within the warp, and the order of the cuts decides where. A low light magnifies that, so two parts' borders, or a border and a piece's, may differ by more there.
+
 ## The demo
-It prints a patio's hours of sun and what takes the rest, or draws it under the sun and under a lamp.
+It prints a patio's hours of sun and what takes the rest, or draws it under the sun and under a lamp, with each shadow's outline.
 
     stet build demo/main.stet -o tmp/demo
     tmp/demo
@@ -66,6 +127,8 @@ It prints a patio's hours of sun and what takes the rest, or draws it under the 
 A town or a tree canopy of 10,000 panels takes about 0.15 s for each light, on one core. Time grows with the square of the count when one panel has thousands of corners, or thousands of parallel shadows that are listed in order: 10,000 louvers take 0.6 s, and 50,000 take 18 s or more. bench/ has these scenes.
 
 It also grows that way when thousands of panels each have thousands of others in or near their light. `shade` takes about 5 s for 10,000 long louvers that are turned off the axes, and 15 s for a stack of 10,000 sheets. A warped panel of 10,000 corners takes about 1 s when it's edge-on.
+
+In a low sun, that town's ground has some 360,000 pieces. Its regions take about 1.5 times as long as those do, and its added shade 2 to 3 times. In the other lights and scenes that were tried, they took up to about 4 times as long.
 
 ## What's proved
 These hold for every call of `shade` or `shade_panel` that succeeds, with a lamp taken to be where it was moved to. rules.stet and terms/ have them in full.
@@ -77,10 +140,12 @@ These hold for every call of `shade` or `shade_panel` that succeeds, with a lamp
 
 And of the other calls:
 - **The totals count each light once.** `totals` gives a result for each panel, in order. Each total, there or from `panel_totals`, is the sum of area times weight over the pieces that `shade` gives for each light in turn.
-- **All four calls move a lamp by the same rule,** from the first panel that it's found to be on, and it does touch that panel. Finding all such panels, in order, is only tested.
+- **`shade`, `totals` and their forms for one panel move a lamp by the same rule,** from the first panel that it's found to be on, and it does touch that panel. Finding all such panels, in order, is only tested.
 - **A light, a weight or a label is refused just when it's out of range or unknown,** or is a lamp that the move doesn't take clear of the panels that were found.
 - **A scene that's accepted** has no label twice and no coordinate out of range, and has the tolerance that you passed. Each outline has only corners that you gave, all within the tolerance of its plane.
-- **Every call ends, and none panics.** That includes every index. It assumes that memory doesn't run out, and that there's stack for `Scene.new`, which recurses once each time that it halves the panels.
+- **`regions` gives a result for each panel,** in order and with its label. There and from `panel_regions`, the regions come largest first, and each ring has three corners or more.
+- **There are no regions on a panel that faces away.** Nor are there any of shade, unless another panel that isn't coplanar rises in front of it, and is in the list if there's one. So an empty list gives none. What the regions do cover is only tested.
+- **Every call ends, and no index is out of range.** Only `regions` and `panel_regions` can panic, if a check on their own work fails, such as that the borders settle and each ring closes. No test has made one fail. This assumes that memory doesn't run out, and that there's stack for `Scene.new` and the regions, which recurse once each time that they halve the panels or a rectangle.
 
 ## Where the proofs stop
 The arithmetic is in floats. The proofs say which formulas are used and what's done with their answers, but not how much rounding moves them. They take a panel's plane and edges, a warped panel's outline as the light sees it, the planes of its fan's triangles, whether a lamp touches a panel, a point's height above a plane and a polygon's area as the package works them out, and they rely on Stet's own library.
@@ -93,6 +158,7 @@ The arithmetic is in floats. The proofs say which formulas are used and what's d
 - **How far a shadow reaches at a sharp tip,** where the planes of two edges stay close together.
 - **That panels which were coplanar before rounding don't shade each other,** where that's more than the proved rule says, as for narrow slats that cross. In a light that's as low as their tilt, they can.
 - **That `Scene.new` accepts just the flat, convex panels,** and works out their planes. Every outline of five corners on a small grid is compared with an exact model.
+- **That the regions enclose just the chosen part, once,** with rings that are simple, run the right way along its border and don't run straight on at a corner. So it's also only tested that added shade lies within cast shade, and that within the shaded part. Scenes on a grid are compared with an exact model, turned and at map coordinates. Random ones, some warped and some crowded with slivers, are compared with their pieces.
 - Which `Problem` a refusal gives, and `lit_area` and `shaded_area`.
 
 For the first two, random scenes are compared with a separate model that follows single rays. Others have a tolerance from the caller and are disturbed by about that much. There, a lit place may be inside a shadow by no more than twice the blocker's warp, and never inside its fan's. A shaded one may be outside the line of an edge, of the panel or of its fan, by no more than twice the warp plus the tolerance. A lone panel's shadow has to cover its corners' shadows, and reach no more than twice the tolerance beyond them. Closed surfaces, map coordinates and rounded input are checked for leaks.
