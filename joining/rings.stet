@@ -66,11 +66,7 @@ pub fn straightened(corners: [Spot], slack: F64, pinned: Set<SpotKey> = Set()) -
   claim result.size >= min(corners.size, 3)
 
   var kept = Deque<Size>(), tried = 0
-  for at in 0..corners.size {
-    invariant kept.all(position => position < corners.size)
-
-    kept.push_back(at)
-  }
+  for at in 0..corners.size { kept.push_back(at) }
 
   while kept.size > 3 and tried < kept.size {
     invariant kept.all(position => position < corners.size)

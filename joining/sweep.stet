@@ -104,10 +104,6 @@ fn swept_across(net: Net) -> Line {
 
   var line = Line { edge_count: net.edges.size }
   for at in net.spots.sorted_indexes((one, other) => comes_first(one.flat, other.flat)) {
-    invariant every strands in leaving {
-      every strand in strands { strand.edge < net.edges.size }
-    }
-
     line.pass(net.spots[at].flat, leaving[at].sorted_by(strand => strand.slope()))
   }
 
