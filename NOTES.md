@@ -32,12 +32,8 @@ None.
 - A panel that's no thicker than the tolerance is refused, and so is the whole scene.
 - Repeated corners, and corners where an outline doesn't turn, are accepted and left out of the pieces. An outline that doubles back along an edge by more than the tolerance is refused.
 - A panel's lit pieces come first, and then the shaded ones in the order of their blockers.
-- The shade that's cast by a list is every place that those panels hide from the light, even where others do too. The shade that's added by it is what would be lit without them. Neither depends on the order of the scene or the list, apart from the narrow gaps that may close.
-- Whichever panels are listed, the whole scene sets the tolerance and moves or refuses a lamp, and rule 4 holds. A repeated label counts once, and an empty list gives no regions.
 - An unknown label in a list is refused, even if the panel faces away. A bad light is reported first, then an unknown panel, and then the list's first unknown label.
-- Places that share a length of border are in one region. Those that meet only at points are in separate ones, and so is an island in a hole. A hole may touch the outer ring, or another hole, at a point.
-- An outer ring runs the same way around as its panel, and a hole runs the other way. A ring repeats no corner, and has none where it runs straight on, though on a warped panel it keeps one where it bends in space.
-- Regions come largest first, as do a region's holes. Ties go alike on every run.
-- So that rounding leaves no slit, spike or speck, a region's borders may move by a few times the default tolerance, or the caller's if that's smaller. Rules 2 and 10 to 12 hold of regions to within that. A larger tolerance closes just the gaps that it closes between pieces.
+- Regions or holes of the same area come in the same order on every run.
+- Rules 2 and 10 to 12 hold of regions to within the distance that README.md lets their borders move. A panel that's hardly wider than that is joined more finely, so that it still has regions.
 - Coordinates have to be within ±1e50, and the sun's direction needs one of at least 1e-50, so that products fit in a float. Weights run from 0 to 1e50.
 - The tolerance is never under 1e-13 of the largest coordinate, or under 1e-50. The default rises to meet that, and a smaller one from the caller is refused.

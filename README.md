@@ -140,10 +140,10 @@ These hold for every call of `shade` or `shade_panel` that succeeds, with a lamp
 
 And of the other calls:
 - **The totals count each light once.** `totals` gives a result for each panel, in order. Each total, there or from `panel_totals`, is the sum of area times weight over the pieces that `shade` gives for each light in turn.
-- **`shade`, `totals` and their forms for one panel move a lamp by the same rule,** from the first panel that it's found to be on, and it does touch that panel. Finding all such panels, in order, is only tested.
+- **`shade`, `totals` and their forms for one panel move a lamp by the same rule,** from the first panel that it's found to be on, and it does touch that panel. Finding all such panels, in order, is only tested, as is the move for regions.
 - **A light, a weight or a label is refused just when it's out of range or unknown,** or is a lamp that the move doesn't take clear of the panels that were found.
 - **A scene that's accepted** has no label twice and no coordinate out of range, and has the tolerance that you passed. Each outline has only corners that you gave, all within the tolerance of its plane.
-- **`regions` gives a result for each panel,** in order and with its label. There and from `panel_regions`, the regions come largest first, and each ring has three corners or more.
+- **`regions` gives a result for each panel,** in order and with its label. There and from `panel_regions`, the regions come largest first. That each ring has three corners or more is checked on every call.
 - **There are no regions on a panel that faces away.** Nor are there any of shade, unless another panel that isn't coplanar rises in front of it, and is in the list if there's one. So an empty list gives none. What the regions do cover is only tested.
 - **Every call ends, and no index is out of range.** Only `regions` and `panel_regions` can panic, if a check on their own work fails, such as that the borders settle and each ring closes. No test has made one fail. This assumes that memory doesn't run out, and that there's stack for `Scene.new` and the regions, which recurse once each time that they halve the panels or a rectangle.
 
