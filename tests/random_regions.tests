@@ -154,3 +154,25 @@ test "a corner isn't kept for the sake of one that was dropped" {
 test "crowded borders that cross once they're welded are mended" {
   check_crowded_scene(each(u64(369), 1461, 2687, 3655))
 }
+
+test "any numbers are either refused or outlined" (triangles: List<[Point; 3]>, light: Light) {
+  var panels: List<Panel> = []
+  for at, corners in triangles {
+    panel = Panel { label: "panel {at}", corners: copy corners[..] }
+    _ = Scene.new(panels + [panel]) catch _ { continue }
+    panels.push(panel)
+  }
+
+  scene = Scene.new(panels)
+  shadings = scene.shade(light) catch _ {
+    expect scene.regions(light, :lit) fails _
+    return
+  }
+
+  (lit, shaded) = (scene.regions(light, :lit), scene.regions(light, :shaded))
+  for at, shading in shadings {
+    blur = few * scene.tolerance() * size_of([panels[at]]) * F64(shading.pieces.size)
+    expect lit[at].regions.sum(region => region.area).is_near(shading.lit_area(), blur)
+    expect shaded[at].regions.sum(region => region.area).is_near(shading.shaded_area(), blur)
+  }
+}
