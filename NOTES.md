@@ -6,7 +6,7 @@ None.
 ## Rules that must always hold
 1. A panel's pieces cover it once: no gap, and no place counted twice, however shadows overlap.
 2. A place that's called lit can see the light.
-3. Every shaded piece on a panel that faces the light names a panel that really is between it and the light.
+3. Every shaded piece on a panel that faces the light has the label of a panel that really is between it and the light.
 4. A panel never shades itself or a coplanar neighbor.
 5. A panel that faces away from the light is wholly unlit, and one that faces it is never said to face away. However small it is, it faces a light that's more than one degree above its plane, unless that's a lamp within the tolerance of the plane.
 6. The totals are the weighted sums of the pieces' areas, with no light left out or counted twice.
@@ -16,6 +16,9 @@ None.
 10. The regions enclose just the chosen part, each place once. So the lit and shaded regions together cover a panel that faces the light, and one that faces away has none.
 11. Every ring is closed and simple, and runs only along the chosen part's border, never through its inside.
 12. Added shade lies within the same list's cast shade, and that lies within the shaded part, give or take the narrow gaps that may close.
+13. A call for one panel never picks among those that share a label.
+14. Sharing a label never changes where the light falls. Panels that share one shade each other as any others do, and each keeps its own place in the order.
+15. In a panel's totals, and in a list for cast or added shade, a label stands for all the panels that have it.
 
 ## Other rules that a user would notice
 - Where shadows overlap, the first listed blocker is named, which needn't be the one nearest the light.
@@ -32,7 +35,8 @@ None.
 - A panel that's no thicker than the tolerance is refused, and so is the whole scene.
 - Repeated corners, and corners where an outline doesn't turn, are accepted and left out of the pieces. An outline that doubles back along an edge by more than the tolerance is refused.
 - A panel's lit pieces come first, and then the shaded ones in the order of their blockers.
-- An unknown label in a list is refused, even if the panel faces away. A bad light is reported first, then an unknown panel, and then the list's first unknown label.
+- A call for one panel refuses a shared label even if those panels would all give the same answer, or the series is empty.
+- An unknown label in a list is refused, even if the panel faces away. A bad light or sample is reported first, then a panel's label that's unknown or shared, and then the list's first unknown label.
 - Regions or holes of the same area come in the same order on every run.
 - Rules 2 and 10 to 12 hold of regions to within the distance that README.md lets their borders move. A panel that's hardly wider than that is joined more finely, so that it still has regions.
 - Coordinates have to be within ±1e50, and the sun's direction needs one of at least 1e-50, so that products fit in a float. Weights run from 0 to 1e50.
