@@ -8,6 +8,8 @@ import ./problem { Problem }
 import ./rules { is_among, is_outline_of }
 
 pub type Face {
+  // Where it comes in the scene, which is what tells it from the other faces.
+  pub readonly position: Size,
   pub readonly label: Text,
   pub readonly outline: Polygon,
   // Its normal has a length of 1, and points out of the front.
@@ -22,9 +24,12 @@ pub type Face {
 } where corners.size > 0
 
 // The corners have to be in range. They may be off by `tolerance` from a flat, convex shape.
-pub fn Face.new(label: Str, corners: [Point], tolerance: F64) -> Face fails Problem {
+pub fn Face.new(position: Size, label: Str, corners: [Point], tolerance: F64) -> Face
+    fails Problem {
   claim if succeeds {
-    result.label == label and is_outline_of(result, corners, tolerance)
+    result.position == position
+      and result.label == label
+      and is_outline_of(result, corners, tolerance)
   }
 
   distinct = without_repeats(corners, tolerance)
@@ -52,6 +57,7 @@ pub fn Face.new(label: Str, corners: [Point], tolerance: F64) -> Face fails Prob
   // The repeats have no say in whether it's flat, but they do cast shadows.
   for corner in corners { warp = max(warp, plane.height(corner).abs()) }
   Face {
+    position,
     label,
     outline,
     plane,
@@ -83,7 +89,16 @@ pub fn Face.fan_triangle(self, at: Int) -> Face? {
   if not (width > bounds.rounding_error()) { return none }
 
   plane = Plane { anchor: middle(outline), normal: area_vector / area_vector.length() }
-  Face { label: @label, corners: outline.corners, outline, plane, bounds, warp: 0.0, width }
+  Face {
+    position: @position,
+    label: @label,
+    corners: outline.corners,
+    outline,
+    plane,
+    bounds,
+    warp: 0.0,
+    width,
+  }
 }
 
 // Returns the upright planes through the outline's first corner that cut it into triangles. Each

@@ -18,9 +18,11 @@ pub type Layout {
 }
   claim @tree.box_count == @faces.size
   claim @precision <= @tolerance
+  claim every at, face in @faces { face.position == at }
 
 pub fn Layout.new(take faces: List<Face>, tolerance: F64, precision: Precision) -> Layout {
   proved require precision <= tolerance
+  proved require every at, face in faces { face.position == at }
 
   // A face's own bounds leave out the corners that nearly repeat, but those cast shadows too.
   tree = BoxTree.new(faces.map(face => Bounds.around(face.corners)))
@@ -35,7 +37,7 @@ pub fn Layout.shadows_on(self, receiver: Face, light: Light) -> List<Shadow> {
   beam = beam_to(receiver, light)
   var shadows = List<Shadow>()
   for blocker in @tree.above_all(beam) {
-    if @faces[blocker].label == receiver.label { continue }
+    if blocker == receiver.position { continue }
     add_shadows(edit shadows, @faces, blocker, receiver, beam, light, @tolerance, @precision)
   }
 

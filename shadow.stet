@@ -66,7 +66,7 @@ pub fn add_shadows(
 ) {
   spec were_sound = are_shadows_on(old shadows, receiver, light, faces, tolerance)
 
-  proved require blocker < faces.size and faces[blocker].label != receiver.label
+  proved require blocker < faces.size and faces[blocker].position != receiver.position
   proved require identical(beam, beam_of(receiver, light))
   proved require precision <= tolerance
   claim if were_sound { are_shadows_on(shadows, receiver, light, faces, tolerance) }

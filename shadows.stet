@@ -118,7 +118,7 @@ pub fn Scene.new(panels: [Panel], tolerance: F64? = none) -> Scene fails Problem
   for panel in panels {
     if positions.has(panel.label) { fail :duplicate_label(panel.label) }
     positions[panel.label] = faces.size
-    faces.push(Face.new(panel.label, panel.corners, chosen))
+    faces.push(Face.new(faces.size, panel.label, panel.corners, chosen))
   }
 
   Scene { layout: Layout.new(faces, chosen, min(chosen, standard)), positions }

@@ -15,7 +15,7 @@ pub spec fn are_coplanar(a: Face, b: Face, tolerance: F64) -> Bool {
 
 // The blocker is another panel, isn't coplanar, and isn't wholly behind the receiver.
 pub spec fn may_shade(blocker: Face, receiver: Face, tolerance: F64) -> Bool {
-  blocker.label != receiver.label
+  blocker.position != receiver.position
     and not are_coplanar(blocker, receiver, tolerance)
     and any corner in blocker.outline.corners { receiver.plane.height(corner) > tolerance }
 }
