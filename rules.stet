@@ -91,6 +91,10 @@ pub spec fn keeps_the_rules(
     }
 }
 
+pub spec fn count_labeled(label: Str, faces: [Face]) -> Int {
+  faces.count(face => face.label == label)
+}
+
 // The set has the positions of just the faces that have one of the labels.
 pub spec fn are_positions_of(listed: Set<Size>, labels: [Text], faces: [Face]) -> Bool {
   every at, face in faces { listed.has(at) == labels.has(face.label) }

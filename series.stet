@@ -39,7 +39,7 @@ pub data Totals {
   lit: F64 = 0.0,
   shaded: F64 = 0.0,
   facing_away: F64 = 0.0,
-  // Each blocker's share of `shaded`, by its label.
+  // Each label's share of `shaded`, for all the blockers that have it.
   shaded_by: Map<Text, F64> = Map(),
 }
 

@@ -16,8 +16,8 @@ import ./outlining { outline_face }
 import ./polygon
 import ./problem { is_in_range, largest_number }
 import ./rules {
-  are_positions_of, is_outline_of, is_valid_sample, is_within_limits, keeps_the_region_rules,
-  keeps_the_rules,
+  are_positions_of, count_labeled, is_outline_of, is_valid_sample, is_within_limits,
+  keeps_the_region_rules, keeps_the_rules,
 }
 import ./series { place_samples }
 import ./shading { shade_face }
@@ -45,12 +45,12 @@ pub type Exposure = shading.Exposure
 pub type Sample = series.Sample
 
 // A panel's `lit`, `shaded` and `facing_away` areas, weighted and summed over a series of lights,
-// and each blocker's share in `shaded_by`.
+// and the share of each label that blocks it in `shaded_by`.
 pub type Totals = series.Totals
 
 // What to outline. `:lit` and `:shaded` are what those pieces cover. `:cast_by(labels)` is every
 // place that those panels hide from the light, and `:added_by(labels)` is what would be lit without
-// them.
+// them. A label stands for all the panels that have it.
 pub type Part = outlining.Part
 
 // A connected part of a panel, with its `outer` ring, its `holes` and its `area`.
@@ -65,19 +65,24 @@ pub type Problem = problem.Problem
 pub fn point(x: F64, y: F64, z: F64) -> Point { Point { x, y, z } }
 
 // A flat, convex polygon. Its front is the side from which its corners run counterclockwise. Only
-// the front can be lit, but both sides block light.
+// the front can be lit, but both sides block light. Several panels may share a label.
 pub data Panel { label: Text, corners: List<Point> }
 
 // Panels that have been checked, and are ready for any number of lights.
 pub type Scene {
   layout: Layout,
-  // Each face's position, by its label.
-  positions: Map<Text, Size>,
+  // The positions of the faces that have each label.
+  positions: Map<Text, List<Size>>,
 }
-  claim every label, at in @positions {
-    at < @layout.faces.size and @layout.faces[at].label == label
-  }
-  claim every at, face in @layout.faces { @positions.get(face.label) == at }
+  claim is_index_of(@positions, @layout.faces)
+
+spec fn is_index_of(positions: Map<Text, List<Size>>, faces: [Face]) -> Bool {
+  (every label, group in positions {
+    group.size > 0
+      and group.size == count_labeled(label, faces)
+      and every at in group { at < faces.size and faces[at].label == label }
+  }) and every at, face in faces { positions.get(face.label) is some(group) and group.has(at) }
+}
 
 // Checks the panels. The default tolerance is a billionth of the scene's size, which suits
 // coordinates that were computed. For ones that were rounded, pass a few times the rounding step.
@@ -93,9 +98,8 @@ pub fn Scene.new(panels: [Panel], tolerance: F64? = none) -> Scene fails Problem
 
   claim if succeeds and tolerance is some(given) { result.tolerance() == given }
   claim if succeeds {
-    every at, panel in panels {
-      (every corner in panel.corners { is_within_limits(corner) })
-        and every earlier in 0..at { panels[earlier].label != panel.label }
+    every panel in panels {
+      every corner in panel.corners { is_within_limits(corner) }
     }
   }
 
@@ -114,10 +118,9 @@ pub fn Scene.new(panels: [Panel], tolerance: F64? = none) -> Scene fails Problem
   chosen = tolerance else standard
   if not (least <= chosen <= largest_number) { fail :bad_tolerance(least) }
 
-  var faces = List<Face>(), positions = Map<Text, Size>()
+  var faces = List<Face>(), positions = Map<Text, List<Size>>()
   for panel in panels {
-    if positions.has(panel.label) { fail :duplicate_label(panel.label) }
-    positions[panel.label] = faces.size
+    positions.get_or_insert(panel.label, []).push(faces.size)
     faces.push(Face.new(faces.size, panel.label, panel.corners, chosen))
   }
 
@@ -146,14 +149,15 @@ pub fn Scene.shade(self, light: Light) -> List<Shading> fails Problem {
   @layout.faces.map(receiver => shade_face(@layout, receiver, placed))
 }
 
-// Like `shade`, for just one panel. The others only block the light, which is much less work.
+// Like `shade`, for just one panel, whose label mustn't be shared. The others only block the light,
+// which is much less work.
 pub fn Scene.shade_panel(self, label: Str, light: Light) -> Shading fails Problem {
   spec faces = @layout.faces
   spec source = as_placed(@layout, light)
 
   claim never panics
   claim terminates
-  claim succeeds == (is_accepted(@layout, light) and @positions.has(label))
+  claim succeeds == (is_accepted(@layout, light) and count_labeled(label, faces) == 1)
   claim if succeeds {
     result.label == label and any receiver in faces {
       keeps_the_rules(result, receiver, source, faces, @tolerance())
@@ -181,14 +185,15 @@ pub fn Scene.totals(self, samples: [Sample]) -> List<Totals> fails Problem {
   @layout.faces.map(receiver => @totals_of_face(receiver, placed))
 }
 
-// Like `totals`, for just one panel.
+// Like `totals`, for just one panel, whose label mustn't be shared.
 pub fn Scene.panel_totals(self, label: Str, samples: [Sample]) -> Totals fails Problem {
   spec sources = all_as_placed(@layout, samples)
 
   claim never panics
   claim terminates
   claim succeeds
-    == (@positions.has(label) and every sample in samples { is_valid_sample(@layout, sample) })
+    == (count_labeled(label, @layout.faces) == 1
+      and every sample in samples { is_valid_sample(@layout, sample) })
   claim if succeeds {
     result.label == label
       and any receiver in @layout.faces { are_totals_of(result, @layout, receiver, sources) }
@@ -224,7 +229,7 @@ pub fn Scene.regions(self, light: Light, part: Part) -> List<Outlines> fails Pro
   found
 }
 
-// Like `regions`, for just one panel.
+// Like `regions`, for just one panel, whose label mustn't be shared.
 pub fn Scene.panel_regions(self, label: Str, light: Light, part: Part) -> List<Region>
     fails Problem {
   placed = @place_light(light)
@@ -241,7 +246,8 @@ fn Scene.place_light(self, light: Light) -> Light fails Problem {
 }
 
 fn Scene.face_labeled(self, label: Str) -> read Face fails Problem {
-  position = @positions.get(label) else fail :unknown_label(label)
+  group = @positions.get(label) else fail :unknown_label(label)
+  [position] = group else fail :shared_label(label)
   @layout.faces[position]
 }
 
@@ -251,7 +257,10 @@ fn Scene.positions_of(self, labels: [Text]) -> Set<Size> fails Problem {
 
   var found = Set<Size>()
   for label in labels {
-    found.add(@positions.get(label) else fail :unknown_label(label))
+    group = @positions.get(label) else fail :unknown_label(label)
+
+    // A list may repeat a label for each of thousands of panels that have it.
+    if not found.has(group[0]) { found.extend(group) }
   }
 
   found

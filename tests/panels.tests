@@ -17,9 +17,9 @@ test "repeated corners and corners along an edge are accepted" {
   _ = scene_of([(2, 0), (4, 0), (4, 4), (0, 4), (0, 0)])
 }
 
-test "two panels can't share a label" {
+test "two panels may share a label, even if they're the same panel" {
   panel = tile("a", (0, 1), (0, 1), 0)
-  expect Scene.new([panel, tile("b", (0, 1), (0, 1), 1), panel]) fails :duplicate_label("a")
+  expect Scene.new([panel, tile("b", (0, 1), (0, 1), 1), panel]) succeeds
 }
 
 test "a coordinate has to be a number in range" {
@@ -110,12 +110,12 @@ test "a problem's message names the panel" {
 
 test "every problem's message says where the fault is" {
   problem: Problem = each(
-    :duplicate_label("7"),
     :corner_out_of_range("7"),
     :not_flat("7", 0.5),
     :not_convex("7"),
     :bad_tolerance(7.0),
     :unknown_label("7"),
+    :shared_label("7"),
     :bad_light_in_sample(7),
     :bad_weight_in_sample(7),
     :lamp_on_panel_in_sample(7, "a"),
