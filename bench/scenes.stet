@@ -43,6 +43,12 @@ fn canopy(count: Size) -> List<Panel> {
   panels
 }
 
+// The canopy, with one label for all its leaves. A list of every panel's label then repeats it.
+fn tree(count: Size) -> List<Panel> {
+  panels = canopy(count)
+  [panels[0]] + panels[1..].map(leaf => Panel { ..leaf, label: "tree" })
+}
+
 // Slats that each cross the whole ground, in order. Every cut leaves all the rest on one side.
 fn louvers(count: Size) -> List<Panel> {
   side = F64(count)
@@ -82,7 +88,7 @@ fn time(name: Str, panels: [Panel], light: Light) {
 
 pub data WrongArea { name: Text }
 
-// Times each part of the ground. The list is the last five panels, which in a town are one house.
+// Times each part of the ground. The list has the last five labels, which in a town are one house.
 fn time_regions(name: Str, panels: [Panel], light: Light) {
   (scene, labels) = (Scene.new(panels), panels[1..].last_items(5).map(panel => panel.label))
   var start = Clock.monotonic()
@@ -118,10 +124,12 @@ pub fn time_all(count: Size) {
   time("town, sun", town(count), sun)
   time("town, lamp", town(count), :lamp_at(point(99, 99, 60)))
   time("canopy", canopy(count), sun)
+  time("tree", tree(count), sun)
   time("louvers", louvers(count), sun)
   time("disk", disk(count), sun)
   time_regions("town's ground, low sun", town(count), :toward_sun(point(-1, 3, 1.5)))
   time_regions("canopy's ground", canopy(count), sun)
+  time_regions("tree's ground", tree(count), sun)
   time_regions("fewer louvers' ground", louvers(count / 4), sun)
   time_regions("disk's ground", disk(count), sun)
 }
