@@ -120,6 +120,8 @@ pub fn Scene.new(panels: [Panel], tolerance: F64? = none) -> Scene fails Problem
 
   var faces = List<Face>(), positions = Map<Text, List<Size>>()
   for panel in panels {
+    invariant is_index_of(positions, faces)
+
     positions.get_or_insert(panel.label, []).push(faces.size)
     faces.push(Face.new(faces.size, panel.label, panel.corners, chosen))
   }
@@ -232,6 +234,21 @@ pub fn Scene.regions(self, light: Light, part: Part) -> List<Outlines> fails Pro
 // Like `regions`, for just one panel, whose label mustn't be shared.
 pub fn Scene.panel_regions(self, label: Str, light: Light, part: Part) -> List<Region>
     fails Problem {
+  spec faces = @layout.faces
+  spec source = as_placed(@layout, light)
+
+  claim terminates
+  claim succeeds
+    == (is_accepted(@layout, light)
+      and count_labeled(label, faces) == 1
+      and every listed in part.labels() { @positions.has(listed) })
+  claim if succeeds {
+    any receiver in faces {
+      receiver.label == label
+        and keeps_the_region_rules(result, receiver, source, part, faces, @tolerance())
+    }
+  }
+
   placed = @place_light(light)
   receiver = @face_labeled(label)
   outline_face(@layout, receiver, placed, part, @positions_of(part.labels()))
