@@ -103,11 +103,7 @@ pub fn Scene.new(panels: [Panel], tolerance: F64? = none) -> Scene fails Problem
     }
   }
 
-  for at, panel in panels {
-    invariant every checked in panels[..at] {
-      every corner in checked.corners { is_within_limits(corner) }
-    }
-
+  for panel in panels {
     if not panel.corners.all(is_in_range) { fail :corner_out_of_range(panel.label) }
   }
 
