@@ -39,17 +39,18 @@ lit 282.25, shaded 41.75
 |-|-|
 | `Scene.new(panels, tolerance)` | A checked scene. The tolerance is optional. |
 | `scene.shade(light)` | A `Shading` for each panel: its `label`, `area` and `pieces`, with `lit_area()` and `shaded_area()`. |
-| `scene.totals(samples)` | `Totals` for each panel: the sums of area times weight that are `lit`, `shaded` and `facing_away`, and each blocker's share in `shaded_by`. |
+| `scene.totals(samples)` | `Totals` for each panel: the sums of area times weight that are `lit`, `shaded` and `facing_away`, and in `shaded_by` one share for each label that blocks it. |
 | `scene.regions(light, part)` | `Outlines` for each panel: its `label`, and the `regions` of the part that you chose. |
-| `scene.shade_panel(label, light)`, `scene.panel_totals(label, samples)`, `scene.panel_regions(label, light, part)` | The same for one panel, which is much quicker if the rest are only scenery. |
+| `scene.shade_panel(label, light)`, `scene.panel_totals(label, samples)`, `scene.panel_regions(label, light, part)` | The same for one panel, which is much quicker if the rest are only scenery. It needs a label of its own. |
 
-- **A panel** is flat and convex, and has a label of its own. Its front is the side from which its corners run counterclockwise. Only the front can be lit, but both sides block light. Panels may touch or cross. To light both sides, add the panel again with its corners reversed.
+- **A panel** is flat and convex, and has a label. Its front is the side from which its corners run counterclockwise. Only the front can be lit, but both sides block light. Panels may touch or cross. To light both sides, add the panel again with its corners reversed.
+- **Several panels may share a label,** such as a building's walls and roof, wherever they come in the scene. They still shade one another, and each gets its own result from the calls for every panel. A call for one panel refuses that label with `:shared_label`, and one that no panel has with `:unknown_label`.
 - **A light** is `:toward_sun(direction)`, which points *at* the sun, or `:lamp_at(position)`. There's no horizon, so leave the night out of a series.
 - **A lamp on a panel shines from its front.** If it touches a panel to within the tolerance, it's moved along the normal of the first one listed, until it's twice the tolerance in front. Every call then answers for a lamp in that place. **So a lamp that's meant for a panel's back has to be more than the tolerance behind it.**
 - **A lamp that can't be moved clear is refused,** with `:lamp_on_panel` or `:lamp_on_panel_in_sample`. That's when the move wouldn't leave it more than the tolerance in front of each panel that it was on, or would put it on another, as in a room's corner or on a wall that was given both ways round.
 - **A panel of any size faces a light that's more than one degree above its plane,** as seen from its middle. It faces a lower one unless tilting it by the tolerance could make it edge-on. A lamp beside it that's within the tolerance of its plane leaves it facing away.
 - **A piece** is a convex polygon in space, with `corners`, an `area` and an `exposure`, which is `:lit`, `:shaded_by(label)` or `:facing_away`. A shadow that overlaps no earlier one normally comes as one piece. Other areas may take several.
-- **Where shadows overlap,** the blocker that's listed first is named. So list a planned building last, and its share is the shade that it adds.
+- **Where shadows overlap,** the blocker that's listed first is named, by its label. So list a planned building's panels last, and its share is the shade that it adds.
 - **The tolerance** is the distance that counts as 0. It decides what's flat, convex, coplanar or edge-on. The default is a billionth of the scene's size. If your coordinates were rounded, pass a few times the step, such as 0.003 for meters that were rounded to millimeters.
 - **Thin shadows count, and thin gaps may not.** Whatever tolerance you pass, a shadow isn't dropped for being thin unless it's thinner than the default one. But so that seams don't leak, a shadow may take in a strip of light beside it that's narrower than your tolerance, and its corners may move by twice that. Those strips add up: a grille whose gaps are all that narrow can come out solid.
 - **Rounded T-junctions can leak a little.** Where a panel's corner meets the middle of another's edge, rounding can open a seam that isn't closed. With millimeters, that lets through a few square centimeters of sun, and a lamp that's close to the seam magnifies it.
@@ -66,24 +67,23 @@ fn square(x: F64, y: F64, side: F64) -> List<Point> {
   [point(x, y, 0), point(x + side, y, 0), point(x + side, y + side, 0), point(x, y + side, 0)]
 }
 
-// Returns the walls and the flat roof.
-fn building(name: Str, feet: [Point], height: F64) -> List<Panel> {
+// Returns the walls and the flat roof, which all have the same label.
+fn building(label: Str, feet: [Point], height: F64) -> List<Panel> {
   up = point(0, 0, height)
   walls = List.filled_by(feet.size, at => {
     (from, to) = (feet[at], feet[(at + 1) % feet.size])
-    Panel { label: "{name} wall {at}", corners: [from, to, to + up, from + up] }
+    Panel { label, corners: [from, to, to + up, from + up] }
   })
 
-  walls + [Panel { label: "{name} roof", corners: feet.map(foot => foot + up) }]
+  walls + [Panel { label, corners: feet.map(foot => foot + up) }]
 }
 
 fn main() {
   (tower, hall) =
     (building("tower", square(10, 10, 10), 30), building("hall", square(15, 40, 9), 9))
   scene = Scene.new(tower + hall + [Panel { label: "ground", corners: square(0, 0, 99) }])
-  planned = tower.map(panel => panel.label)
 
-  for (title, part) in [("whole", Part.cast_by(planned)), ("added", Part.added_by(planned))] {
+  for (title, part) in [("whole", Part.cast_by(["tower"])), ("added", Part.added_by(["tower"]))] {
     for region in scene.panel_regions("ground", :toward_sun(point(0, -1, 1)), part) {
       ring = region.outer.map(corner => (corner.x.round_to(3), corner.y.round_to(3)))
       Console.print("{title}: {region.area.round_to(3)} in {ring}, {region.holes.size} holes")
@@ -105,7 +105,7 @@ added: 350 in [(20, 10), (20, 40), (15, 40), (15, 50), (10, 50), (10, 10)], 0 ho
 
 - **A region** has an `outer` ring, any `holes`, and an `area` that leaves them out. Regions come largest first, as do a region's holes. Places that share a length of border are in one region. Those that meet only at points are in separate ones, and so is an island in a hole.
 - **A ring** is a list of corners in space, starting anywhere. An outer ring runs the same way around as the panel, and a hole runs the other way. It never crosses or touches itself, but a hole may touch the outer ring, or another hole, at a point. It has no corner where it runs straight on. On a warped panel it keeps those where it bends in space.
-- **A list** may be in any order, and so may the scene, give or take the narrow gaps that may close. A repeated label counts once, an empty list gives no regions, and an unknown label is refused. The whole scene still sets the tolerance, and moves or refuses a lamp.
+- **A list** may be in any order, and so may the scene, give or take the narrow gaps that may close. A label stands for all the panels that have it. A repeated label counts once, an empty list gives no regions, and an unknown label is refused. The whole scene still sets the tolerance, and moves or refuses a lamp.
 - **A panel that faces away has no regions,** and none shades itself or a coplanar neighbor, even if they're listed.
 
 ### Limits of the joining
@@ -134,17 +134,18 @@ In a low sun, that town's ground has some 360,000 pieces. Its regions take about
 These hold for every call of `shade` or `shade_panel` that succeeds, with a lamp taken to be where it was moved to. rules.stet and terms/ have them in full.
 - **Each panel gets a result,** in order and with its label.
 - **The pieces come from cutting the panel in two, again and again.** A cut's halves share one chord, and between them go around the outline once. Each half is either cut again or returned, exactly once, so nothing is lost or repeated. There are two exceptions. A part whose area comes out as 0 or less is left out. And several shaded parts may be joined into one, if a check on that call finds the same area to within rounding.
-- **A shaded piece names a panel that's in the way.** Some of that panel is left after clipping it to the space between the light and the receiver, widened by twice the receiver's warp and by a rounding error, so one that's beyond the lamp or outside the beam isn't named. The piece was clipped to the planes through the light and each of that panel's edges, and to its far side from the light. It oversteps each plane by the tolerance at most. For a warped panel, all of that may instead hold of one triangle of its fan.
+- **A shaded piece has the label of a panel that's in the way.** Some of that panel is left after clipping it to the space between the light and the receiver, widened by twice the receiver's warp and by a rounding error, so one that's beyond the lamp or outside the beam isn't named. The piece was clipped to the planes through the light and each of that panel's edges, and to its far side from the light. It oversteps each plane by the tolerance at most. For a warped panel, all of that may instead hold of one triangle of its fan.
 - **A panel never shades itself or a coplanar neighbor,** which means that either one's corners are all within the tolerance of the other's plane.
 - **A panel that faces away is one unlit piece,** with the panel's whole outline. One that faces the light is never `:facing_away`, unless a lamp is within the tolerance of its plane, or the light is at most one degree up and tilting the panel by the tolerance could make it edge-on.
 
 And of the other calls:
-- **The totals count each light once.** `totals` gives a result for each panel, in order. Each total, there or from `panel_totals`, is the sum of area times weight over the pieces that `shade` gives for each light in turn.
+- **The totals count each light once.** `totals` gives a result for each panel, in order. Each total, there or from `panel_totals`, is the sum of area times weight over the pieces that `shade` gives for each light in turn. A label's share is that sum over all the pieces that name it.
 - **`shade`, `totals` and their forms for one panel move a lamp by the same rule,** from the first panel that it's found to be on, and it does touch that panel. Finding all such panels, in order, is only tested, as is the move for regions.
-- **A light, a weight or a label is refused just when it's out of range or unknown,** or is a lamp that the move doesn't take clear of the panels that were found.
-- **A scene that's accepted** has no label twice and no coordinate out of range, and has the tolerance that you passed. Each outline has only corners that you gave, all within the tolerance of its plane.
+- **A light or a weight is refused just when it's out of range,** or is a lamp that the move doesn't take clear of the panels that were found.
+- **`shade_panel`, `panel_totals` and `panel_regions` refuse a panel's label just when it's unknown or shared.** Otherwise they answer for the one panel that has it, so they never pick among several. A label in a list is refused just when it's unknown.
+- **A scene that's accepted** has no coordinate out of range, and has the tolerance that you passed. Each outline has only corners that you gave, all within the tolerance of its plane.
 - **`regions` gives a result for each panel,** in order and with its label. There and from `panel_regions`, the regions come largest first. That each ring has three corners or more is checked on every call.
-- **There are no regions on a panel that faces away.** Nor are there any of shade, unless another panel that isn't coplanar rises in front of it, and is in the list if there's one. So an empty list gives none. What the regions do cover is only tested.
+- **There are no regions on a panel that faces away.** Nor are there any of shade, unless another panel that isn't coplanar rises in front of it, and has a label in the list if there's one. So an empty list gives none. What the regions do cover is only tested.
 - **Every call ends, and no index is out of range.** Only `regions` and `panel_regions` can panic, if a check on their own work fails, such as that the borders settle and each ring closes. No test has made one fail. This assumes that memory doesn't run out, and that there's stack for `Scene.new` and the regions, which recurse once each time that they halve the panels or a rectangle.
 
 ## Where the proofs stop
@@ -159,6 +160,7 @@ The arithmetic is in floats. The proofs say which formulas are used and what's d
 - **That panels which were coplanar before rounding don't shade each other,** where that's more than the proved rule says, as for narrow slats that cross. In a light that's as low as their tilt, they can.
 - **That `Scene.new` accepts just the flat, convex panels,** and works out their planes. Every outline of five corners on a small grid is compared with an exact model.
 - **That the regions enclose just the chosen part, once,** with rings that are simple, run the right way along its border and don't run straight on at a corner. So it's also only tested that added shade lies within cast shade, and that within the shaded part. Scenes on a grid are compared with an exact model, turned and at map coordinates. Random ones, some warped and some crowded with slivers, are compared with their pieces.
-- Which `Problem` a refusal gives, and `lit_area` and `shaded_area`.
+- **That panels may share a label, and that this changes only the names in the answers.** Random scenes are compared with the same ones with a label for each panel: their pieces, their shares, and the regions of a list.
+- Which `Problem` a refusal gives, such as shared or unknown, and `lit_area` and `shaded_area`.
 
 For the first two, random scenes are compared with a separate model that follows single rays. Others have a tolerance from the caller and are disturbed by about that much. There, a lit place may be inside a shadow by no more than twice the blocker's warp, and never inside its fan's. A shaded one may be outside the line of an edge, of the panel or of its fan, by no more than twice the warp plus the tolerance. A lone panel's shadow has to cover its corners' shadows, and reach no more than twice the tolerance beyond them. Closed surfaces, map coordinates and rounded input are checked for leaks.
