@@ -131,25 +131,31 @@ It also grows that way when thousands of panels each have thousands of others in
 In a low sun, that town's ground has some 360,000 pieces. Its regions take about 1.5 times as long as those do, and its added shade 2 to 3 times. In the other lights and scenes that were tried, they took up to about 4 times as long.
 
 ## What's proved
-These hold for every call of `shade` or `shade_panel` that succeeds, with a lamp taken to be where it was moved to. rules.stet and terms/ have them in full.
+The proofs say that no piece is lost or repeated, and that shade has a blocker. **They don't say that a lit place can see the light,** so a missing shadow would break none of them. rules.stet and terms/ have the rules in full.
+
+These hold for every call of `shade` or `shade_panel` that succeeds. A lamp that was moved counts as being in its new place.
 - **Each panel gets a result,** in order and with its label.
-- **The pieces come from cutting the panel in two, again and again.** A cut's halves share one chord, and between them go around the outline once. Each half is either cut again or returned, exactly once, so nothing is lost or repeated. There are two exceptions. A part whose area comes out as 0 or less is left out. And several shaded parts may be joined into one, if a check on that call finds the same area to within rounding.
-- **A shaded piece has the label of a panel that's in the way.** Some of that panel is left after clipping it to the space between the light and the receiver, widened by twice the receiver's warp and by a rounding error, so one that's beyond the lamp or outside the beam isn't named. The piece was clipped to the planes through the light and each of that panel's edges, and to its far side from the light. It oversteps each plane by the tolerance at most. For a warped panel, all of that may instead hold of one triangle of its fan.
-- **A panel never shades itself or a coplanar neighbor,** which means that either one's corners are all within the tolerance of the other's plane.
+- **No piece is lost or repeated.** The panel's outline is cut in two, again and again, and each half is either cut again or returned, exactly once. There are two exceptions. A part whose area comes out as 0 or less is left out. And several shaded parts may be joined into one, if a check on that call finds the same area to within rounding.
+- **A shaded piece has the label of a panel that's in the way.** Part of that blocker is between the light and the shaded panel, give or take rounding and twice the shaded panel's warp. The piece was cut to the edges of the blocker's shadow, on its far side from the light, and oversteps each edge by the tolerance at most. For a warped blocker, this may hold of one triangle of its fan instead.
+- **A panel never shades itself or a coplanar neighbor.** Two panels are coplanar if all the corners of either one are within the tolerance of the other's plane.
 - **A panel that faces away is one unlit piece,** with the panel's whole outline. One that faces the light is never `:facing_away`, unless a lamp is within the tolerance of its plane, or the light is at most one degree up and tilting the panel by the tolerance could make it edge-on.
 
 And of the other calls:
 - **The totals count each light once.** `totals` gives a result for each panel, in order. Each total, there or from `panel_totals`, is the sum of area times weight over the pieces that `shade` gives for each light in turn. A label's share is that sum over all the pieces that name it.
-- **`shade`, `totals` and their forms for one panel move a lamp by the same rule,** from the first panel that it's found to be on, and it does touch that panel. Finding all such panels, in order, is only tested, as is the move for regions.
+- **Pieces and totals move a lamp by the same rule,** to the front of the first panel that it's found to be on. Finding all the panels that it's on, in order, is only tested, as is the move for regions.
 - **A light or a weight is refused just when it's out of range,** or is a lamp that the move doesn't take clear of the panels that were found.
-- **`shade_panel`, `panel_totals` and `panel_regions` refuse a panel's label just when it's unknown or shared.** Otherwise they answer for the one panel that has it, so they never pick among several. A label in a list is refused just when it's unknown.
-- **A scene that's accepted** has no coordinate out of range, and has the tolerance that you passed. Each outline has only corners that you gave, all within the tolerance of its plane.
-- **`regions` gives a result for each panel,** in order and with its label. There and from `panel_regions`, the regions come largest first. That each ring has three corners or more is checked on every call.
-- **There are no regions on a panel that faces away.** Nor are there any of shade, unless another panel that isn't coplanar rises in front of it, and has a label in the list if there's one. So an empty list gives none. What the regions do cover is only tested.
+- **A call for one panel refuses its label just when that's unknown or shared,** so it never picks among several. `shade_panel` and `panel_totals` answer for the one panel that has the label. That `panel_regions` outlines that panel is only tested. A label in a list is refused just when it's unknown.
+- **A scene that's accepted** has no coordinate out of range, and has the tolerance that you passed. Each panel's outline has only corners that you gave, all within the tolerance of its plane. That it keeps all the corners that it needs is only tested.
+- **`regions` gives a result for each panel,** in order and with its label. There and from `panel_regions`, the regions come largest first, going by their `area`. That each ring has three corners or more is checked on every call.
+- **There are no regions on a panel that faces away.** A panel has regions of shade only if another one rises in front of it and isn't coplanar. For cast or added shade, that one's label has to be in the list, so an empty list gives none. What the regions do cover, and their areas, are only tested.
 - **Every call ends, and no index is out of range.** Only `regions` and `panel_regions` can panic, if a check on their own work fails, such as that the borders settle and each ring closes. No test has made one fail. This assumes that memory doesn't run out, and that there's stack for `Scene.new` and the regions, which recurse once each time that they halve the panels or a rectangle.
 
 ## Where the proofs stop
-The arithmetic is in floats. The proofs say which formulas are used and what's done with their answers, but not how much rounding moves them. They take a panel's plane and edges, a warped panel's outline as the light sees it, the planes of its fan's triangles, whether a lamp touches a panel, a point's height above a plane and a polygon's area as the package works them out, and they rely on Stet's own library.
+The arithmetic is in floats. The proofs say which formulas are used and what's done with their answers, but not how much rounding moves them. They rely on Stet's own library, and take these as the package works them out, right or wrong:
+- A panel's plane, edges and warp, and the planes of its fan's triangles.
+- The shape that casts a panel's shadow, if the panel is warped, or has a corner that repeats or lies along an edge.
+- The default tolerance, and whether a lamp touches a panel.
+- A point's height above a plane, and a polygon's area.
 
 ## What's only tested
 - **That a lit piece can see the light.** No proof says that every blocker is found, or that an overlap goes to the first one listed.
