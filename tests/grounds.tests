@@ -1,0 +1,23 @@
+// A square of ground, and the area that one panel shades on it.
+
+import shadows { Light, Panel, Point, Sample, Scene, point }
+
+import ./shapes { tile }
+
+pub fn on_the_map() -> Point { point(500_000, 5_000_000, 0) }
+
+pub fn ground_around(middle: Point) -> Panel {
+  tile("ground", (middle.x - 50.0, middle.x + 50.0), (middle.y - 50.0, middle.y + 50.0), 0)
+}
+
+pub fn roof_over(middle: Point, corners: List<Point>, tolerance: F64? = none) -> Scene {
+  Scene.new([ground_around(middle), Panel { label: "roof", corners }], tolerance)
+}
+
+// The ground's pieces, totals and regions all have to give the area, to that many decimals.
+pub fn check_roof_shades(scene: Scene, light: Light, area: F64, decimals: Size) {
+  expect scene.shade_panel("ground", light).shaded_area().round_to(decimals) == area
+  expect scene.panel_totals("ground", [Sample { light }]).shaded.round_to(decimals) == area
+  [region] = scene.panel_regions("ground", light, :cast_by(["roof"])) else panic("one region")
+  expect region.area.round_to(decimals) == area
+}
