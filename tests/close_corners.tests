@@ -1,7 +1,10 @@
 // However close a panel's corners are to one another, no shadow is lost.
 
-import shadows { Point, point }
+import math { tau }
+import random { Rng }
+import shadows { Light, Point, point }
 
+import ./generators { random_axes }
 import ./grounds { check_roof_shades, on_the_map, roof_over }
 import ./shapes { sun }
 
@@ -25,4 +28,67 @@ test "a last corner that's one float from the first doesn't cut off part of a sh
   ]
 
   check_roof_shades(roof_over(on_the_map(), corners, each(none, 0.003)), sun(1, 2, 2), 0.26865, 5)
+}
+
+// A roof over the origin or the map, and a light above it. Both are measured from the middle of the
+// ground, so that the model doesn't suffer the rounding that it's looking for.
+data Site { middle: Point, corners: List<Point>, light: Light, tolerance: F64? }
+
+fn Site.random(edit rng: Rng) -> Site {
+  [u, v, _] = random_axes(edit rng)
+  (count, size, start) = (rng.between(3, 6), 0.2 + 4.0 * rng.float(), rng.float())
+  corners = List.filled_by(count, at => {
+    angle = tau * (start + F64(at) / F64(count))
+    point(0, 0, 5) + (u * angle.cos() + v * angle.sin() / 2) * size
+  })
+
+  way = point(F64(rng.between(-2, 2)), F64(rng.between(-2, 2)), 1)
+  Site {
+    middle: if rng.chance(0.3) { Point.zero() } else { on_the_map() },
+    corners,
+    light: if rng.chance(0.5) { :toward_sun(way) } else { :lamp_at(way * point(9, 9, 30)) },
+    tolerance: if rng.chance(0.5) { none } else { 0.003 },
+  }
+}
+
+fn Site.ray_from(self, place: Point) -> Point {
+  match @light {
+    :toward_sun(way) => way
+    :lamp_at(lamp) => lamp - place
+  }
+}
+
+// Returns the area inside the shadows of the roof's corners.
+fn Site.true_area(self) -> F64 {
+  places = @corners.map(corner => corner - @ray_from(corner) * corner.z / @ray_from(corner).z)
+  var doubled = 0.0
+  for at, place in places { doubled += place.cross(places[(at + 1) % places.size]).z }
+  doubled.abs() / 2.0
+}
+
+// The package gets other corners for the same roof, which stray from it by no more than `stray`.
+fn Site.check(self, given: [Point], stray: F64) {
+  scene = roof_over(@middle, given.map(corner => @middle + corner), @tolerance)
+  light: Light = if @light is :lamp_at(lamp) { :lamp_at(@middle + lamp) } else { @light }
+  shaded = scene.shade_panel("ground", light).shaded_area()
+  expect shaded.is_near(@true_area(), 100.0 * (stray + 1e-7))
+}
+
+test "corners that nearly repeat, in any direction, leave a shadow as it was" (seed: u64) {
+  var rng = random.new(seed)
+  for _ in 0..20 {
+    site = Site.random(edit rng)
+    stray = (site.tolerance else 1e-7) / 3.0 * F64(0.1).pow(8.0 * rng.float().powi(2))
+    var given = List<Point>()
+    for corner in site.corners + [site.corners[0]] {
+      given.push(corner)
+      while rng.chance(0.4) {
+        ways = [random_axes(edit rng)[0], site.ray_from(corner), point(0, 0, 5) - corner]
+        way = rng.choice(ways) else panic("there are choices")
+        given.push(corner + way.normalize_or_zero() * stray * (2.0 * rng.float() - 1.0))
+      }
+    }
+
+    site.check(given, stray)
+  }
 }
