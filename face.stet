@@ -110,24 +110,6 @@ pub fn Face.creases(self) -> List<Plane> {
   })
 }
 
-// Returns the smallest convex polygon around some points in this face's plane, if it has an area.
-pub fn Face.hull_of(self, take points: List<Point>) -> Polygon? {
-  claim if result is some(hull) {
-    every corner in hull.corners { is_among(corner, old points) }
-  }
-
-  if points.size < 3 { return none }
-  plane = Plane { anchor: middle(Polygon { corners: points }), normal: @plane.normal }
-  east = try plane.normal.unit_perpendicular()
-  north = plane.normal.cross(east)
-  points.sort_by(point => north.dot(point - plane.anchor).atan2(east.dot(point - plane.anchor)))
-
-  // Rounding could point a very short edge anywhere.
-  distinct = without_repeats(points, @bounds.diagonal() * 1e-9)
-  if distinct.size < 3 { return none }
-  convex_outline(Polygon { corners: distinct }, plane, F64.infinity())
-}
-
 // Returns the area of a part of this face.
 pub fn Face.area_of(self, part: Polygon) -> F64 { part.area_vector().dot(@plane.normal) }
 
@@ -158,11 +140,10 @@ pub fn Face.is_parallel_to(self, other: Face, tolerance: F64) -> Bool {
   @slope_of(other.plane) <= tolerance / @width + tolerance / other.width
 }
 
-// Returns the middle and the direction of an edge of one of this face's outlines. The direction is
-// kept in the face's plane, since a warp that's within the tolerance could point a short edge
-// almost anywhere. A flat face's is left alone, so that its neighbor gets exactly the same line.
-pub fn Face.edge(self, outline: Polygon, at: Size) -> (Point, Point) {
-  (from, to) = (outline.corner(at), outline.corner(at + 1))
+// Returns the middle and the direction of an edge of the outline. The direction is kept in the
+// face's plane, since a warp that's within the tolerance could point a short edge almost anywhere.
+pub fn Face.edge(self, at: Size) -> (Point, Point) {
+  (from, to) = (@outline.corner(at), @outline.corner(at + 1))
   ((from + to) / 2, if @is_warped() { along(@plane, to - from) } else { to - from })
 }
 

@@ -4,6 +4,7 @@ import ./bounds { Bounds }
 import ./face { Face }
 import ./light { Light, Side }
 import ./polygon { Plane, Polygon }
+import ./silhouette { side_through, silhouette }
 import ./terms/blocking {
   are_shadows_on, beam_of, is_cast_by, is_in_front, is_part_of, sides_of_shadow,
 }
@@ -46,8 +47,11 @@ pub fn beam_to(receiver: Face, light: Light) -> List<Plane> {
 
   // A warped face's corners stick out of its plane, and so out of those along its edges.
   warp = if receiver.is_warped() { receiver.warp } else { 0.0 }
-  sides = edge_planes(receiver, receiver.outline, light)
-  var planes = sides.map(side => side.lowered(for_rounding + 2.0 * warp))
+  var planes = List.filled_by(receiver.outline.corners.size, at => {
+    (middle, direction) = receiver.edge(at)
+    Plane.along(middle, light.seen_from(middle), direction).lowered(for_rounding + 2.0 * warp)
+  })
+
   planes.push(receiver.plane.lowered(warp))
   planes
 }
@@ -140,13 +144,12 @@ fn cast(
   if side is :edge_on { return none }
 
   outline = silhouette(face, light)
-  in_the_way = try outline.clip(beam)
-  (sides, behind) = if side is :front {
-    (edge_planes(face, outline, light), face.plane.flipped())
-  } else {
-    (edge_planes(face, outline, light).map(plane => plane.flipped()), face.plane)
-  }
+  in_the_way = try flattened(outline, face, light).clip(beam)
+  sides = List.filled_by(outline.corners.size, at => {
+    side_through(outline.corner(at), outline.corner(at + 1), face, light)
+  })
 
+  behind = if side is :front { face.plane.flipped() } else { face.plane }
   foot_seam = max(widest_seam(face, sides, receiver, tolerance), precision)
   side_seam = if foot_seam > precision {
     max(narrowed_for_tips(foot_seam, sides, receiver, tolerance), precision)
@@ -157,17 +160,11 @@ fn cast(
   Shadow { blocker, in_the_way, sides, behind, precision, side_seam, foot_seam }
 }
 
-// Returns a flat, convex outline whose shadow is the face's. The corners of a warped face are slid
-// onto its plane along their rays, which leaves their shadows where they were. Moved any other way,
-// they'd open a seam beside each neighbor, which a near lamp or a low sun would widen.
-pub fn silhouette(face: Face, light: Light) -> Polygon {
-  claim if face.is_exact() { identical(result, face.outline) }
-  claim identical(result, face.outline) or every corner in result.corners {
-    any given in face.corners { identical(corner, light.slide(given, face.plane)) }
-  }
-
-  if face.is_exact() { return face.outline }
-  face.hull_of(face.corners.map(corner => light.slide(corner, face.plane))) else face.outline
+// Slides a warped face's silhouette onto its plane along the rays, which leaves the shadow as it
+// is.
+pub fn flattened(outline: Polygon, face: Face, light: Light) -> Polygon {
+  if not face.is_warped() { return outline }
+  Polygon { corners: outline.corners.map(corner => light.slide(corner, face.plane)) }
 }
 
 // A seam is no wider than the tolerance. Nor is it wider than half the shadow, since a needle whose
@@ -199,17 +196,4 @@ fn narrowed_for_tips(seam: F64, sides: [Plane], receiver: Face, tolerance: F64) 
   }
 
   narrowed
-}
-
-// Returns the plane through the light and each edge. They face inward if the light is in front.
-fn edge_planes(face: Face, outline: Polygon, light: Light) -> List<Plane> {
-  claim identical(
-    if is_in_front(light, face) { result[..] } else { result.map(side => side.flipped()) },
-    sides_of_shadow(face, outline, light),
-  )
-
-  List.filled_by(outline.corners.size, at => {
-    (middle, direction) = face.edge(outline, at)
-    Plane.along(middle, light.seen_from(middle), direction)
-  })
 }

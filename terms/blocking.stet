@@ -4,7 +4,8 @@ import ../bounds { Bounds }
 import ../face { Face }
 import ../light { Light }
 import ../polygon { Plane, Point, Polygon }
-import ../shadow { Shadow, silhouette }
+import ../shadow { Shadow, flattened }
+import ../silhouette { silhouette }
 import ./cuts { Border, exactly, is_above, is_clipped }
 
 // All the corners of one face are within the tolerance of the other's plane.
@@ -20,14 +21,19 @@ pub spec fn may_shade(blocker: Face, receiver: Face, tolerance: F64) -> Bool {
     and any corner in blocker.outline.corners { receiver.plane.height(corner) > tolerance }
 }
 
-// The planes through the light and each edge of a face's outline, facing the middle of its shadow.
-pub spec fn sides_of_shadow(face: Face, outline: Polygon, light: Light) -> [Plane] {
+// The plane through the light and an edge of a face, facing the middle of its shadow.
+pub spec fn side_of_shadow(from: Point, to: Point, face: Face, light: Light) -> Plane {
   opaque
-  range_list(0, outline.corners.size).map(at => {
-    (middle, direction) = face.edge(outline, at)
-    side = Plane.along(middle, toward(light, middle), direction)
-    if is_in_front(light, face) { side } else { side.flipped() }
-  })
+  side = Plane.along((from + to) / 2, (toward(light, from) + toward(light, to)) / 2, to - from)
+  if is_in_front(light, face) { side } else { side.flipped() }
+}
+
+// Those planes for each edge of the face's silhouette.
+pub spec fn sides_of_shadow(face: Face, light: Light) -> [Plane] {
+  opaque
+  outline = silhouette(face, light)
+  range_list(0, outline.corners.size)
+    .map(at => side_of_shadow(outline.corner(at), outline.corner(at + 1), face, light))
 }
 
 // The face's own plane, facing away from the light.
@@ -56,14 +62,19 @@ pub spec fn beam_of(receiver: Face, light: Light) -> [Plane] {
   }
 
   warp = if receiver.is_warped() { receiver.warp } else { 0.0 }
-  sides = sides_of_shadow(receiver, receiver.outline, light)
+  sides = range_list(0, receiver.outline.corners.size).map(at => {
+    (middle, direction) = receiver.edge(at)
+    Plane.along(middle, toward(light, middle), direction)
+  })
+
   sides.map(side => side.lowered(for_rounding + 2.0 * warp)) + [receiver.plane.lowered(warp)]
 }
 
 // Some of the blocker is left after clipping it to that space.
 pub spec fn enters_the_beam(blocker: Face, receiver: Face, light: Light) -> Bool {
+  whole = flattened(silhouette(blocker, light), blocker, light)
   any part: Polygon {
-    is_clipped(part.corners, silhouette(blocker, light), exactly(beam_of(receiver, light)))
+    is_clipped(part.corners, whole, exactly(beam_of(receiver, light)))
   }
 }
 
@@ -88,7 +99,7 @@ pub spec fn is_in_shadow(
   light: Light,
   tolerance: F64,
 ) -> Bool {
-  sides = sides_of_shadow(blocker, silhouette(blocker, light), light)
+  sides = sides_of_shadow(blocker, light)
   any beside: F64 {
     any at_foot: F64 {
       beside <= tolerance and at_foot <= tolerance and any region: Polygon {
@@ -120,7 +131,7 @@ pub spec fn is_cast_by(
 ) -> Bool {
   opaque
   enters_the_beam(caster, receiver, light)
-    and identical(shadow.sides, sides_of_shadow(caster, silhouette(caster, light), light))
+    and identical(shadow.sides, sides_of_shadow(caster, light))
     and identical(shadow.behind, far_side(caster, light))
     and shadow.side_seam <= tolerance
     and shadow.foot_seam <= tolerance
