@@ -2,7 +2,7 @@
 
 import math { tau }
 import random { Rng }
-import shadows { Light, Point, point }
+import shadows { Light, Panel, Point, Scene, point }
 
 import ./generators { random_axes }
 import ./grounds { check_roof_shades, on_the_map, roof_over }
@@ -28,6 +28,36 @@ test "a last corner that's one float from the first doesn't cut off part of a sh
   ]
 
   check_roof_shades(roof_over(on_the_map(), corners, each(none, 0.003)), sun(1, 2, 2), 0.26865, 5)
+}
+
+test "a short edge on a finely rounded roof doesn't cut off part of its shadow" {
+  corners: List<Point> = [
+    point(500000, 5000000, 3),
+    point(499990.225814, 4999997.886877, 3),
+    point(499991.071063, 4999993.977203, 6),
+    point(500000.845239, 4999996.090323, 6),
+    point(500000.845249, 4999996.090326, 6),
+  ]
+
+  scene = roof_over(on_the_map(), corners, each(none, 0.000003, 0.003))
+  check_roof_shades(scene, sun(0, -2, 1), 18.6451, 4)
+}
+
+test "a short edge on a finely rounded roof doesn't lose a shadow that falls on it" {
+  roof: List<Point> = [
+    point(500000.845249, 4999996.090326, 6),
+    point(500000.845239, 4999996.090323, 6),
+    point(499991.071063, 4999993.977203, 6),
+    point(499990.225814, 4999997.886877, 3),
+    point(500000, 5000000, 3),
+  ]
+
+  // The sun is on the roof's underside, and a kite hides the top corner that's far from that edge.
+  way = point(0, -2, 1)
+  kite = [roof[2], roof[2].mix(roof[3], 0.1), roof[2].mix(roof[1], 0.1)].map(c => c + way)
+  scene =
+    Scene.new([Panel { label: "roof", corners: roof }, Panel { label: "kite", corners: kite }])
+  expect scene.shade_panel("roof", :toward_sun(way)).shaded_area().round_to(4) == 0.25
 }
 
 // A roof over the origin or the map, and a light above it. Both are measured from the middle of the
