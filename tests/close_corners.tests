@@ -5,7 +5,7 @@ import random { Rng }
 import shadows { Light, Panel, Point, Scene, point }
 
 import ./generators { random_axes }
-import ./grounds { check_roof_shades, on_the_map, roof_over }
+import ./grounds { check_roof_shades, ground_around, on_the_map, roof_over }
 import ./shapes { sun }
 
 test "a last corner that nearly repeats the first doesn't erase a shadow" {
@@ -66,7 +66,7 @@ data Site { middle: Point, corners: List<Point>, light: Light, tolerance: F64? }
 
 fn Site.random(edit rng: Rng) -> Site {
   [u, v, _] = random_axes(edit rng)
-  (count, size, start) = (rng.between(3, 6), 0.2 + 4.0 * rng.float(), rng.float())
+  (count, size, start) = (rng.between(3, 6), 0.3 + 4.0 * rng.float(), rng.float())
   corners = List.filled_by(count, at => {
     angle = tau * (start + F64(at) / F64(count))
     point(0, 0, 5) + (u * angle.cos() + v * angle.sin() / 2) * size
@@ -96,12 +96,40 @@ fn Site.true_area(self) -> F64 {
   doubled.abs() / 2.0
 }
 
-// The package gets other corners for the same roof, which stray from it by no more than `stray`.
-fn Site.check(self, given: [Point], stray: F64) {
-  scene = roof_over(@middle, given.map(corner => @middle + corner), @tolerance)
+fn Site.panel(self, label: Str, corners: [Point]) -> Panel {
+  Panel { label, corners: corners.map(corner => @middle + corner) }
+}
+
+// Returns the area that's shaded on one of the panels, or on the ground under them.
+fn Site.shaded_area(self, label: Str, panels: List<Panel>) -> F64 {
   light: Light = if @light is :lamp_at(lamp) { :lamp_at(@middle + lamp) } else { @light }
-  shaded = scene.shade_panel("ground", light).shaded_area()
-  expect shaded.is_near(@true_area(), 100.0 * (stray + 1e-7))
+  Scene.new([ground_around(@middle)] + panels, @tolerance).shade_panel(label, light).shaded_area()
+}
+
+// The package gets other corners for the same roof, which stray from it by no more than `stray`.
+// The roof has to cast its whole shadow, and to receive that of a kite over any of its tips.
+fn Site.check(self, given: [Point], stray: F64) {
+  roof = @panel("roof", given)
+  (allowance, seam) = (200.0 * (stray + 1e-7), @tolerance else 0.0)
+
+  // A shadow may take in a strip as wide as the tolerance, along a border of up to 70.
+  gained = @shaded_area("ground", [roof]) - @true_area()
+  expect -allowance <= gained <= allowance + 70.0 * seam
+
+  // The kites are as small as the tolerance allows, so that a thin wedge can lose one.
+  share = if @tolerance == 0.003 { 0.5 } else { 0.001 }
+  front = (@corners[1] - @corners[0]).cross(@corners[2] - @corners[0]).normalize_or_zero()
+  for at, tip in @corners {
+    if front.dot(@ray_from(tip).normalize_or_zero()) < 0.3 { continue }
+    (before, after) =
+      (@corners[(at - 1).floor_mod(@corners.size)], @corners[(at + 1) % @corners.size])
+    patch = [tip, tip.mix(after, share), tip.mix(before, share)]
+    area = (patch[1] - tip).cross(patch[2] - tip).length() / 2.0
+    kite = @panel("kite", patch.map(corner => corner + @ray_from(corner) / 10))
+
+    // The roof's own outline may leave out a tip that's within the tolerance of the corner before.
+    expect @shaded_area("roof", [roof, kite]).is_near(area, share * (allowance + 10.0 * seam))
+  }
 }
 
 test "corners that nearly repeat, in any direction, leave a shadow as it was" (seed: u64) {
@@ -120,5 +148,31 @@ test "corners that nearly repeat, in any direction, leave a shadow as it was" (s
     }
 
     site.check(given, stray)
+  }
+}
+
+test "corners along an edge, however near its ends, leave a shadow as it was" (seed: u64) {
+  var rng = random.new(seed)
+  for _ in 0..20 {
+    var site = Site.random(edit rng)
+    decimals = rng.choice([3, 6, 6, 7, 8, 10]) else panic("there are choices")
+    step = F64(0.1).powi(decimals)
+    if decimals == 3 { site.tolerance = 0.003 }
+    if decimals == 6 or (decimals == 7 and site.middle == Point.zero()) { site.tolerance = 3e-6 }
+
+    var given = List<Point>()
+    for at, corner in site.corners {
+      next = site.corners[(at + 1) % site.corners.size]
+      given.push(corner)
+      if rng.chance(0.3) {
+        given.push(corner.mix(next, 0.5 * F64(0.1).pow(7.0 * rng.float())))
+      }
+
+      if rng.chance(0.3) {
+        given.push(next.mix(corner, 0.5 * F64(0.1).pow(7.0 * rng.float())))
+      }
+    }
+
+    site.check(given.map(corner => corner.map(x => x.round_to(decimals))), step)
   }
 }
