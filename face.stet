@@ -71,9 +71,6 @@ pub fn Face.new(position: Size, label: Str, corners: [Point], tolerance: F64) ->
 // Whether its corners are further from one plane than the rounding of floats can account for.
 pub fn Face.is_warped(self) -> Bool { @warp > @bounds.rounding_error() }
 
-// Whether the outline is flat, and has all the corners that the caller gave.
-pub fn Face.is_exact(self) -> Bool { not @is_warped() and @corners.size == @outline.corners.size }
-
 // Returns the triangle of the first corner that was given, the one at a position and the one before
 // that, unless they're in a line. These make up the face's fan.
 pub fn Face.fan_triangle(self, at: Int) -> Face? {
@@ -141,10 +138,10 @@ pub fn Face.is_parallel_to(self, other: Face, tolerance: F64) -> Bool {
 }
 
 // Returns the middle and the direction of an edge of the outline. The direction is kept in the
-// face's plane, since a warp that's within the tolerance could point a short edge almost anywhere.
+// face's plane, since even a slight warp could point a short edge almost anywhere.
 pub fn Face.edge(self, at: Size) -> (Point, Point) {
   (from, to) = (@outline.corner(at), @outline.corner(at + 1))
-  ((from + to) / 2, if @is_warped() { along(@plane, to - from) } else { to - from })
+  ((from + to) / 2, along(@plane, to - from))
 }
 
 // Drops each corner that repeats the one before it. Many formats repeat the first one at the end.

@@ -45,8 +45,8 @@ pub fn beam_to(receiver: Face, light: Light) -> List<Plane> {
     0.0
   }
 
-  // A warped face's corners stick out of its plane, and so out of those along its edges.
-  warp = if receiver.is_warped() { receiver.warp } else { 0.0 }
+  // The corners stick out of the face's plane by its warp, and so out of those along its edges.
+  warp = receiver.warp
   var planes = List.filled_by(receiver.outline.corners.size, at => {
     (middle, direction) = receiver.edge(at)
     Plane.along(middle, light.seen_from(middle), direction).lowered(for_rounding + 2.0 * warp)

@@ -12,11 +12,11 @@ import ./terms/blocking { side_of_shadow }
 
 // Returns the corners whose shadows are the corners of the face's. The light mustn't be edge-on.
 pub fn silhouette(face: Face, light: Light) -> Polygon {
-  claim if face.is_exact() { identical(result, face.outline) }
+  claim if is_plainly_convex(face, light) { identical(result, face.outline) }
   claim identical(result, face.outline)
     or every corner in result.corners { is_among(corner, face.corners) }
 
-  if face.is_exact() { return face.outline }
+  if is_plainly_convex(face, light) { return face.outline }
 
   var kept = Deque<Spoke>()
   for spoke in spokes_of(face, light) {
@@ -55,6 +55,25 @@ pub fn side_through(from: Point, to: Point, face: Face, light: Light) -> Plane {
   } else {
     side.flipped()
   }
+}
+
+// Whether the outline has all the corners that the caller gave, and the light sees it turn the same
+// way at each, by far more than rounding could account for. Most are like that.
+fn is_plainly_convex(face: Face, light: Light) -> Bool {
+  outline = face.outline
+  if outline.corners.size != face.corners.size { return false }
+  if outline.corners.size == 3 { return true }
+
+  facing = face.plane.normal.dot(light.seen_from(face.plane.anchor)).sign()
+  var arriving = outline.corner(0) - outline.corner(-1)
+  for at, corner in outline.corners {
+    (leaving, ray) = (outline.corner(at + 1) - corner, light.seen_from(corner))
+    scale = arriving.max_abs_component() * leaving.max_abs_component() * ray.max_abs_component()
+    if not (facing * arriving.cross(leaving).dot(ray) > 1e-12 * scale) { return false }
+    arriving = leaving
+  }
+
+  true
 }
 
 // A corner, its offset from the middle of them all, and where the light sees that in the face's

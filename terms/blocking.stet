@@ -61,7 +61,7 @@ pub spec fn beam_of(receiver: Face, light: Light) -> [Plane] {
     :lamp_at(lamp) => receiver.bounds.union(Bounds { low: lamp, high: lamp }).rounding_error()
   }
 
-  warp = if receiver.is_warped() { receiver.warp } else { 0.0 }
+  warp = receiver.warp
   sides = range_list(0, receiver.outline.corners.size).map(at => {
     (middle, direction) = receiver.edge(at)
     Plane.along(middle, toward(light, middle), direction)
