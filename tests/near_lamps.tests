@@ -1,8 +1,12 @@
 // However near a lamp is to a panel, it doesn't shine through.
 
-import shadows { Point, point }
+import math { tau }
+import random { Rng }
+import shadows { Light, Panel, Point, point }
 
+import ./generators { blend, random_axes }
 import ./grounds { check_roof_shades, on_the_map, roof_over }
+import ./mounts { placed }
 import ./shapes { lamp }
 
 test "a lamp that's just behind a warped roof doesn't shine through it" {
@@ -36,4 +40,77 @@ test "a lamp that's just beside a flat wall, and nearly in its plane, doesn't sh
   // in 2.
   wall = [point(0, 0, 0), point(9, 0, 0), point(9, 0, 9), point(0, 0, 9)]
   check_roof_shades(roof_over(Point.zero(), wall), lamp(-2e-7, -1e-7, 5), 50.0 * 25.0 / 2.0, 3)
+}
+
+// Whether a ray from the origin meets the fan of triangles from the first corner.
+fn meets_fan(way: Point, corners: [Point]) -> Bool {
+  for at in 2..corners.size {
+    (a, b, c) = (corners[0], corners[at - 1], corners[at])
+    volume = a.dot((b - a).cross(c - a))
+    if [a.cross(b), b.cross(c), c.cross(a)].all(side => side.dot(way) * volume > 0.0) {
+      return true
+    }
+  }
+
+  false
+}
+
+// Returns a roof's corners around the origin, and a place that's a few tolerances from its plane.
+// That's over the roof, one of its diagonals or its middle, or is near an edge or a corner.
+fn roof_and_spot(edit rng: Rng, tolerance: F64) -> (List<Point>, Point) {
+  [u, v, front] = random_axes(edit rng)
+  (count, start) = (rng.between(3, 6), rng.float())
+  warp = rng.choice([0.0, 0.01, 0.7, 0.7]) else panic("there are choices")
+  corners = List.filled_by(count, at => {
+    angle = tau * (start + F64(at) / F64(count))
+    u * 4 * angle.cos() + v * 3 * angle.sin() + front * tolerance * warp * F64(rng.between(-1, 1))
+  })
+
+  beside = random_axes(edit rng)[0].cross(front) * tolerance * 4.0 * rng.float()
+  spots = [
+    blend(corners, () => rng.float()),
+    corners[0].mix(corners[2], rng.float()),
+    Point.zero(),
+    corners[1].mix(corners[2], rng.float()) + beside,
+    corners[1] + beside,
+  ]
+
+  spot = rng.choice(spots) else panic("there are choices")
+  (corners, spot + front * tolerance * 5.0 * (rng.float() - 0.5))
+}
+
+test "no lit place is hidden from a lamp that's within a few tolerances of a roof" (seed: u64) {
+  var rng = random.new(seed)
+  middle = if rng.chance(0.5) { Point.zero() } else { on_the_map() }
+  given: F64? = if rng.chance(0.7) { none } else { 0.003 }
+  tolerance = given else max(1e-9 * 100.0 * 2.0.sqrt(), 1e-13 * middle.y)
+  (outline, spot) = roof_and_spot(edit rng, tolerance)
+  (origin, light) = (middle + point(0, 0, 5), middle + point(0, 0, 5) + spot)
+
+  // A corner that nearly repeats puts a sliver in the fan, which a near lamp sees as wide.
+  var corners = List<Point>()
+  for corner in outline {
+    corners.push(origin + corner)
+    if rng.chance(0.2) {
+      corners.push(origin + corner + random_axes(edit rng)[0] * tolerance / 3)
+    }
+  }
+
+  // The model can't say whether a lamp that's at just the tolerance is on the roof.
+  roof = [Panel { label: "roof", corners: outline }]
+  is_moved = placed(:lamp_at(spot), roof, 1.05 * tolerance) != Light.lamp_at(spot)
+  if is_moved and placed(:lamp_at(spot), roof, 0.95 * tolerance) == Light.lamp_at(spot) { return }
+  some(:lamp_at(moved)) = placed(:lamp_at(spot), roof, tolerance) else panic("it's clear")
+
+  // A lamp that was moved is rounded again, so there the rays around a place have to be hidden too.
+  seen = corners.map(corner => corner - light - (moved - spot))
+  blur = if is_moved { 0.01 } else { 1e-6 }
+  for piece in roof_over(middle, corners, given).shade_panel("ground", :lamp_at(light)).pieces {
+    if piece.exposure is not :lit { continue }
+    for _ in 0..10 {
+      way = blend(piece.corners.map(corner => corner - light), () => rng.float().powi(3))
+      steps = random_axes(edit rng).flat_map(axis => [axis, -axis])
+      expect steps.any(step => not meets_fan(way + step * way.length() * blur, seen))
+    }
+  }
 }
