@@ -83,7 +83,9 @@ pub fn Face.fan_triangle(self, at: Int) -> Face? {
   outline = Polygon { corners: [@corners[0], @corners[at - 1], @corners[at]] }
   (bounds, area_vector) = (Bounds.around(outline.corners), steady_area_vector(outline))
   width = area_vector.length() / bounds.diagonal()
-  if not (width > bounds.rounding_error()) { return none }
+
+  // A lamp that's near enough sees any sliver as wide, so one only goes if it has no clear plane.
+  if not (width > 1e-15 * @bounds.diagonal()) { return none }
 
   plane = Plane { anchor: middle(outline), normal: area_vector / area_vector.length() }
   Face {

@@ -2,7 +2,7 @@
 
 import ./bounds { Bounds }
 import ./face { Face }
-import ./light { Light, Side }
+import ./light { Light }
 import ./polygon { Plane, Polygon }
 import ./silhouette { side_through, silhouette }
 import ./terms/blocking {
@@ -85,17 +85,22 @@ pub fn add_shadows(
   // too.
   if receiver.lies_in(face.plane, tolerance) { return }
 
-  prove is_part_of(face, face)
-  if cast(face, blocker, receiver, beam, light, tolerance, precision) is some(shadow) {
+  prove is_part_of(face, face, light)
+  has_silhouette = not is_edge_on(face, light, precision)
+  if has_silhouette
+      and cast(face, blocker, receiver, beam, light, tolerance, precision) is some(shadow) {
     if not lies_on(face, shadow.in_the_way, receiver, tolerance) { shadows.push(shadow) }
   }
 
-  if not needs_its_fan(face, receiver, light, precision) { return }
+  if not needs_its_fan(face, receiver, light, has_silhouette) { return }
   for at in 2..face.corners.size {
     invariant if were_sound { are_shadows_on(shadows, receiver, light, faces, tolerance) }
 
     triangle = face.fan_triangle(at) else continue
-    prove is_part_of(triangle, face)
+
+    // A lamp may be all but in a triangle's plane, and still have half its light hidden by it.
+    if light is :toward_sun(_) and is_edge_on(triangle, light, precision) { continue }
+    prove is_part_of(triangle, face, light)
     shadow = cast(triangle, blocker, receiver, beam, light, tolerance, precision) else continue
     if not lies_on(face, shadow.in_the_way, receiver, tolerance) { shadows.push(shadow) }
   }
@@ -108,19 +113,21 @@ fn lies_on(face: Face, in_the_way: Polygon, receiver: Face, tolerance: F64) -> B
 
 // A warped face's silhouette blocks all that its fan of triangles does, with two exceptions. It has
 // none if it's edge-on. And sliding a corner onto its plane can take that behind the receiver.
-fn needs_its_fan(face: Face, receiver: Face, light: Light, precision: Precision) -> Bool {
-  if not face.is_warped() { return false }
-  lit_side(face, light, precision) is :edge_on
-    or face.corners.any(
+fn needs_its_fan(face: Face, receiver: Face, light: Light, has_silhouette: Bool) -> Bool {
+  if not has_silhouette { return light.shows_warp_of(face) }
+  face.is_warped()
+    and face.corners.any(
       corner => receiver.plane.height(light.slide(corner, face.plane)) < receiver.warp
     )
 }
 
 // However thin a shadow is, it counts, so a blocker is only edge-on if it's too warped to say which
 // side is lit. A lamp has to be well clear of the warp, or a corner's ray could miss the plane.
-fn lit_side(blocker: Face, light: Light, precision: Precision) -> Side {
-  if light.is_level_with(blocker, 2.0 * blocker.warp) { return :edge_on }
-  light.side_of(blocker, max(blocker.warp, precision))
+fn is_edge_on(blocker: Face, light: Light, precision: Precision) -> Bool {
+  // A lamp can magnify far less than the precision into a wide shadow.
+  least = if light is :lamp_at(_) { blocker.bounds.grain() } else { precision }
+  light.is_level_with(blocker, 2.0 * blocker.warp)
+    or light.side_of(blocker, max(blocker.warp, least)) is :edge_on
 }
 
 // Returns the shadow of a face's silhouette within the receiver's beam, if it casts one. The face
@@ -140,16 +147,13 @@ fn cast(
     shadow.blocker == blocker and is_cast_by(shadow, face, receiver, light, tolerance)
   }
 
-  side = lit_side(face, light, precision)
-  if side is :edge_on { return none }
-
   outline = silhouette(face, light)
   in_the_way = try flattened(outline, face, light).clip(beam)
   sides = List.filled_by(outline.corners.size, at => {
     side_through(outline.corner(at), outline.corner(at + 1), face, light)
   })
 
-  behind = if side is :front { face.plane.flipped() } else { face.plane }
+  behind = if light.is_before(face) { face.plane.flipped() } else { face.plane }
   foot_seam = max(widest_seam(face, sides, receiver, tolerance), precision)
   side_seam = if foot_seam > precision {
     max(narrowed_for_tips(foot_seam, sides, receiver, tolerance), precision)

@@ -50,11 +50,7 @@ pub fn side_through(from: Point, to: Point, face: Face, light: Light) -> Plane {
   // The middle is rounded, so a ray from there would tilt the plane if a lamp were near.
   ray = (light.seen_from(from) + light.seen_from(to)) / 2
   side = Plane.along((from + to) / 2, ray, to - from)
-  if face.plane.normal.dot(light.seen_from(face.plane.anchor)) > 0.0 {
-    side
-  } else {
-    side.flipped()
-  }
+  if light.is_before(face) { side } else { side.flipped() }
 }
 
 // Whether the outline has all the corners that the caller gave, and the light sees it turn the same
@@ -64,7 +60,7 @@ fn is_plainly_convex(face: Face, light: Light) -> Bool {
   if outline.corners.size != face.corners.size { return false }
   if outline.corners.size == 3 { return true }
 
-  facing = face.plane.normal.dot(light.seen_from(face.plane.anchor)).sign()
+  facing = if light.is_before(face) { 1.0 } else { -1.0 }
   var arriving = outline.corner(0) - outline.corner(-1)
   for at, corner in outline.corners {
     (leaving, ray) = (outline.corner(at + 1) - corner, light.seen_from(corner))

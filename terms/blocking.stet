@@ -114,10 +114,10 @@ pub spec fn is_in_shadow(
 }
 
 // What casts a shadow is a whole panel, or a triangle of a warped one's fan.
-pub spec fn is_part_of(caster: Face, blocker: Face) -> Bool {
+pub spec fn is_part_of(caster: Face, blocker: Face, light: Light) -> Bool {
   opaque
   identical(caster, blocker)
-    or (blocker.is_warped() and any at in 2..blocker.corners.size {
+    or (light.shows_warp_of(blocker) and any at in 2..blocker.corners.size {
       blocker.fan_triangle(at) is some(triangle) and identical(caster, triangle)
     })
 }
@@ -145,7 +145,7 @@ pub spec fn is_shadow_of(
   tolerance: F64,
 ) -> Bool {
   may_shade(blocker, receiver, tolerance) and any caster: Face {
-    is_part_of(caster, blocker) and is_cast_by(shadow, caster, receiver, light, tolerance)
+    is_part_of(caster, blocker, light) and is_cast_by(shadow, caster, receiver, light, tolerance)
   }
 }
 
@@ -209,7 +209,7 @@ pub spec fn is_in_the_way(
 ) -> Bool {
   opaque
   may_shade(blocker, receiver, tolerance) and any caster: Face {
-    is_part_of(caster, blocker)
+    is_part_of(caster, blocker, light)
       and enters_the_beam(caster, receiver, light)
       and is_in_shadow(corners, caster, receiver, light, tolerance)
       // So a panel that's beyond the lamp, or behind the piece, is never named.
