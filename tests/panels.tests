@@ -2,7 +2,8 @@
 
 import shadows { Panel, Point, Problem, Scene, point }
 
-import ./shapes { level, sun, tile }
+import ./grounds { check_roof_shades, roof_over }
+import ./shapes { level, sun, tile, turned_over }
 
 fn scene_of(corners: [(F64, F64)]) -> Scene { Scene.new([level("a", 0, corners)]) }
 
@@ -92,6 +93,19 @@ test "a corner may repeat or step back by less than the tolerance, and is then l
   panel = level("a", 0, [(0.0, 0.0)] + extra + [(4.0, 0.0), (4.0, 4.0), (0.0, 4.0)])
   expect Scene.new([panel], 0.001).shade(sun(0, 0, 1))[0].pieces[0].corners
     == tile("a", (0, 4), (0, 4), 0).corners
+}
+
+test "a rounded triangle may have an extra corner near a sharp tip, wherever it starts" {
+  spots: List<(F64, F64)> = [(0.935, 0.784), (0.93, 0.783), (-9.011, -0.258), (-8.919, -1.128)]
+  first = each(0..4)
+  panel = level("roof", 2, spots[first..] + spots[..first])
+  scene = roof_over(Point.zero(), each(panel, turned_over(panel)).corners, 0.003)
+  check_roof_shades(scene, sun(0, 0, 1), 4.37, 2)
+}
+
+test "a dent of 2 cm isn't convex, even in a thin triangle" {
+  dented = level("a", 0, [(0, 0), (10, 0), (10, 1), (5, 0.48)])
+  expect Scene.new([dented], 0.003) fails :not_convex("a")
 }
 
 test "a tolerance can't be finer than the coordinates' own rounding" {
