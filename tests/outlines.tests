@@ -1,8 +1,8 @@
 // Compares which outlines are accepted with an exact model of what's convex.
 
 import math { tau }
-import random
-import shadows { Panel, Scene, point }
+import random { Rng }
+import shadows { Panel, Point, Scene, point }
 
 import ./generators { random_axes }
 import ./shapes { sun }
@@ -83,4 +83,59 @@ test "a flat panel that's thicker than the tolerance is accepted, however it's t
 
   area = Scene.new([Panel { label: "a", corners }], tolerance).shade(sun(0, 0, 1))[0].area
   expect area.is_near(width * F64(count) * (tau / F64(count)).sin() / 2.0, 1e-14)
+}
+
+// Returns a convex outline that's 10 long, with one or two sharp tips, and with extra corners along
+// its edges at any distance from their ends.
+fn pointed_outline(edit rng: Rng) -> List<Point> {
+  (width, widest) = (0.03 * F64(60).pow(rng.float()), if rng.chance(0.5) { 10.0 } else { 6.0 })
+  var tips: List<Point> = [Point.zero(), point(widest, -width, 0), point(10, 0, 0)]
+  if widest < 10.0 and rng.chance(0.5) { tips.push(point(4, width, 0)) }
+
+  var corners = List<Point>()
+  for at, tip in tips {
+    shares = List.filled_by(rng.between(0, 4), _ => {
+      share = 0.5 * F64(0.1).pow(4.0 * rng.float())
+      if rng.chance(0.5) { share } else { 1.0 - share }
+    })
+
+    corners += [tip] + shares.sorted().map(share => tip.mix(tips[(at + 1) % tips.size], share))
+  }
+
+  corners
+}
+
+// Returns the outline turned at random and rounded, from any corner and either way round.
+fn rounded(edit rng: Rng, corners: [Point]) -> Panel {
+  ([u, v, _], first) = (random_axes(edit rng), rng.below(corners.size))
+  given = (corners[first..] + corners[..first]).map(
+    corner => (u * corner.x + v * corner.y).map(x => x.round_to(3))
+  )
+
+  Panel { label: "a", corners: if rng.chance(0.5) { given } else { given.reversed() } }
+}
+
+test "a convex panel that's been rounded is accepted, however sharp its tips are" (seed: u64) {
+  var rng = random.new(seed)
+  for _ in 0..20 {
+    panel = rounded(edit rng, pointed_outline(edit rng))
+    expect Scene.new([panel], 0.003) succeeds
+  }
+}
+
+test "a sharp tip doesn't hide a dent, or an edge that doubles back" (seed: u64) {
+  var rng = random.new(seed)
+  var corners = pointed_outline(edit rng)
+  near = 0.02 + rng.float().powi(4)
+
+  // The last edge comes from the upper side to the first tip.
+  along = corners[corners.size - 1].normalize_or_zero()
+  corners.retain(corner => corner == Point.zero() or corner.x > 3.0)
+  if rng.chance(0.5) {
+    corners += [along * near, along * (near + 0.007)]
+  } else {
+    corners.push(along * (near + 1.0) - point(0, 0.007, 0))
+  }
+
+  expect Scene.new([rounded(edit rng, corners)], 0.003) fails :not_convex("a")
 }
