@@ -192,9 +192,29 @@ fn convex_outline(given: Polygon, plane: Plane, tolerance: F64) -> Polygon? {
   }
 
   // The corner that's furthest from the middle can't be in a dent.
-  start = try given.corners.find_max_by(corner => (corner - plane.anchor).length())
-  var kept = List<Int>()
-  for at in start..=start + given.corners.size {
+  start = try furthest_from(plane.anchor, given)
+  end = start + given.corners.size
+  if outline_along(left_turns(given, start, end, plane), given, plane, tolerance) is some(outline) {
+    return outline
+  }
+
+  // At a sharp tip, rounding can take one side across the other, so that the tip seems to turn
+  // right. Such a tip is at one of the two far ends, so walk from end to end and back.
+  opposite = try furthest_from(given.corners[start], given)
+  tip = if opposite > start { opposite } else { opposite + given.corners.size }
+  kept = left_turns(given, start, tip, plane) + left_turns(given, tip, end, plane)[1..]
+  outline_along(kept, given, plane, tolerance)
+}
+
+fn furthest_from(place: Point, given: Polygon) -> Int? {
+  given.corners.find_max_by(corner => (corner - place).length())
+}
+
+// Returns the positions along a path from one corner to another that only turns left. It skips any
+// corners in between that it has to.
+fn left_turns(given: Polygon, from: Int, to: Int, plane: Plane) -> List<Int> {
+  var kept: List<Int> = [from]
+  for at in from + 1..=to {
     while kept is [.., before, last] {
       decreases kept.size
 
@@ -203,6 +223,16 @@ fn convex_outline(given: Polygon, plane: Plane, tolerance: F64) -> Polygon? {
     }
 
     kept.push(at)
+  }
+
+  kept
+}
+
+// Returns the outline of the corners that one lap kept, if that's convex, and the others are within
+// the tolerance of its edges.
+fn outline_along(kept: [Int], given: Polygon, plane: Plane, tolerance: F64) -> Polygon? {
+  claim if result is some(outline) {
+    every corner in outline.corners { is_among(corner, given.corners) }
   }
 
   for edge in 1..kept.size {
@@ -228,7 +258,7 @@ fn convex_outline(given: Polygon, plane: Plane, tolerance: F64) -> Polygon? {
 }
 
 // Whether the outline turns left at every corner, and goes around only once, as a star doesn't. The
-// walk above never tried its first corner, where an outline that crosses itself can turn right.
+// walks above never try their ends, where an outline that crosses itself can turn right.
 fn goes_around_once(outline: Polygon, plane: Plane) -> Bool {
   var turned = 0.0
   for at, corner in outline.corners {
