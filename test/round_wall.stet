@@ -1,6 +1,7 @@
 // Fails if a round wall of 10,000 panels that are listed in order is slow, or gets a wrong area.
 
 import math { tau }
+import random
 import shadows { Light, Panel, Part, Point, Sample, Scene, point }
 
 const count = 10_000
@@ -65,4 +66,37 @@ fn check_tower() {
   check_region("added by the roof", roofed, sun, :added_by(["roof"]), 744.036, holes: 0)
 }
 
-fn main() { check_tower() }
+// The order decides who's named, and mustn't decide the area, or whether a call is slow.
+fn check_in_order(name: Str, take panels: List<Panel>, light: Light) {
+  scene = on_ground(panels)
+  area = timed(name, () => scene.shade_panel("ground", light)).shaded_area()
+  var rng = random.new(1)
+  rng.shuffle(edit panels)
+  check_area(name, area, on_ground(panels).shade_panel("ground", light).shaded_area())
+}
+
+fn check_other_curves() {
+  (walls, sun) = (wall(ring(20, 0), ring(20, 10)), Light.toward_sun(point(0.3, -1, 0.8)))
+  check_in_order("lamp inside", walls, :lamp_at(point(55, 52, 5)))
+  check_in_order("lamp outside", walls, :lamp_at(point(5, 12, 30)))
+  check_in_order("high sun", walls, :toward_sun(point(0.001, -0.002, 1)))
+  check_in_order("low sun", walls, :toward_sun(point(1, 0.2, 0.1)))
+  check_in_order("backward", wall(ring(20, 0).reversed(), ring(20, 10).reversed()), sun)
+  check_in_order("raised and tapered", wall(ring(20, 3), ring(15, 10)), sun)
+  triangles =
+    walls.map(panel => Panel { ..panel, corners: panel.corners[..2] + [point(50, 50, 40)] })
+  check_in_order("cone", triangles, sun)
+
+  [feet, tops] = [0.0, 10.0].map(z => ring(20, z).map(corner => corner * point(1, 0.4, 1)))
+    else panic("two rings")
+  check_in_order(
+    "oval, roof first",
+    [Panel { label: "roof", corners: tops }] + wall(feet, tops),
+    sun,
+  )
+}
+
+fn main() {
+  check_other_curves()
+  check_tower()
+}
