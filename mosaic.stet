@@ -157,6 +157,10 @@ fn carve(polygon: Polygon, shadow: Shadow, receiver: Face) -> Carving? {
         == one_if(inside, shape) + beside_copies(beside, shape)
     }
 
+    // Of a round shadow's thousands of sides, most cut nothing off, which this finds sooner.
+    slack = shadow.precision * receiver.slope_of(side)
+    if inside.corners.all(corner => side.height(corner) > slack) { continue }
+
     spec whole = inside
     halves = cut(inside, side, shadow.precision, shadow.side_seam, receiver)
     spec ledger = with_split(ledger, whole, side, halves)

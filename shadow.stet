@@ -1,6 +1,7 @@
 // The shadow that one face casts on another.
 
 import ./bounds { Bounds }
+import ./cutting_order { in_cutting_order }
 import ./face { Face }
 import ./light { Light }
 import ./polygon { Plane, Polygon }
@@ -21,7 +22,7 @@ pub data Shadow {
   blocker: Size,
   // The part of the blocker that's between the light and the receiver.
   in_the_way: Polygon,
-  // The planes through the light and each of the blocker's edges.
+  // The planes through the light and each of the blocker's edges, in the order to cut them.
   sides: List<Plane>,
   // The blocker's own plane, facing away from the light.
   behind: Plane,
@@ -161,7 +162,15 @@ fn cast(
     precision
   }
 
-  Shadow { blocker, in_the_way, sides, behind, precision, side_seam, foot_seam }
+  Shadow {
+    blocker,
+    in_the_way,
+    sides: in_cutting_order(sides, outline, receiver),
+    behind,
+    precision,
+    side_seam,
+    foot_seam,
+  }
 }
 
 // Slides a warped face's silhouette onto its plane along the rays, which leaves the shadow as it

@@ -1,6 +1,7 @@
 // What it means for a panel to be in the way. These terms are for claims, and aren't compiled.
 
 import ../bounds { Bounds }
+import ../cutting_order { in_cutting_order }
 import ../face { Face }
 import ../light { Light }
 import ../polygon { Plane, Point, Polygon }
@@ -28,12 +29,14 @@ pub spec fn side_of_shadow(from: Point, to: Point, face: Face, light: Light) -> 
   if is_in_front(light, face) { side } else { side.flipped() }
 }
 
-// Those planes for each edge of the face's silhouette.
-pub spec fn sides_of_shadow(face: Face, light: Light) -> [Plane] {
+// Those planes for each edge of the face's silhouette. Putting them in order loses none.
+pub spec fn sides_of_shadow(face: Face, receiver: Face, light: Light) -> [Plane] {
   opaque
   outline = silhouette(face, light)
-  range_list(0, outline.corners.size)
+  sides = range_list(0, outline.corners.size)
     .map(at => side_of_shadow(outline.corner(at), outline.corner(at + 1), face, light))
+
+  in_cutting_order(sides, outline, receiver)
 }
 
 // The face's own plane, facing away from the light.
@@ -99,7 +102,7 @@ pub spec fn is_in_shadow(
   light: Light,
   tolerance: F64,
 ) -> Bool {
-  sides = sides_of_shadow(blocker, light)
+  sides = sides_of_shadow(blocker, receiver, light)
   any beside: F64 {
     any at_foot: F64 {
       beside <= tolerance and at_foot <= tolerance and any region: Polygon {
@@ -131,7 +134,7 @@ pub spec fn is_cast_by(
 ) -> Bool {
   opaque
   enters_the_beam(caster, receiver, light)
-    and identical(shadow.sides, sides_of_shadow(caster, light))
+    and identical(shadow.sides, sides_of_shadow(caster, receiver, light))
     and identical(shadow.behind, far_side(caster, light))
     and shadow.side_seam <= tolerance
     and shadow.foot_seam <= tolerance
