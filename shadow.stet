@@ -148,6 +148,9 @@ fn cast(
     shadow.blocker == blocker and is_cast_by(shadow, face, receiver, light, tolerance)
   }
 
+  // Most faces that are near the beam miss it, and needn't have a silhouette worked out.
+  if beam.any(plane => face.corners.all(corner => plane.height(corner) <= 0.0)) { return none }
+
   outline = silhouette(face, light)
   in_the_way = try flattened(outline, face, light).clip(beam)
   sides = List.filled_by(outline.corners.size, at => {

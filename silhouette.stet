@@ -61,12 +61,12 @@ fn is_plainly_convex(face: Face, light: Light) -> Bool {
   if outline.corners.size == 3 { return true }
 
   facing = if light.is_before(face) { 1.0 } else { -1.0 }
-  var arriving = outline.corner(0) - outline.corner(-1)
-  for at, corner in outline.corners {
-    (leaving, ray) = (outline.corner(at + 1) - corner, light.seen_from(corner))
+  var corner = outline.corner(-1), arriving = corner - outline.corner(-2)
+  for next in outline.corners {
+    (leaving, ray) = (next - corner, light.seen_from(corner))
     scale = arriving.max_abs_component() * leaving.max_abs_component() * ray.max_abs_component()
     if not (facing * arriving.cross(leaving).dot(ray) > 1e-12 * scale) { return false }
-    arriving = leaving
+    (corner, arriving) = (next, leaving)
   }
 
   true
