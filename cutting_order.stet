@@ -18,7 +18,7 @@ pub fn in_cutting_order(take sides: List<Plane>, outline: Polygon, receiver: Fac
 
   // Unless hundreds of some edge would fit across the receiver, too few can line up to matter.
   (shortest, longest) = extreme_edges(outline)
-  if shortest >= receiver.bounds.diagonal() / 256.0 { return sides }
+  if shortest >= receiver.bounds.diagonal() / 512.0 { return sides }
 
   // The long edges come first, and fence in the cuts by the short ones. Where there are many alike,
   // as around a disk, each comes halfway between two that are done.

@@ -38,7 +38,12 @@ pub fn Plane.lowered(self, distance: F64) -> Plane {
 pub data Polygon { corners: List<Point> } where corners.size >= 3
 
 // Returns a corner by its position, counting on around the polygon in either direction.
-pub fn Polygon.corner(self, at: Int) -> Point { @corners[at.floor_mod(@corners.size)] }
+pub fn Polygon.corner(self, at: Int) -> Point {
+  claim identical(result, @corners[at.floor_mod(@corners.size)])
+
+  // A division is slow, and most positions need none.
+  if 0 <= at < @corners.size { @corners[at] } else { @corners[at.floor_mod(@corners.size)] }
+}
 
 // Returns a vector as long as the polygon's area. It points to the side from which the corners
 // run counterclockwise.
