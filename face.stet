@@ -213,6 +213,9 @@ fn furthest_from(place: Point, given: Polygon) -> Int? {
 // Returns the positions along a path from one corner to another that only turns left. It skips any
 // corners in between that it has to.
 fn left_turns(given: Polygon, from: Int, to: Int, plane: Plane) -> List<Int> {
+  proved require 0 <= from <= to < 2 * given.corners.size
+  claim result.size > 0 and every at in result { from <= at <= to }
+
   var kept: List<Int> = [from]
   for at in from + 1..=to {
     while kept is [.., before, last] {
@@ -231,6 +234,7 @@ fn left_turns(given: Polygon, from: Int, to: Int, plane: Plane) -> List<Int> {
 // Returns the outline of the corners that one lap kept, if that's convex, and the others are within
 // the tolerance of its edges.
 fn outline_along(kept: [Int], given: Polygon, plane: Plane, tolerance: F64) -> Polygon? {
+  proved require kept.size > 0 and every at in kept { at < 2 * given.corners.size }
   claim if result is some(outline) {
     every corner in outline.corners { is_among(corner, given.corners) }
   }

@@ -14,7 +14,7 @@ import ./terms/covering {
   History, Ledger, copies, covers_once, gained, is_joined_from, is_sound, merged, one_if,
   one_if_any, with_split,
 }
-import ./terms/cuts { is_clipped, is_split, is_upper_part }
+import ./terms/cuts { is_clipped, is_kept_whole, is_split, is_upper_part }
 
 // Convex tiles that cover a face. `shaded[i]` has those that are put down to shadow i.
 pub data Mosaic { lit: List<Polygon>, shaded: List<List<Polygon>>, history: ProofOnly<History> }
@@ -159,7 +159,10 @@ fn carve(polygon: Polygon, shadow: Shadow, receiver: Face) -> Carving? {
 
     // Of a round shadow's thousands of sides, most cut nothing off, which this finds sooner.
     slack = shadow.precision * receiver.slope_of(side)
-    if inside.corners.all(corner => side.height(corner) > slack) { continue }
+    if inside.corners.all(corner => side.height(corner) > slack) {
+      proof is_kept_whole(inside, side, slack, borders[at].depth)
+      continue
+    }
 
     spec whole = inside
     halves = cut(inside, side, shadow.precision, shadow.side_seam, receiver)

@@ -20,7 +20,11 @@ pub fn silhouette(face: Face, light: Light) -> Polygon {
 
   var kept = Deque<Spoke>()
   for spoke in spokes_of(face, light) {
+    invariant every at in 0..kept.size { is_among(kept[at].corner, face.corners) }
+
     while kept.size >= 2 {
+      invariant every at in 0..kept.size { is_among(kept[at].corner, face.corners) }
+
       if sticks_out(kept[kept.size - 2], kept[kept.size - 1], spoke, face, light) { break }
       kept.pop_back()
     }
@@ -30,6 +34,8 @@ pub fn silhouette(face: Face, light: Light) -> Polygon {
 
   // That walk never tried the corners at its two ends.
   while kept.size >= 3 {
+    invariant every at in 0..kept.size { is_among(kept[at].corner, face.corners) }
+
     if not sticks_out(kept[kept.size - 2], kept[kept.size - 1], kept[0], face, light) {
       kept.pop_back()
     } else if not sticks_out(kept[kept.size - 1], kept[0], kept[1], face, light) {
