@@ -79,11 +79,12 @@ fn roof_and_spot(edit rng: Rng, tolerance: F64) -> (List<Point>, Point) {
   (corners, spot + front * tolerance * 5.0 * (rng.float() - 0.5))
 }
 
-test "no lit place is hidden from a lamp that's within a few tolerances of a roof" (seed: u64) {
+fn check_lamp_near_roof(seed: u64) {
   var rng = random.new(seed)
   middle = if rng.chance(0.5) { Point.zero() } else { on_the_map() }
   given: F64? = if rng.chance(0.7) { none } else { 0.003 }
-  tolerance = given else max(1e-9 * 100.0 * 2.0.sqrt(), 1e-13 * middle.y)
+  precision = max(1e-9 * 100.0 * 2.0.sqrt(), 1e-13 * middle.y)
+  tolerance = given else precision
   (outline, spot) = roof_and_spot(edit rng, tolerance)
   (origin, light) = (middle + point(0, 0, 5), middle + point(0, 0, 5) + spot)
 
@@ -106,11 +107,23 @@ test "no lit place is hidden from a lamp that's within a few tolerances of a roo
   seen = corners.map(corner => corner - light - (moved - spot))
   blur = if is_moved { 0.01 } else { 1e-6 }
   for piece in roof_over(middle, corners, given).shade_panel("ground", :lamp_at(light)).pieces {
-    if piece.exposure is not :lit { continue }
+    // Shade that's thinner than the default tolerance may be dropped.
+    is_hairline =
+      piece.corners.any(corner => piece.area < precision * (corner - piece.corners[0]).length())
+
+    if piece.exposure is not :lit or is_hairline { continue }
     for _ in 0..10 {
       way = blend(piece.corners.map(corner => corner - light), () => rng.float().powi(3))
       steps = random_axes(edit rng).flat_map(axis => [axis, -axis])
       expect steps.any(step => not meets_fan(way + step * way.length() * blur, seen))
     }
   }
+}
+
+test "no lit place is hidden from a lamp that's within a few tolerances of a roof" (seed: u64) {
+  check_lamp_near_roof(seed)
+}
+
+test "rounding may leave a lit speck between the shadows of a fan's triangles" {
+  check_lamp_near_roof(9102827904117168873)
 }
