@@ -46,7 +46,11 @@ test "a lamp that's just beside a flat wall, and nearly in its plane, doesn't sh
 fn meets_fan(way: Point, corners: [Point]) -> Bool {
   for at in 2..corners.size {
     (a, b, c) = (corners[0], corners[at - 1], corners[at])
-    volume = a.dot((b - a).cross(c - a))
+
+    // Measured from any edge but its shortest, a sliver's volume would be mostly rounding.
+    (from, to, tip) = [(a, b, c), (b, c, a), (c, a, b)].min_by(turn => (turn.1 - turn.0).length())
+      else panic("there are three")
+    volume = from.cross(to - from).dot(tip)
     if [a.cross(b), b.cross(c), c.cross(a)].all(side => side.dot(way) * volume > 0.0) {
       return true
     }
@@ -114,7 +118,7 @@ fn check_lamp_near_roof(seed: u64) {
     if piece.exposure is not :lit or is_hairline { continue }
     for _ in 0..10 {
       way = blend(piece.corners.map(corner => corner - light), () => rng.float().powi(3))
-      steps = random_axes(edit rng).flat_map(axis => [axis, -axis])
+      steps = [Point.zero()] + random_axes(edit rng).flat_map(axis => [axis, -axis])
       expect steps.any(step => not meets_fan(way + step * way.length() * blur, seen))
     }
   }
@@ -126,4 +130,12 @@ test "no lit place is hidden from a lamp that's within a few tolerances of a roo
 
 test "rounding may leave a lit speck between the shadows of a fan's triangles" {
   check_lamp_near_roof(9102827904117168873)
+}
+
+test "a lamp may be nearly in the plane of a sliver in the fan" {
+  check_lamp_near_roof(2383016708944416)
+}
+
+test "a corner that nearly repeats may leave a narrow notch of light in the fan's shadow" {
+  check_lamp_near_roof(13053611494503957619)
 }
