@@ -39,10 +39,6 @@ pub fn Bounds.rounding_error(self) -> F64 {
   max(@low.max_abs_component(), @high.max_abs_component()) * 1e-13
 }
 
-// Returns a few steps in the last digit of the box's coordinates, which is as finely as they can
-// say where anything is.
-pub fn Bounds.grain(self) -> F64 { @rounding_error() / 100.0 }
-
 // Whether any of the box is above the plane. Rounding keeps numbers in order, so no point in the
 // box is computed to be higher than the corner that's tried here.
 pub fn Bounds.rises_above(self, plane: Plane) -> Bool {

@@ -14,6 +14,8 @@ pub type Face {
   pub readonly outline: Polygon,
   // Its normal has a length of 1, and points out of the front.
   pub readonly plane: Plane,
+  // The mean of its corners, without repeats.
+  pub readonly middle: Point,
   pub readonly bounds: Bounds,
   // All the corners that the caller gave, including those that the outline leaves out.
   pub readonly corners: List<Point>,
@@ -61,6 +63,7 @@ pub fn Face.new(position: Size, label: Str, corners: [Point], tolerance: F64) ->
     label,
     outline,
     plane,
+    middle: plane.anchor,
     bounds,
     corners: copy corners,
     warp,
@@ -87,13 +90,15 @@ pub fn Face.fan_triangle(self, at: Int) -> Face? {
   // A lamp that's near enough sees any sliver as wide, so one only goes if it has no clear plane.
   if not (width > 1e-15 * @bounds.diagonal()) { return none }
 
-  plane = Plane { anchor: middle(outline), normal: area_vector / area_vector.length() }
+  // The middle is rounded, so only a corner can say which side a lamp is on, when that's close.
+  plane = Plane { anchor: @corners[0], normal: area_vector / area_vector.length() }
   Face {
     position: @position,
     label: @label,
     corners: outline.corners,
     outline,
     plane,
+    middle: middle(outline),
     bounds,
     warp: 0.0,
     width,
@@ -132,6 +137,16 @@ pub fn Face.touches(self, place: Point, tolerance: F64) -> Bool {
   }
 
   @plane.height(place).abs() <= tolerance
+}
+
+// Returns the distance from a place to the nearest edge, as seen from above the face's plane.
+pub fn Face.distance_to_border(self, place: Point) -> F64 {
+  var nearest = F64.infinity()
+  for at, corner in @outline.corners {
+    nearest = min(nearest, distance_to_edge(place, corner, @outline.corner(at + 1), @plane))
+  }
+
+  nearest
 }
 
 // Whether moving the two faces' corners by the tolerance could make them parallel.

@@ -43,11 +43,6 @@ internal fn Light.is_before(self, face: Face) -> Bool {
   face.plane.normal.dot(@seen_from(face.plane.anchor)) > 0.0
 }
 
-// Whether a face's warp can show in its shadow. A lamp may magnify one that the sun wouldn't show.
-internal fn Light.shows_warp_of(self, face: Face) -> Bool {
-  face.is_warped() or (self is :lamp_at(_) and face.warp > face.bounds.grain())
-}
-
 pub type Side = front | back | edge_on
 
 // Says which side of a face the light is on. It's on neither if moving the face's corners by the

@@ -230,10 +230,10 @@ fn hand_on(
         == waiting_copies(old regions, shape) + beside_copies(carving.beside[..done], shape)
     }
 
-    pending = inside.filter(at => shadows[at].in_the_way.rises_above(side.flipped(), 0.0))
+    pending = inside.filter(at => shadows[at].may_reach_above(side.flipped()))
     proof work_grows(pending.size, later.size, shadows)
     regions.push(Region { polygon: offcut, pending })
-    inside.retain(at => shadows[at].in_the_way.rises_above(side, 0.0))
+    inside.retain(at => shadows[at].may_reach_above(side))
   }
 
   proof work_grows(inside.size, later.size, shadows)

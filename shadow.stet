@@ -22,6 +22,8 @@ pub data Shadow {
   blocker: Size,
   // The part of the blocker that's between the light and the receiver.
   in_the_way: Polygon,
+  // How far rounding may have moved that part, if a lamp could magnify the error.
+  blur: F64,
   // The planes through the light and each of the blocker's edges, in the order to cut them.
   sides: List<Plane>,
   // The blocker's own plane, facing away from the light.
@@ -33,6 +35,11 @@ pub data Shadow {
   side_seam: F64,
   foot_seam: F64,
 } where precision <= side_seam and precision <= foot_seam
+
+// Whether the shadow may fall above a plane that passes through the light.
+pub fn Shadow.may_reach_above(self, side: Plane) -> Bool {
+  @in_the_way.rises_above(side, -@blur * side.normal.max_abs_component())
+}
 
 // Returns the planes that enclose the space between the light and a face that's turned toward it.
 pub fn beam_to(receiver: Face, light: Light) -> List<Plane> {
@@ -57,8 +64,8 @@ pub fn beam_to(receiver: Face, light: Light) -> List<Plane> {
   planes
 }
 
-// Adds the shadows that `faces[blocker]` casts within the receiver's beam. Only a warped face can
-// cast more than one.
+// Adds the shadows that `faces[blocker]` casts within the receiver's beam. Only a face that needs
+// its fan can cast more than one.
 pub fn add_shadows(
   edit shadows: List<Shadow>,
   faces: [Face],
@@ -98,9 +105,7 @@ pub fn add_shadows(
     invariant if were_sound { are_shadows_on(shadows, receiver, light, faces, tolerance) }
 
     triangle = face.fan_triangle(at) else continue
-
-    // A lamp may be all but in a triangle's plane, and still have half its light hidden by it.
-    if light is :toward_sun(_) and is_edge_on(triangle, light, precision) { continue }
+    if is_too_thin(triangle, receiver, light, precision) { continue }
     prove is_part_of(triangle, face, light)
     shadow = cast(triangle, blocker, receiver, beam, light, tolerance, precision) else continue
     if not lies_on(face, shadow.in_the_way, receiver, tolerance) { shadows.push(shadow) }
@@ -115,7 +120,8 @@ fn lies_on(face: Face, in_the_way: Polygon, receiver: Face, tolerance: F64) -> B
 // A warped face's silhouette blocks all that its fan of triangles does, with two exceptions. It has
 // none if it's edge-on. And sliding a corner onto its plane can take that behind the receiver.
 fn needs_its_fan(face: Face, receiver: Face, light: Light, has_silhouette: Bool) -> Bool {
-  if not has_silhouette { return light.shows_warp_of(face) }
+  // Even a flat face that's edge-on can hide a wide angle from a lamp that's near it.
+  if not has_silhouette { return face.is_warped() or light is :lamp_at(_) }
   face.is_warped()
     and face.corners.any(
       corner => receiver.plane.height(light.slide(corner, face.plane)) < receiver.warp
@@ -125,10 +131,27 @@ fn needs_its_fan(face: Face, receiver: Face, light: Light, has_silhouette: Bool)
 // However thin a shadow is, it counts, so a blocker is only edge-on if it's too warped to say which
 // side is lit. A lamp has to be well clear of the warp, or a corner's ray could miss the plane.
 fn is_edge_on(blocker: Face, light: Light, precision: Precision) -> Bool {
-  // A lamp can magnify far less than the precision into a wide shadow.
-  least = if light is :lamp_at(_) { blocker.bounds.grain() } else { precision }
   light.is_level_with(blocker, 2.0 * blocker.warp)
-    or light.side_of(blocker, max(blocker.warp, least)) is :edge_on
+    or light.side_of(blocker, max(blocker.warp, precision)) is :edge_on
+}
+
+// Whether the shadow of a fan's triangle would be thinner than the precision. Its sides could then
+// be mostly rounding, and not enclose it.
+fn is_too_thin(triangle: Face, receiver: Face, light: Light, precision: Precision) -> Bool {
+  :lamp_at(lamp) = light
+    else return triangle.width <= triangle.bounds.rounding_error()
+      or is_edge_on(triangle, light, precision)
+
+  // A lamp that's over a triangle has half its light hidden, however near it is to the plane.
+  (height, gap) = (triangle.plane.height(lamp).abs(), triangle.distance_to_border(lamp))
+  thickness = if triangle.touches(lamp, height) {
+    triangle.width
+  } else {
+    min(triangle.width, height * min(1.0, triangle.bounds.diagonal() / gap))
+  }
+
+  reach = (lamp - receiver.middle).length() + receiver.bounds.diagonal()
+  thickness * reach <= precision * gap
 }
 
 // Returns the shadow of a face's silhouette within the receiver's beam, if it casts one. The face
@@ -168,6 +191,7 @@ fn cast(
   Shadow {
     blocker,
     in_the_way,
+    blur: if light is :lamp_at(_) { face.bounds.rounding_error() } else { 0.0 },
     sides: in_cutting_order(sides, outline, receiver),
     behind,
     precision,
@@ -190,7 +214,7 @@ fn widest_seam(face: Face, sides: [Plane], receiver: Face, tolerance: F64) -> F6
 
   var seam = tolerance
   for side in sides {
-    to_middle = side.height(face.plane.anchor) / receiver.slope_of(side)
+    to_middle = side.height(face.middle) / receiver.slope_of(side)
     if to_middle < seam { seam = to_middle }
   }
 

@@ -116,11 +116,12 @@ pub spec fn is_in_shadow(
   }
 }
 
-// What casts a shadow is a whole panel, or a triangle of a warped one's fan.
+// What casts a shadow is a whole panel. If that's warped, or the light is a lamp, it may be a
+// triangle of the panel's fan.
 pub spec fn is_part_of(caster: Face, blocker: Face, light: Light) -> Bool {
   opaque
   identical(caster, blocker)
-    or (light.shows_warp_of(blocker) and any at in 2..blocker.corners.size {
+    or ((blocker.is_warped() or light is :lamp_at(_)) and any at in 2..blocker.corners.size {
       blocker.fan_triangle(at) is some(triangle) and identical(caster, triangle)
     })
 }

@@ -42,6 +42,22 @@ test "a lamp that's just beside a flat wall, and nearly in its plane, doesn't sh
   check_roof_shades(roof_over(Point.zero(), wall), lamp(-2e-7, -1e-7, 5), 50.0 * 25.0 / 2.0, 3)
 }
 
+test "a lamp that's a last digit from a roof's plane keeps the shadows of all its triangles" {
+  corners: List<Point> = [
+    point(499999.25756839116, 4999999.345911886, 7.476874540575923),
+    point(499999.8437099493, 4999999.263508047, 7.6103873425551605),
+    point(500000.8987216582, 5000001.390580068, 2.912738114731059),
+    point(499999.2575683925, 4999999.345911885, 7.476874542713781),
+    point(499999.2575683925, 4999999.345911885, 7.476874542713777),
+    point(499999.2575683925, 4999999.345911885, 7.476874542712588),
+    point(499999.2575683925, 4999999.345911884, 7.47687454271378),
+  ]
+
+  // The area was worked out in exact fractions.
+  light = lamp(499999.4726731896, 4999999.61391138, 6.878642773449213)
+  check_roof_shades(roof_over(on_the_map(), corners), light, 0.1488, 4)
+}
+
 // Whether a ray from the origin meets the fan of triangles from the first corner.
 fn meets_fan(way: Point, corners: [Point]) -> Bool {
   for at in 2..corners.size {
@@ -138,4 +154,8 @@ test "a lamp may be nearly in the plane of a sliver in the fan" {
 
 test "a corner that nearly repeats may leave a narrow notch of light in the fan's shadow" {
   check_lamp_near_roof(13053611494503957619)
+}
+
+test "a lamp by a flat roof's corner, and a few last digits from its plane, casts a shadow" {
+  check_lamp_near_roof(8602756207016427067)
 }
