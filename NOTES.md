@@ -5,13 +5,13 @@ None.
 
 ## Rules that must always hold
 1. A panel's pieces cover it once: no gap, and no place counted twice, however shadows overlap.
-2. A place that's called lit can see the light.
+2. A place that's called lit can see the light, wherever the scene is, however close a panel's corners are to one another, and however near a lamp is.
 3. Every shaded piece on a panel that faces the light has the label of a panel that really is between it and the light.
 4. A panel never shades itself or a coplanar neighbor.
 5. A panel that faces away from the light is wholly unlit, and one that faces it is never said to face away. However small it is, it faces a light that's more than one degree above its plane, unless that's a lamp within the tolerance of the plane.
 6. The totals are the weighted sums of the pieces' areas, with no light left out or counted twice.
 7. Input that makes no geometric sense is refused, and never given a plausible answer.
-8. A lamp never shines through the panel that it's on.
+8. A lamp never shines through the panel that it's on, or one that it's just clear of.
 9. Being warped never lets light through a panel.
 10. The regions enclose just the chosen part, each place once. So the lit and shaded regions together cover a panel that faces the light, and one that faces away has none.
 11. Every ring is closed and simple, and runs only along the chosen part's border, never through its inside.
@@ -19,9 +19,9 @@ None.
 13. A call for one panel never picks among those that share a label.
 14. Sharing a label never changes where the light falls. Panels that share one shade each other as any others do, and each keeps its own place in the order.
 15. In a panel's totals, and in a list for cast or added shade, a label stands for all the panels that have it.
+16. Where shadows overlap, the first listed blocker is named, which needn't be the one nearest the light.
 
 ## Other rules that a user would notice
-- Where shadows overlap, the first listed blocker is named, which needn't be the one nearest the light.
 - The scene's tolerance decides what's coplanar.
 - Gaps narrower than the tolerance may close, even where many add up, or no other shadow is near. With a tolerance of 3 mm, a grille of 8 mm bars and 2 mm gaps lets no light through, and a shadow a few millimeters wide can gain a fifth.
 - A panel's front is the side from which its corners run counterclockwise. Both sides block light.
@@ -34,6 +34,8 @@ None.
 - A warped panel in a light so low that part of it is turned away is shaded triangle by triangle, so it may come in more pieces. It still never shades itself.
 - A panel that's no thicker than the tolerance is refused, and so is the whole scene.
 - Repeated corners, and corners where an outline doesn't turn, are accepted and left out of the pieces. An outline that doubles back along an edge by more than the tolerance is refused.
+- At a sharp tip, an outline's two sides may cross, so long as each corner is within the tolerance of its own edge.
+- A flat panel that's edge-on to a lamp, to within the default tolerance, may still cast a shadow if the lamp is near it. That may come in a piece for each triangle of its fan.
 - A panel's lit pieces come first, and then the shaded ones in the order of their blockers.
 - A call for one panel refuses a shared label even if those panels would all give the same answer, or the series is empty.
 - An unknown label in a list is refused, even if the panel faces away. A bad light or sample is reported first, then a panel's label that's unknown or shared, and then the list's first unknown label.

@@ -47,6 +47,7 @@ lit 282.25, shaded 41.75
 - **Several panels may share a label,** such as a building's walls and roof, wherever they come in the scene. They still shade one another, and each gets its own result from the calls for every panel. A call for one panel refuses that label with `:shared_label`, and one that no panel has with `:unknown_label`.
 - **A light** is `:toward_sun(direction)`, which points *at* the sun, or `:lamp_at(position)`. There's no horizon, so leave the night out of a series.
 - **A lamp on a panel shines from its front.** If it touches a panel to within the tolerance, it's moved along the normal of the first one listed, until it's twice the tolerance in front. Every call then answers for a lamp in that place. **So a lamp that's meant for a panel's back has to be more than the tolerance behind it.**
+- **A lamp that isn't on a panel never shines through it,** however near it is to the panel's surface or its edge.
 - **A lamp that can't be moved clear is refused,** with `:lamp_on_panel` or `:lamp_on_panel_in_sample`. That's when the move wouldn't leave it more than the tolerance in front of each panel that it was on, or would put it on another, as in a room's corner or on a wall that was given both ways round.
 - **A panel of any size faces a light that's more than one degree above its plane,** as seen from its middle. It faces a lower one unless tilting it by the tolerance could make it edge-on. A lamp beside it that's within the tolerance of its plane leaves it facing away.
 - **A piece** is a convex polygon in space, with `corners`, an `area` and an `exposure`, which is `:lit`, `:shaded_by(label)` or `:facing_away`. A shadow that overlaps no earlier one normally comes as one piece. Other areas may take several.
@@ -124,7 +125,7 @@ It prints a patio's hours of sun and what takes the rest, or draws it under the 
     tmp/demo svg > tmp/patio.svg
 
 ## Speed
-A town or a tree canopy of 10,000 panels takes about 0.15 s for each light, on one core. Time grows with the square of the count when one panel has thousands of corners, or thousands of parallel shadows that are listed in order: 10,000 louvers take 0.6 s, and 50,000 take 18 s or more. bench/ has these scenes.
+A town or a tree canopy of 10,000 panels takes about 0.15 s for each light, on one core. Time grows with the square of the count when one panel has thousands of corners, or thousands of parallel shadows that are listed in order: 10,000 louvers take 0.5 s, and 50,000 take 12 s or more. So it does for a round wall whose panels are in order. With 10,000, its ground takes 0.2 s, or 1 to 3 s if it has a roof of as many corners. bench/ and test/ have these scenes.
 
 It also grows that way when thousands of panels each have thousands of others in or near their light. `shade` takes about 5 s for 10,000 long louvers that are turned off the axes, and 15 s for a stack of 10,000 sheets. A warped panel of 10,000 corners takes about 1 s when it's edge-on.
 
@@ -136,7 +137,7 @@ The proofs say that no piece is lost or repeated, and that shade has a blocker. 
 These hold for every call of `shade` or `shade_panel` that succeeds. A lamp that was moved counts as being in its new place.
 - **Each panel gets a result,** in order and with its label.
 - **No piece is lost or repeated.** The panel's outline is cut in two, again and again, and each half is either cut again or returned, exactly once. There are two exceptions. A part whose area comes out as 0 or less is left out. And several shaded parts may be joined into one, if a check on that call finds the same area to within rounding.
-- **A shaded piece has the label of a panel that's in the way.** Part of that blocker is between the light and the shaded panel, give or take rounding and twice the shaded panel's warp. The piece was cut to the edges of the blocker's shadow, on its far side from the light, and oversteps each edge by the tolerance at most. For a warped blocker, this may hold of one triangle of its fan instead.
+- **A shaded piece has the label of a panel that's in the way.** Part of that blocker is between the light and the shaded panel, give or take rounding and twice the shaded panel's warp. The piece was cut to the edges of the blocker's shadow, on its far side from the light, and oversteps each edge by the tolerance at most. For a warped blocker, or under a lamp, this may hold of one triangle of its fan instead.
 - **A panel never shades itself or a coplanar neighbor.** Two panels are coplanar if all the corners of either one are within the tolerance of the other's plane.
 - **A panel that faces away is one unlit piece,** with the panel's whole outline. One that faces the light is never `:facing_away`, unless a lamp is within the tolerance of its plane, or the light is at most one degree up and tilting the panel by the tolerance could make it edge-on.
 
@@ -153,18 +154,19 @@ And of the other calls:
 ## Where the proofs stop
 The arithmetic is in floats. The proofs say which formulas are used and what's done with their answers, but not how much rounding moves them. They rely on Stet's own library, and take these as the package works them out, right or wrong:
 - A panel's plane, edges and warp, and the planes of its fan's triangles.
-- The shape that casts a panel's shadow, if the panel is warped, or has a corner that repeats or lies along an edge.
+- Which of a panel's corners bound its shadow, unless it's a triangle, or the light sees its outline turn the same way at every corner that you gave.
 - The default tolerance, and whether a lamp touches a panel.
 - A point's height above a plane, and a polygon's area.
 
 ## What's only tested
 - **That a lit piece can see the light.** No proof says that every blocker is found, or that an overlap goes to the first one listed.
 - **That the cuts land where they should,** so that the pieces are convex, have the right areas and cover each place once.
-- **That a lamp never shines through the panel that it's on,** and that every panel that it's on is found.
+- **That a lamp never shines through a panel that it's on or near,** and that every panel that it's on is found. Lamps within a few tolerances of a flat or warped roof are compared with rays.
+- **That corners which nearly repeat, or lie along an edge, lose no shadow,** whether the panel casts it or receives it. Random roofs are tried at the origin and at map coordinates, rounded to 3 to 10 decimals.
 - **That a warped panel's shadow covers its fan's,** and stays within its corners' shadows.
 - **How far a shadow reaches at a sharp tip,** where the planes of two edges stay close together.
 - **That panels which were coplanar before rounding don't shade each other,** where that's more than the proved rule says, as for narrow slats that cross. In a light that's as low as their tilt, they can.
-- **That `Scene.new` accepts just the flat, convex panels,** and works out their planes. Every outline of five corners on a small grid is compared with an exact model.
+- **That `Scene.new` accepts just the flat, convex panels,** and works out their planes. Every outline of five corners on a small grid is compared with an exact model. Rounded ones with extra corners near a sharp tip have to be accepted, and refused if they're dented there or double back.
 - **That the regions enclose just the chosen part, once,** with rings that are simple, run the right way along its border and don't run straight on at a corner. So it's also only tested that added shade lies within cast shade, and that within the shaded part. Scenes on a grid are compared with an exact model, turned and at map coordinates. Random ones, some warped and some crowded with slivers, are compared with their pieces.
 - **That panels may share a label, and that this changes only the names in the answers.** Random scenes are compared with the same ones with a label for each panel: their pieces, their shares, and the regions of a list.
 - Which `Problem` a refusal gives, such as shared or unknown, and `lit_area` and `shaded_area`.

@@ -200,8 +200,7 @@ fn cast(
   }
 }
 
-// Slides a warped face's silhouette onto its plane along the rays, which leaves the shadow as it
-// is.
+// Slides a warped face's silhouette along the rays onto its plane, which doesn't move the shadow.
 pub fn flattened(outline: Polygon, face: Face, light: Light) -> Polygon {
   if not face.is_warped() { return outline }
   Polygon { corners: outline.corners.map(corner => light.slide(corner, face.plane)) }
