@@ -122,7 +122,6 @@ pub proof fn is_kept_whole(whole: Polygon, plane: Plane, slack: F64, depth: F64)
   require every corner in whole.corners { plane.height(corner) > slack }
   claim is_upper_part(whole.corners, whole, plane, depth)
 
-  prove is_above(whole.corners[0], plane)
   prove every at, corner in whole.corners { is_kept_from(corner, whole, plane, depth) } by {
     prove identical(corner, corner_of(whole, at))
   }
