@@ -2,7 +2,7 @@
 
 import shadows { Piece, Scene }
 
-import ./shapes { floor, lamp, level, sun, turned_over }
+import ./shapes { floor, lamp, level, sun, tile, turned_over }
 
 test "a lone panel that faces the light is one lit piece" {
   light = each(sun(0, 0, 1), sun(1e-40, 0, 1e-40), sun(1, 0, 1e-6), lamp(50, 5, 0.001))
@@ -32,4 +32,10 @@ test "a light needs numbers in range, and the sun needs a direction" {
   light = each(sun(0, 0, 0), sun(0, F64.nan(), 1), sun(0, 0, 1e51), lamp(F64.infinity(), 0, 1))
   expect Scene.new([floor()]).shade(light) fails :bad_light
   expect Scene.new([]).shade(light) fails :bad_light
+}
+
+test "the sun's direction needs a coordinate of at least 1e-50" {
+  scene = Scene.new([tile("floor", (0, 1), (0, 1), 0)])
+  expect scene.shade(sun(0, 0, 1e-50))[0].lit_area() == 1.0
+  expect scene.shade(sun(0, 0, 9e-51)) fails :bad_light
 }

@@ -1,7 +1,7 @@
 // Lamps that are on a panel, which are moved to its front or refused.
 
 import random
-import shadows { Light, Panel, Point, Problem, Sample, Scene, point }
+import shadows { Exposure, Light, Panel, Point, Problem, Sample, Scene, point }
 
 import ./generators { blend, random_axes, random_panel }
 import ./mounts { front_of, height_above }
@@ -81,6 +81,30 @@ test "a lamp on a shallow fold is moved along the normal of the panel that's lis
   scene = Scene.new([first, second, tile("kite", (-1, 1), (1, 3), 4), house()[2]], 0.003)
   expected = scene.shade_panel("roof", moved).shaded_area()
   expect scene.shade_panel("roof", lamp(0, 2, 0)).shaded_area().is_near(expected, 1e-12)
+}
+
+test "a lamp beyond a sharp tip is on the panel only within twice the tolerance of its box" {
+  scene = Scene.new([level("spike", 2, [(0, 0), (10, -0.1), (10, 0.1)])], 0.003)
+  (x, exposure) = each((-0.005, Exposure.lit), (-0.007, Exposure.facing_away))
+  pieces = scene.shade_panel("spike", lamp(x, 0, 2)).pieces
+  expect pieces.map(piece => (piece.exposure, piece.area.round_to(6))) == [(exposure, 1.0)]
+}
+
+test "a lamp on a rug lights the floor under it only if they're coplanar" {
+  (tolerance, exposure) = each<(F64?, Exposure)>((0.003, :lit), (none, :shaded_by("rug")))
+  shadings =
+    Scene.new([storey("rug", 0.002), storey("floor", 0)], tolerance).shade(lamp(2, 2, 0.002))
+  expect shadings.map(
+    shading => shading.pieces.map(piece => (piece.exposure, piece.area.round_to(6)))
+  ) == [[(:lit, 16.0)], [(exposure, 16.0)]]
+}
+
+test "a lamp on a wall shines along it through a hairline gap" {
+  (gap, shaded) = each((0.0, 9.0), (0.001, 5.4))
+  corners = [point(0, 0, 0), point(0, 0, 3), point(10, 0, 3), point(10, 0, 0)]
+  scene =
+    Scene.new([Panel { label: "wall", corners }, wall("partition", 7, (gap, 4), (0, 3))], 0.003)
+  expect scene.shade_panel("wall", lamp(1, 0, 2)).shaded_area().round_to(6) == shaded
 }
 
 test "a refusal names the panel, and says to move the lamp clear" {

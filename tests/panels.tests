@@ -113,6 +113,13 @@ test "a tolerance can't be finer than the coordinates' own rounding" {
   expect Scene.new([tile("a", (0, 1), (0, 1), 0)], tolerance) fails :bad_tolerance(_)
 }
 
+test "the least tolerance is 1e-13 of the largest coordinate, and a refusal gives it" {
+  panel = tile("a", (500_000, 500_001), (5_000_000, 5_000_001), 0)
+  expect Scene.new([panel], 0.0000006) succeeds
+  expect Scene.new([panel], 0.0000005) fails :bad_tolerance(least)
+    and least.is_near(0.0000005000001, 1e-20)
+}
+
 test "a problem's message names the panel" {
   _ = scene_of([]) catch problem {
     expect "{problem}" == "panel 'a' encloses no area, or is thinner than the tolerance"

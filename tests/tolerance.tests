@@ -38,6 +38,14 @@ test "a gap that's narrower than the tolerance is closed, and a wider one isn't"
   expect on_unit_floor(roofs, sun(0, 0, 1)).lit_area().is_near(lit, 1e-12)
 }
 
+test "a grille whose gaps are all narrower than the tolerance lets no light through" {
+  bars =
+    List.filled_by(100, at => tile("bar", (F64(at) / 100.0, F64(at) / 100.0 + 0.008), (0, 1), 1))
+  (tolerance, lit) = each<(F64?, F64)>((none, 0.2), (0.003, 0.0))
+  scene = Scene.new([tile("floor", (0, 1), (0, 1), 0)] + bars, tolerance)
+  expect scene.shade_panel("floor", sun(0, 0, 1)).lit_area().round_to(6) == lit
+}
+
 test "the shadow of a needle isn't drawn out by the tolerance" {
   kite = Panel {
     label: "kite",

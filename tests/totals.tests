@@ -40,6 +40,12 @@ test "a bad light or weight is refused with its position" {
   expect yard().totals([good, good, Sample { ..good, weight }]) fails :bad_weight_in_sample(2)
 }
 
+test "a weight may be as large as 1e50, and no larger" {
+  (scene, light) = (Scene.new([tile("floor", (0, 1), (0, 1), 0)]), sun(0, 0, 1))
+  expect scene.totals([Sample { light, weight: 1e50 }])[0].lit == 1e50
+  expect scene.totals([Sample { light, weight: 1.1e50 }]) fails :bad_weight_in_sample(0)
+}
+
 type Small = Int where -4 <= it <= 12
 
 fn is_at_foot_of_fence(light: Light) -> Bool {
