@@ -1,6 +1,7 @@
 // The shadow that one face casts on another.
 
 import ./bounds { Bounds }
+import ./casting { casting_of, is_too_thin }
 import ./cutting_order { in_cutting_order }
 import ./face { Face }
 import ./light { Light }
@@ -64,8 +65,8 @@ pub fn beam_to(receiver: Face, light: Light) -> List<Plane> {
   planes
 }
 
-// Adds the shadows that `faces[blocker]` casts within the receiver's beam. Only a face that needs
-// its fan can cast more than one.
+// Adds the shadows that `faces[blocker]` casts within the receiver's beam. Only a face that casts
+// by its fan can cast more than one.
 pub fn add_shadows(
   edit shadows: List<Shadow>,
   faces: [Face],
@@ -94,13 +95,13 @@ pub fn add_shadows(
   if receiver.lies_in(face.plane, tolerance) { return }
 
   prove is_part_of(face, face, light)
-  has_silhouette = not is_edge_on(face, light, precision)
-  if has_silhouette
+  casting = casting_of(face, receiver, light, precision)
+  if casting.uses_silhouette
       and cast(face, blocker, receiver, beam, light, tolerance, precision) is some(shadow) {
     if not lies_on(face, shadow.in_the_way, receiver, tolerance) { shadows.push(shadow) }
   }
 
-  if not needs_its_fan(face, receiver, light, has_silhouette) { return }
+  if not casting.uses_fan { return }
   for at in 2..face.corners.size {
     invariant if were_sound { are_shadows_on(shadows, receiver, light, faces, tolerance) }
 
@@ -115,43 +116,6 @@ pub fn add_shadows(
 // If both are narrow, neither plane can judge the other's far end, so go by where they overlap.
 fn lies_on(face: Face, in_the_way: Polygon, receiver: Face, tolerance: F64) -> Bool {
   not in_the_way.rises_above(receiver.plane, tolerance) and face.is_parallel_to(receiver, tolerance)
-}
-
-// A warped face's silhouette blocks all that its fan of triangles does, with two exceptions. It has
-// none if it's edge-on. And sliding a corner onto its plane can take that behind the receiver.
-fn needs_its_fan(face: Face, receiver: Face, light: Light, has_silhouette: Bool) -> Bool {
-  // Even a flat face that's edge-on can hide a wide angle from a lamp that's near it.
-  if not has_silhouette { return face.is_warped() or light is :lamp_at(_) }
-  face.is_warped()
-    and face.corners.any(
-      corner => receiver.plane.height(light.slide(corner, face.plane)) < receiver.warp
-    )
-}
-
-// However thin a shadow is, it counts, so a blocker is only edge-on if it's too warped to say which
-// side is lit. A lamp has to be well clear of the warp, or a corner's ray could miss the plane.
-fn is_edge_on(blocker: Face, light: Light, precision: Precision) -> Bool {
-  light.is_level_with(blocker, 2.0 * blocker.warp)
-    or light.side_of(blocker, max(blocker.warp, precision)) is :edge_on
-}
-
-// Whether the shadow of a fan's triangle would be thinner than the precision. Its sides could then
-// be mostly rounding, and not enclose it.
-fn is_too_thin(triangle: Face, receiver: Face, light: Light, precision: Precision) -> Bool {
-  :lamp_at(lamp) = light
-    else return triangle.width <= triangle.bounds.rounding_error()
-      or is_edge_on(triangle, light, precision)
-
-  // A lamp that's over a triangle has half its light hidden, however near it is to the plane.
-  (height, gap) = (triangle.plane.height(lamp).abs(), triangle.distance_to_border(lamp))
-  thickness = if triangle.touches(lamp, height) {
-    triangle.width
-  } else {
-    min(triangle.width, height * min(1.0, triangle.bounds.diagonal() / gap))
-  }
-
-  reach = (lamp - receiver.middle).length() + receiver.bounds.diagonal()
-  thickness * reach <= precision * gap
 }
 
 // Returns the shadow of a face's silhouette within the receiver's beam, if it casts one. The face
