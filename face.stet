@@ -79,7 +79,8 @@ pub fn Face.is_warped(self) -> Bool { @warp > @bounds.rounding_error() }
 pub fn Face.fan_triangle(self, at: Int) -> Face? {
   proved require 2 <= at < @corners.size
   claim if result is some(triangle) {
-    identical(triangle.corners, [@corners[0], @corners[at - 1], @corners[at]])
+    triangle.position == @position
+      and identical(triangle.corners, [@corners[0], @corners[at - 1], @corners[at]])
       and identical(triangle.outline.corners, triangle.corners)
   }
 

@@ -5,7 +5,7 @@ import ./box_tree { BoxTree }
 import ./face { Face }
 import ./light { Light }
 import ./polygon { Point }
-import ./shadow { Precision, Shadow, add_shadows, beam_to }
+import ./shadow { Beam, Precision, Shadow }
 import ./terms/blocking { are_shadows_on, is_in_front }
 
 pub type Layout {
@@ -34,11 +34,11 @@ pub fn Layout.shadows_on(self, receiver: Face, light: Light) -> List<Shadow> {
   proved require is_in_front(light, receiver)
   claim are_shadows_on(result, receiver, light, @faces, @tolerance)
 
-  beam = beam_to(receiver, light)
+  beam = Beam.new(receiver, light, @tolerance, @precision)
   var shadows = List<Shadow>()
-  for blocker in @tree.above_all(beam) {
+  for blocker in @tree.above_all(beam.planes) {
     if blocker == receiver.position { continue }
-    add_shadows(edit shadows, @faces, blocker, receiver, beam, light, @tolerance, @precision)
+    beam.add_shadows(edit shadows, @faces, blocker)
   }
 
   shadows

@@ -42,8 +42,27 @@ pub fn Shadow.may_reach_above(self, side: Plane) -> Bool {
   @in_the_way.rises_above(side, -@blur * side.normal.max_abs_component())
 }
 
-// Returns the planes that enclose the space between the light and a face that's turned toward it.
-pub fn beam_to(receiver: Face, light: Light) -> List<Plane> {
+// The space between the light and a face that's turned toward it, with all else that's the same
+// for each of that face's blockers.
+pub type Beam {
+  pub readonly receiver: read Face,
+  pub readonly light: Light,
+  // The space is what's above all of these.
+  pub readonly planes: List<Plane>,
+  pub readonly tolerance: F64,
+  precision: Precision,
+}
+  claim identical(@planes, beam_of(@receiver, @light))
+  claim @precision <= @tolerance
+
+pub fn Beam.new(receiver: Face, light: Light, tolerance: F64, precision: Precision) -> Beam {
+  proved require is_in_front(light, receiver)
+  proved require precision <= tolerance
+
+  Beam { receiver, light, planes: enclosing_planes(receiver, light), tolerance, precision }
+}
+
+fn enclosing_planes(receiver: Face, light: Light) -> List<Plane> {
   proved require is_in_front(light, receiver)
   claim identical(result, beam_of(receiver, light))
 
@@ -65,100 +84,84 @@ pub fn beam_to(receiver: Face, light: Light) -> List<Plane> {
   planes
 }
 
-// Adds the shadows that `faces[blocker]` casts within the receiver's beam. Only a face that casts
-// by its fan can cast more than one.
-pub fn add_shadows(
-  edit shadows: List<Shadow>,
-  faces: [Face],
-  blocker: Size,
-  receiver: Face,
-  beam: [Plane],
-  light: Light,
-  tolerance: F64,
-  precision: Precision,
-) {
-  spec were_sound = are_shadows_on(old shadows, receiver, light, faces, tolerance)
+// Adds the shadows that `faces[blocker]` casts on the receiver. Only a face that casts by its fan
+// can have more than one.
+pub fn Beam.add_shadows(self, edit shadows: List<Shadow>, faces: [Face], blocker: Size) {
+  spec were_sound = are_shadows_on(old shadows, @receiver, @light, faces, @tolerance)
 
-  proved require blocker < faces.size and faces[blocker].position != receiver.position
-  proved require identical(beam, beam_of(receiver, light))
-  proved require precision <= tolerance
-  claim if were_sound { are_shadows_on(shadows, receiver, light, faces, tolerance) }
+  proved require blocker < faces.size and faces[blocker].position == blocker
+  proved require blocker != @receiver.position
+  claim if were_sound {
+    are_shadows_on(shadows, @receiver, @light, faces, @tolerance)
+  }
 
   face = faces[blocker]
 
   // A coplanar neighbor, or one that only touches as the side of a box does its lid, may poke
   // through by a rounding error, which a low light would draw out into a shadow.
-  if not face.outline.rises_above(receiver.plane, tolerance) { return }
+  if not face.outline.rises_above(@receiver.plane, @tolerance) { return }
 
   // A small receiver's plane is too uncertain to judge a large neighbor by, so ask the other way
   // too.
-  if receiver.lies_in(face.plane, tolerance) { return }
+  if @receiver.lies_in(face.plane, @tolerance) { return }
 
-  prove is_part_of(face, face, light)
-  casting = casting_of(face, receiver, light, precision)
-  if casting.uses_silhouette
-      and cast(face, blocker, receiver, beam, light, tolerance, precision) is some(shadow) {
-    if not lies_on(face, shadow.in_the_way, receiver, tolerance) { shadows.push(shadow) }
+  prove is_part_of(face, face, @light)
+  casting = casting_of(face, @receiver, @light, @precision)
+  if casting.uses_silhouette and @cast(face) is some(shadow) {
+    if not @lies_on_receiver(face, shadow.in_the_way) { shadows.push(shadow) }
   }
 
   if not casting.uses_fan { return }
   for at in 2..face.corners.size {
-    invariant if were_sound { are_shadows_on(shadows, receiver, light, faces, tolerance) }
+    invariant if were_sound {
+      are_shadows_on(shadows, @receiver, @light, faces, @tolerance)
+    }
 
     triangle = face.fan_triangle(at) else continue
-    if is_too_thin(triangle, receiver, light, precision) { continue }
-    prove is_part_of(triangle, face, light)
-    shadow = cast(triangle, blocker, receiver, beam, light, tolerance, precision) else continue
-    if not lies_on(face, shadow.in_the_way, receiver, tolerance) { shadows.push(shadow) }
+    if is_too_thin(triangle, @receiver, @light, @precision) { continue }
+    prove is_part_of(triangle, face, @light)
+    shadow = @cast(triangle) else continue
+    if not @lies_on_receiver(face, shadow.in_the_way) { shadows.push(shadow) }
   }
 }
 
 // If both are narrow, neither plane can judge the other's far end, so go by where they overlap.
-fn lies_on(face: Face, in_the_way: Polygon, receiver: Face, tolerance: F64) -> Bool {
-  not in_the_way.rises_above(receiver.plane, tolerance) and face.is_parallel_to(receiver, tolerance)
+fn Beam.lies_on_receiver(self, face: Face, in_the_way: Polygon) -> Bool {
+  not in_the_way.rises_above(@receiver.plane, @tolerance)
+    and face.is_parallel_to(@receiver, @tolerance)
 }
 
-// Returns the shadow of a face's silhouette within the receiver's beam, if it casts one. The face
-// is the blocker, or a triangle of its fan.
-fn cast(
-  face: Face,
-  blocker: Size,
-  receiver: Face,
-  beam: [Plane],
-  light: Light,
-  tolerance: F64,
-  precision: Precision,
-) -> Shadow? {
-  proved require identical(beam, beam_of(receiver, light))
-  proved require precision <= tolerance
+// Returns the shadow of a face's silhouette, if it falls on the receiver. The face is a blocker, or
+// a triangle of its fan.
+fn Beam.cast(self, face: Face) -> Shadow? {
   claim if result is some(shadow) {
-    shadow.blocker == blocker and is_cast_by(shadow, face, receiver, light, tolerance)
+    shadow.blocker == face.position and is_cast_by(shadow, face, @receiver, @light, @tolerance)
   }
 
   // Most faces that are near the beam miss it, and needn't have a silhouette worked out.
-  if beam.any(plane => face.corners.all(corner => plane.height(corner) <= 0.0)) { return none }
+  if @planes.any(plane => face.corners.all(corner => plane.height(corner) <= 0.0)) { return none }
 
-  outline = silhouette(face, light)
-  in_the_way = try flattened(outline, face, light).clip(beam)
+  outline = silhouette(face, @light)
+  in_the_way = try flattened(outline, face, @light).clip(@planes)
   sides = List.filled_by(outline.corners.size, at => {
-    side_through(outline.corner(at), outline.corner(at + 1), face, light)
+    side_through(outline.corner(at), outline.corner(at + 1), face, @light)
   })
 
-  behind = if light.is_before(face) { face.plane.flipped() } else { face.plane }
-  foot_seam = max(widest_seam(face, sides, receiver, tolerance), precision)
-  side_seam = if foot_seam > precision {
-    max(narrowed_for_tips(foot_seam, sides, receiver, tolerance), precision)
+  behind = if @light.is_before(face) { face.plane.flipped() } else { face.plane }
+  foot_seam = max(widest_seam(face, sides, @receiver, @tolerance), @precision)
+  side_seam = if foot_seam > @precision {
+    max(narrowed_for_tips(foot_seam, sides, @receiver, @tolerance), @precision)
   } else {
-    precision
+    @precision
   }
 
   Shadow {
-    blocker,
+    blocker: face.position,
     in_the_way,
-    blur: if light is :lamp_at(_) { face.bounds.rounding_error() } else { 0.0 },
-    sides: in_cutting_order(sides, outline, receiver),
+    blur: if @light is :lamp_at(_) { face.bounds.rounding_error() } else { 0.0 },
+    sides: in_cutting_order(sides, outline, @receiver),
     behind,
-    precision,
+    precision: @precision,
     side_seam,
     foot_seam,
   }
