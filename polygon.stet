@@ -27,6 +27,9 @@ pub fn Plane.along(anchor: Point, one: Point, other: Point) -> Plane {
 // anchor, and not from the origin, keeps this accurate in a scene that's far from the origin.
 pub fn Plane.height(self, point: Point) -> F64 { @normal.dot(point - @anchor) }
 
+// Returns the part of a vector that's parallel to the plane. The normal has to have a length of 1.
+pub fn Plane.parallel_part(self, vector: Point) -> Point { vector - @normal * @normal.dot(vector) }
+
 pub fn Plane.flipped(self) -> Plane { Plane { anchor: @anchor, normal: -@normal } }
 
 // Returns the parallel plane that's a distance below this one.
