@@ -13,10 +13,12 @@ pub type Face {
   pub readonly position: Size,
   pub readonly label: Text,
   pub readonly outline: Polygon,
-  // Its normal has a length of 1, and points out of the front.
+  // Its normal has a length of 1, and points out of the front. Its anchor is only for measuring
+  // heights, and needn't be the middle.
   pub readonly plane: Plane,
   // The mean of its corners, without repeats.
   pub readonly middle: Point,
+  // The box around those same corners, which gives the face's size.
   pub readonly bounds: Bounds,
   // All the corners that the caller gave, including those that the outline leaves out.
   pub readonly corners: List<Point>,
@@ -44,36 +46,35 @@ pub fn Face.new(position: Size, label: Str, corners: [Point], tolerance: F64) ->
   area = area_vector.length()
   if area <= tolerance * bounds.diagonal() / 2.0 { fail :no_area(label) }
 
-  plane = Plane { anchor: middle(given), normal: area_vector / area }
-  var warp = 0.0
-  for at, corner in given.corners {
-    invariant every done in 0..at { not (plane.height(given.corners[done]).abs() > warp) }
+  middle = mean_corner(given)
+  plane = Plane { anchor: middle, normal: area_vector / area }
 
-    warp = max(warp, plane.height(corner).abs())
-  }
-
-  if not (warp <= tolerance) { fail :not_flat(label, warp) }
+  // The repeats have no say in whether it's flat.
+  unevenness = greatest_distance(given.corners, plane)
+  if not (unevenness <= tolerance) { fail :not_flat(label, unevenness) }
 
   outline = convex_outline(given, plane, tolerance) else fail :not_convex(label)
   if is_thin(outline, plane, tolerance) { fail :no_area(label) }
 
-  // The repeats have no say in whether it's flat, but they do cast shadows.
-  for corner in corners { warp = max(warp, plane.height(corner).abs()) }
   Face {
     position,
     label,
     outline,
     plane,
-    middle: plane.anchor,
+    middle,
     bounds,
     corners: copy corners,
-    warp,
+    warp: greatest_distance(corners, plane),
     width: area / bounds.diagonal(),
   }
 }
 
 // Whether its corners are further from one plane than the rounding of floats can account for.
 pub fn Face.is_warped(self) -> Bool { @warp > @bounds.rounding_error() }
+
+// Returns the box around all that can cast a shadow. Unlike `bounds`, that takes in the repeats,
+// which may be up to the tolerance outside it.
+pub fn Face.casting_bounds(self) -> Bounds { Bounds.around(@corners) }
 
 // Returns the area of a part of this face.
 pub fn Face.area_of(self, part: Polygon) -> F64 { part.area_vector().dot(@plane.normal) }
@@ -137,10 +138,23 @@ fn steady_area_vector(given: Polygon) -> Point {
   doubled / 2
 }
 
-// Returns the mean of the corners.
-fn middle(given: Polygon) -> Point {
+fn mean_corner(given: Polygon) -> Point {
   first = given.corners[0]
   var offsets = Point.zero()
   for corner in given.corners { offsets += corner - first }
   first + offsets / F64(given.corners.size)
+}
+
+// Returns how far the furthest corner is from a plane whose normal has a length of 1.
+fn greatest_distance(corners: [Point], plane: Plane) -> F64 {
+  claim every corner in corners { not (plane.height(corner).abs() > result) }
+
+  var greatest = 0.0
+  for at, corner in corners {
+    invariant every done in 0..at { not (plane.height(corners[done]).abs() > greatest) }
+
+    greatest = max(greatest, plane.height(corner).abs())
+  }
+
+  greatest
 }

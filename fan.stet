@@ -28,7 +28,7 @@ pub fn Face.fan_triangle(self, at: Int) -> Face? {
     corners: outline.corners,
     outline,
     plane,
-    middle: middle(outline),
+    middle: mean_corner(outline),
     bounds,
     warp: 0.0,
     width,

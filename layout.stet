@@ -24,8 +24,7 @@ pub fn Layout.new(take faces: List<Face>, tolerance: F64, precision: Precision) 
   proved require precision <= tolerance
   proved require every at, face in faces { face.position == at }
 
-  // A face's own bounds leave out the corners that nearly repeat, but those cast shadows too.
-  tree = BoxTree.new(faces.map(face => Bounds.around(face.corners)))
+  tree = BoxTree.new(faces.map(face => face.casting_bounds()))
   Layout { faces, tolerance, precision, tree }
 }
 

@@ -31,6 +31,15 @@ internal fn Light.slide(self, place: Point, plane: Plane) -> Point {
   place - ray * (plane.height(place) / plane.normal.dot(ray))
 }
 
+// Returns how far the light is above a face's plane. The sun counts as being at the end of its
+// direction, from any place.
+fn Light.height_over(self, face: Face) -> F64 {
+  face.plane.normal.dot(@seen_from(face.plane.anchor))
+}
+
+// Returns how far it is from the face's middle. The height over this is the sine of its angle.
+fn Light.distance_to(self, face: Face) -> F64 { @seen_from(face.middle).length() }
+
 // Whether the light is a lamp that's within the tolerance of a face's plane.
 internal fn Light.is_level_with(self, face: Face, tolerance: F64) -> Bool {
   self is :lamp_at(lamp) and face.plane.height(lamp).abs() <= tolerance
@@ -40,7 +49,7 @@ internal fn Light.is_level_with(self, face: Face, tolerance: F64) -> Bool {
 internal fn Light.is_before(self, face: Face) -> Bool {
   claim result == is_in_front(self, face)
 
-  face.plane.normal.dot(@seen_from(face.plane.anchor)) > 0.0
+  @height_over(face) > 0.0
 }
 
 pub type Side = front | back | edge_on
@@ -50,9 +59,8 @@ pub type Side = front | back | edge_on
 internal fn Light.side_of(self, face: Face, tolerance: F64) -> Side {
   claim if result is not :edge_on { (result is :front) == is_in_front(self, face) }
 
-  way = @seen_from(face.plane.anchor)
-  height = face.plane.normal.dot(way)
-  by_tilting = tolerance * way.length() / face.bounds.diagonal()
+  height = @height_over(face)
+  by_tilting = tolerance * @distance_to(face) / face.bounds.diagonal()
   if height.abs() <= by_tilting or @is_level_with(face, tolerance) { return :edge_on }
   if height > 0.0 { :front } else { :back }
 }
@@ -65,10 +73,9 @@ internal fn Light.shines_on(self, face: Face, tolerance: F64) -> Bool {
   claim if result { is_in_front(self, face) and not faces_away(face, self) }
   claim if faces_the_light(face, self, tolerance) { result }
 
-  way = @seen_from(face.plane.anchor)
-  height = face.plane.normal.dot(way)
+  height = @height_over(face)
   if not (height > 0.0) or @is_level_with(face, tolerance) { return false }
-  height > sine_of_one_degree * way.length() or @side_of(face, tolerance) is :front
+  height > sine_of_one_degree * @distance_to(face) or @side_of(face, tolerance) is :front
 }
 
 // Whether the light is so low over a warped face that part of the outline is turned from it. One
@@ -76,8 +83,7 @@ internal fn Light.shines_on(self, face: Face, tolerance: F64) -> Bool {
 // very blunt corner can be turned away, which doesn't count.
 internal fn Light.sees_fold_in(self, face: Face) -> Bool {
   if not face.is_warped() { return false }
-  way = @seen_from(face.plane.anchor)
-  if face.plane.normal.dot(way) * face.width > 16.0 * face.warp * way.length() { return false }
+  if @height_over(face) * face.width > 16.0 * face.warp * @distance_to(face) { return false }
 
   for at, corner in face.outline.corners {
     (before, after) = (face.outline.corner(at - 1), face.outline.corner(at + 1))

@@ -52,7 +52,7 @@ pub spec fn faces_away(face: Face, light: Light) -> Bool {
 pub spec fn faces_the_light(face: Face, light: Light, tolerance: F64) -> Bool {
   (height, distance) = match light {
     :toward_sun(direction) => (face.plane.normal.dot(direction), direction.length())
-    :lamp_at(position) => (face.plane.height(position), (position - face.plane.anchor).length())
+    :lamp_at(position) => (face.plane.height(position), (position - face.middle).length())
   }
 
   is_over_one_degree = height > 0.01745240643728351 * distance

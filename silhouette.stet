@@ -95,7 +95,7 @@ fn spokes_of(face: Face, light: Light) -> List<Spoke> {
     Spoke { corner, offset, seen: offset - ray * (normal.dot(offset) / normal.dot(ray)) }
   })
 
-  east = normal.cross(face.outline.corners[1] - face.plane.anchor)
+  east = normal.cross(face.outline.corners[1] - face.middle)
   north = normal.cross(east)
   spokes.sort_by(spoke => north.dot(spoke.seen).atan2(east.dot(spoke.seen)))
   spokes
