@@ -34,7 +34,8 @@ pub fn Bounds.sides(self) -> List<Plane> {
   ])
 }
 
-// Returns a generous bound on how far rounding moves a point that's computed inside the box.
+// Returns a generous bound on how far rounding moves a point that's computed inside the box. It's
+// hundreds of last digits of the coordinates, so it grows with the distance from the origin.
 pub fn Bounds.rounding_error(self) -> F64 {
   max(@low.max_abs_component(), @high.max_abs_component()) * 1e-13
 }

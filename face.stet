@@ -4,7 +4,7 @@ part fan
 
 import ./bounds { Bounds }
 import ./convexity { convex_outline, distance_to_edge, inside_edge, is_thin, without_repeats }
-import ./polygon { Plane, Point, Polygon }
+import ./polygon { Plane, Point, Polygon, last_digits }
 import ./problem { Problem }
 import ./rules { is_outline_of }
 

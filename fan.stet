@@ -18,7 +18,7 @@ pub fn Face.fan_triangle(self, at: Int) -> Face? {
   width = area_vector.length() / bounds.diagonal()
 
   // A lamp that's near enough sees any sliver as wide, so one only goes if it has no clear plane.
-  if not (width > 1e-15 * @bounds.diagonal()) { return none }
+  if not (width > last_digits * @bounds.diagonal()) { return none }
 
   // The middle is rounded, so only a corner can say which side a lamp is on, when that's close.
   plane = Plane { anchor: @corners[0], normal: area_vector / area_vector.length() }

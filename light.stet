@@ -78,12 +78,20 @@ internal fn Light.shines_on(self, face: Face, tolerance: F64) -> Bool {
   height > sine_of_one_degree * @distance_to(face) or @side_of(face, tolerance) is :front
 }
 
+// Three corners make a triangle, which the warp can tilt by twice itself over that triangle's
+// width. This many warps over the face's width therefore covers any that's an eighth as wide as the
+// face.
+// The eighth is a margin that was chosen: a larger number would cut more faces into triangles.
+const tilt_in_warps = 16.0
+
 // Whether the light is so low over a warped face that part of the outline is turned from it. One
 // edge of a shadow can then cross that outline four times. In a higher light, only a sliver at a
 // very blunt corner can be turned away, which doesn't count.
 internal fn Light.sees_fold_in(self, face: Face) -> Bool {
   if not face.is_warped() { return false }
-  if @height_over(face) * face.width > 16.0 * face.warp * @distance_to(face) { return false }
+  if @height_over(face) * face.width > tilt_in_warps * face.warp * @distance_to(face) {
+    return false
+  }
 
   for at, corner in face.outline.corners {
     (before, after) = (face.outline.corner(at - 1), face.outline.corner(at + 1))

@@ -8,6 +8,11 @@ import ./terms/cuts {
 
 pub type Point = vectors.Vec3<F64>
 
+// A few last digits, as a share of a length. Anything that small beside an offset between two
+// corners may be all rounding. Such offsets are accurate however large the coordinates are, so this
+// is for them, where `Bounds.rounding_error` would throw away real slivers and short edges.
+pub const last_digits = 1e-15
+
 // The side that the normal points to is "above". The normal may have any length.
 pub data Plane { anchor: Point, normal: Point }
 

@@ -6,7 +6,7 @@
 
 import ./face { Face }
 import ./light { Light }
-import ./polygon { Plane, Point, Polygon }
+import ./polygon { Plane, Point, Polygon, last_digits }
 import ./rules { is_among }
 import ./terms/blocking { side_of_shadow }
 
@@ -59,6 +59,11 @@ pub fn side_through(from: Point, to: Point, face: Face, light: Light) -> Plane {
   if light.is_before(face) { side } else { side.flipped() }
 }
 
+// The least turn that's beyond doubt, as a share of the three vectors that measure it. Those are
+// offsets, so they go by `last_digits`, and this is a thousand times that. It can be so wary
+// because a turn that's in doubt only sends the face on the slower walk.
+const plain_turn = 1e-12
+
 // Whether the outline has all the corners that the caller gave, and the light sees it turn the same
 // way at each, by far more than rounding could account for. Most are like that.
 fn is_plainly_convex(face: Face, light: Light) -> Bool {
@@ -71,7 +76,7 @@ fn is_plainly_convex(face: Face, light: Light) -> Bool {
   for next in outline.corners {
     (leaving, ray) = (next - corner, light.seen_from(corner))
     scale = arriving.max_abs_component() * leaving.max_abs_component() * ray.max_abs_component()
-    if not (facing * arriving.cross(leaving).dot(ray) > 1e-12 * scale) { return false }
+    if not (facing * arriving.cross(leaving).dot(ray) > plain_turn * scale) { return false }
     (corner, arriving) = (next, leaving)
   }
 
@@ -114,7 +119,7 @@ fn sticks_out(before: Spoke, spoke: Spoke, after: Spoke, face: Face, light: Ligh
 // Returns the side along an edge, if that edge goes forward around the middle. One that's so short
 // that its plane could underflow doesn't count.
 fn side_between(from: Spoke, to: Spoke, face: Face, light: Light) -> Plane? {
-  if (to.corner - from.corner).length() <= 1e-15 * from.offset.length() { return none }
+  if (to.corner - from.corner).length() <= last_digits * from.offset.length() { return none }
   side = side_through(from.corner, to.corner, face, light)
   if side.normal.dot(from.offset) < 0.0 { side } else { none }
 }
