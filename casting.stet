@@ -32,10 +32,11 @@ pub fn casting_of(blocker: Face, receiver: Face, light: Light, precision: F64) -
   if blocker.is_warped() and slides_behind(blocker, receiver, light) { :both } else { :silhouette }
 }
 
-// Whether the face's warp, or the precision if it's flat, leaves it unclear which side is lit. The
-// tolerance has no say, since a shadow counts however much thinner than that it is.
+// Whether the face's warp, or the precision if it's flat, leaves it unclear whether the light sees
+// its front or its back. The tolerance has no say, since a shadow counts however much thinner than
+// that it is.
 fn is_edge_on(face: Face, light: Light, precision: F64) -> Bool {
-  light.side_of(face, max(face.warp, precision)) is :edge_on
+  light.aspect_of(face, max(face.warp, precision)) is :edge_on
 }
 
 // A warped face's silhouette is slid along the rays onto its plane. It then blocks all that the fan

@@ -1,4 +1,4 @@
-// Lights, and which side of a face they shine on.
+// Lights, and whether they see a face's front, its back or its edge.
 
 import ./face { Face }
 import ./polygon { Plane, Point }
@@ -45,18 +45,18 @@ internal fn Light.is_level_with(self, face: Face, tolerance: F64) -> Bool {
   self is :lamp_at(lamp) and face.plane.height(lamp).abs() <= tolerance
 }
 
-// Whether the light is on the front's side of a face's plane, by however little.
+// Whether the light is in front of a face's plane, by however little.
 internal fn Light.is_before(self, face: Face) -> Bool {
   claim result == is_in_front(self, face)
 
   @height_over(face) > 0.0
 }
 
-pub type Side = front | back | edge_on
+pub type Aspect = front | back | edge_on
 
-// Says which side of a face the light is on. It's on neither if moving the face's corners by the
-// tolerance could put it in the face's plane.
-internal fn Light.side_of(self, face: Face, tolerance: F64) -> Side {
+// Says whether the light sees a face's front or its back. It sees neither if moving the face's
+// corners by the tolerance could put it in the face's plane.
+internal fn Light.aspect_of(self, face: Face, tolerance: F64) -> Aspect {
   claim if result is not :edge_on { (result is :front) == is_in_front(self, face) }
 
   height = @height_over(face)
@@ -75,7 +75,7 @@ internal fn Light.shines_on(self, face: Face, tolerance: F64) -> Bool {
 
   height = @height_over(face)
   if not (height > 0.0) or @is_level_with(face, tolerance) { return false }
-  height > sine_of_one_degree * @distance_to(face) or @side_of(face, tolerance) is :front
+  height > sine_of_one_degree * @distance_to(face) or @aspect_of(face, tolerance) is :front
 }
 
 // Three corners make a triangle, which the warp can tilt by twice itself over that triangle's

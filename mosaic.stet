@@ -20,10 +20,10 @@ import ./terms/cuts { is_clipped, is_kept_whole, is_split, is_upper_part }
 pub data Mosaic { lit: List<Polygon>, shaded: List<List<Polygon>>, history: ProofOnly<History> }
 
 // A part of the face that's lit so far, and the positions of the shadows that may yet fall on it.
-data Region { polygon: Polygon, pending: List<Size> }
+data Patch { polygon: Polygon, pending: List<Size> }
 
-fn Region.new(take polygon: Polygon, shadows: [Shadow]) -> Region {
-  Region { polygon, pending: List.filled_by(shadows.size, at => at) }
+fn Patch.new(take polygon: Polygon, shadows: [Shadow]) -> Patch {
+  Patch { polygon, pending: List.filled_by(shadows.size, at => at) }
 }
 
 // The face is first cut along any creases. Where shadows overlap, the first of them gets the tile.
@@ -34,51 +34,51 @@ pub fn subtract(receiver: Face, shadows: [Shadow], creases: [Plane]) -> Mosaic {
 
   var lit = List<Polygon>(), shaded = List.filled(shadows.size, List<Polygon>())
   var is_overlapped = List.filled(shadows.size, false)
-  var regions = List<Region>()
+  var patches = List<Patch>()
   spec var ledger = Ledger { cuts: [] }
   var rest = receiver.outline
   for crease in creases {
     invariant is_sound(ledger)
-    invariant every waiting in regions { are_positions(waiting.pending, shadows) }
+    invariant every waiting in patches { are_positions(waiting.pending, shadows) }
     invariant every shape: Polygon {
       one_if(receiver.outline, shape) + gained(ledger, shape)
-        == one_if(rest, shape) + waiting_copies(regions, shape)
+        == one_if(rest, shape) + waiting_copies(patches, shape)
     }
 
     halves = (copy rest).split(crease, receiver.bounds.rounding_error())
     (some(triangle), some(others)) = (halves.above, halves.below) else continue
     spec ledger = with_split(ledger, rest, crease, halves)
-    regions.push(Region.new(triangle, shadows))
+    patches.push(Patch.new(triangle, shadows))
     rest = others
   }
 
-  regions.push(Region.new(rest, shadows))
-  while regions.pop() is some(region) {
+  patches.push(Patch.new(rest, shadows))
+  while patches.pop() is some(patch) {
     invariant shaded.size == shadows.size and is_sound(ledger)
     invariant are_in_their_shadows(shaded, shadows, receiver)
     invariant every shape: Polygon {
       one_if(receiver.outline, shape) + gained(ledger, shape)
         == copies(lit, shape)
           + shaded.sum(tiles => copies(tiles, shape))
-          + waiting_copies(regions, shape)
+          + waiting_copies(patches, shape)
     }
 
-    invariant every waiting in regions { are_positions(waiting.pending, shadows) }
-    decreases work_left(regions, shadows)
+    invariant every waiting in patches { are_positions(waiting.pending, shadows) }
+    decreases work_left(patches, shadows)
 
-    (at, carving) = first_carving(region, shadows, receiver) else {
-      lit.push(region.polygon)
+    (at, carving) = first_carving(patch, shadows, receiver) else {
+      lit.push(patch.polygon)
       continue
     }
 
-    proof work_grows(region.pending.size - at, region.pending.size, shadows)
-    for later in hand_on(carving, region.pending[at + 1..], shadows, edit regions) {
+    proof work_grows(patch.pending.size - at, patch.pending.size, shadows)
+    for later in hand_on(carving, patch.pending[at + 1..], shadows, edit patches) {
       if is_overlapped[later] { continue }
       is_overlapped[later] = carve(carving.shaded, shadows[later], receiver) is not none
     }
 
     spec ledger = merged(ledger, carving.ledger)
-    shaded[region.pending[at]].push(carving.shaded)
+    shaded[patch.pending[at]].push(carving.shaded)
   }
 
   spec unjoined = shaded
@@ -122,18 +122,18 @@ data Carving {
   ledger: ProofOnly<Ledger>,
 }
 
-// Finds the first pending shadow that falls on a region, and cuts it out.
-fn first_carving(region: Region, shadows: [Shadow], receiver: Face) -> (Size, Carving)? {
-  proved require are_positions(region.pending, shadows)
+// Finds the first pending shadow that falls on a patch, and cuts it out.
+fn first_carving(patch: Patch, shadows: [Shadow], receiver: Face) -> (Size, Carving)? {
+  proved require are_positions(patch.pending, shadows)
   claim if result is some((at, carving)) {
-    at < region.pending.size
-      and carving.beside.size <= shadows[region.pending[at]].sides.size
-      and is_carved_from(carving, region.polygon)
-      and is_cut_to(carving.shaded, shadows[region.pending[at]], receiver)
+    at < patch.pending.size
+      and carving.beside.size <= shadows[patch.pending[at]].sides.size
+      and is_carved_from(carving, patch.polygon)
+      and is_cut_to(carving.shaded, shadows[patch.pending[at]], receiver)
   }
 
-  for at, pending in region.pending {
-    if carve(region.polygon, shadows[pending], receiver) is some(carving) { return (at, carving) }
+  for at, pending in patch.pending {
+    if carve(patch.polygon, shadows[pending], receiver) is some(carving) { return (at, carving) }
   }
 
   none
@@ -196,26 +196,26 @@ fn cut(
   polygon.split(plane, precision * slope, seam * slope)
 }
 
-// Makes a region of each part that a carving left lit, with just the later shadows that can reach
+// Makes a patch of each part that a carving left lit, with just the later shadows that can reach
 // it. A side passes through the light, so a blocker on one side of it shades only that side.
 // Returns the later shadows that may reach the shaded part.
 fn hand_on(
   carving: Carving,
   later: [Size],
   shadows: [Shadow],
-  edit regions: List<Region>,
+  edit patches: List<Patch>,
 ) -> List<Size> {
   spec most = work_for(later.size, shadows)
 
   proved require are_positions(later, shadows)
-  proved require every region in regions { are_positions(region.pending, shadows) }
+  proved require every patch in patches { are_positions(patch.pending, shadows) }
   claim are_positions(result, shadows)
-  claim every region in regions { are_positions(region.pending, shadows) }
-  claim work_left(regions, shadows)
-    <= work_left(old regions, shadows) + (carving.beside.size + 1) * most
+  claim every patch in patches { are_positions(patch.pending, shadows) }
+  claim work_left(patches, shadows)
+    <= work_left(old patches, shadows) + (carving.beside.size + 1) * most
   claim every shape: Polygon {
-    waiting_copies(regions, shape)
-      == waiting_copies(old regions, shape)
+    waiting_copies(patches, shape)
+      == waiting_copies(old patches, shape)
         + beside_copies(carving.beside, shape)
         + one_if_any(carving.before, shape)
   }
@@ -223,20 +223,20 @@ fn hand_on(
   var inside = copy later
   for done, (side, offcut) in carving.beside {
     invariant inside.size <= later.size and are_positions(inside, shadows)
-    invariant every region in regions { are_positions(region.pending, shadows) }
-    invariant work_left(regions, shadows) <= work_left(old regions, shadows) + done * most
+    invariant every patch in patches { are_positions(patch.pending, shadows) }
+    invariant work_left(patches, shadows) <= work_left(old patches, shadows) + done * most
     invariant every shape: Polygon {
-      waiting_copies(regions, shape)
-        == waiting_copies(old regions, shape) + beside_copies(carving.beside[..done], shape)
+      waiting_copies(patches, shape)
+        == waiting_copies(old patches, shape) + beside_copies(carving.beside[..done], shape)
     }
 
     pending = inside.filter(at => shadows[at].may_reach_above(side.flipped()))
     proof work_grows(pending.size, later.size, shadows)
-    regions.push(Region { polygon: offcut, pending })
+    patches.push(Patch { polygon: offcut, pending })
     inside.retain(at => shadows[at].may_reach_above(side))
   }
 
   proof work_grows(inside.size, later.size, shadows)
-  if carving.before is some(polygon) { regions.push(Region { polygon, pending: inside }) }
+  if carving.before is some(polygon) { patches.push(Patch { polygon, pending: inside }) }
   inside
 }

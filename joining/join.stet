@@ -5,7 +5,7 @@ import ../polygon { Point, Polygon }
 import ../rules { are_largest_first, has_whole_rings }
 import ./net { Net }
 import ./rings { junctions_of, loops_of, straightened, without_kinks }
-import ./spot { Chart, Spot, SpotKey }
+import ./spot { Chart, Spot }
 import ./sweep { survey }
 
 // A connected part of a panel. The outer ring runs the same way around as the panel, and the holes

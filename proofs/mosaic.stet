@@ -2,8 +2,8 @@
 
 part of mosaic
 
-spec fn waiting_copies(regions: [Region], shape: Polygon) -> Int {
-  regions.sum(region => one_if(region.polygon, shape))
+spec fn waiting_copies(patches: [Patch], shape: Polygon) -> Int {
+  patches.sum(patch => one_if(patch.polygon, shape))
 }
 
 spec fn beside_copies(beside: [(Plane, Polygon)], shape: Polygon) -> Int {
@@ -24,7 +24,7 @@ spec fn are_positions(pending: [Size], shadows: [Shadow]) -> Bool {
   every at in pending { at < shadows.size }
 }
 
-// A region gives way to fewer regions than this, each of which has fewer shadows pending.
+// A patch gives way to fewer patches than this, each of which has fewer shadows pending.
 spec fn branching(shadows: [Shadow]) -> Int {
   claim result >= 2
   claim every shadow in shadows { result >= shadow.sides.size + 2 }
@@ -32,15 +32,15 @@ spec fn branching(shadows: [Shadow]) -> Int {
   2 + shadows.sum(shadow => shadow.sides.size)
 }
 
-// Bounds how many regions can come of one that has this many shadows pending.
+// Bounds how many patches can come of one that has this many shadows pending.
 spec fn work_for(pending: Int, shadows: [Shadow]) -> Int {
   claim result >= 1
 
   if pending <= 0 { 1 } else { branching(shadows) * work_for(pending - 1, shadows) }
 }
 
-spec fn work_left(regions: [Region], shadows: [Shadow]) -> Int {
-  regions.sum(region => work_for(region.pending.size, shadows))
+spec fn work_left(patches: [Patch], shadows: [Shadow]) -> Int {
+  patches.sum(patch => work_for(patch.pending.size, shadows))
 }
 
 proof fn work_grows(fewer: Int, more: Int, shadows: [Shadow]) {

@@ -105,10 +105,10 @@ pub spec fn is_in_shadow(
   sides = sides_of_shadow(blocker, receiver, light)
   any beside: F64 {
     any at_foot: F64 {
-      beside <= tolerance and at_foot <= tolerance and any region: Polygon {
+      beside <= tolerance and at_foot <= tolerance and any patch: Polygon {
         is_clipped(
           corners,
-          region,
+          patch,
           borders_of(sides, beside, far_side(blocker, light), at_foot, receiver),
         )
       }
@@ -169,10 +169,10 @@ pub spec fn are_shadows_on(
 pub spec fn is_cut_to(tile: Polygon, shadow: Shadow, receiver: Face) -> Bool {
   any beside: F64 {
     any at_foot: F64 {
-      beside <= shadow.side_seam and at_foot <= shadow.foot_seam and any region: Polygon {
+      beside <= shadow.side_seam and at_foot <= shadow.foot_seam and any patch: Polygon {
         is_clipped(
           tile.corners,
-          region,
+          patch,
           borders_of(shadow.sides, beside, shadow.behind, at_foot, receiver),
         )
       }
