@@ -78,10 +78,10 @@ internal fn Light.shines_on(self, face: Face, tolerance: F64) -> Bool {
   height > sine_of_one_degree * @distance_to(face) or @aspect_of(face, tolerance) is :front
 }
 
-// Three corners make a triangle, which the warp can tilt by twice itself over that triangle's
-// width. This many warps over the face's width therefore covers any that's an eighth as wide as the
-// face.
-// The eighth is a margin that was chosen: a larger number would cut more faces into triangles.
+// A warp can tilt the triangle at a corner by twice the warp over that triangle's width. So 16
+// warps over the face's width allows for any triangle that's an eighth as wide as the face. The
+// eighth is only a choice of what counts as a sliver. A larger number would look for folds in
+// higher lights.
 const tilt_in_warps = 16.0
 
 // Whether the light is so low over a warped face that part of the outline is turned from it. One
