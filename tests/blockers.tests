@@ -2,8 +2,8 @@
 
 import shadows { Light, Panel, Scene, Shading, point }
 
-import ./rays { depth_inside }
-import ./shapes { floor, lamp, sun, tile, turned_over, wall }
+import ./helpers/geometry { depth_inside }
+import ./helpers/shapes { floor, lamp, sun, tile, turned_over, wall }
 
 fn on_floor(blockers: List<Panel>, light: Light) -> Shading {
   Scene.new([floor()] + blockers).shade(light)[0]

@@ -4,9 +4,9 @@ import math { tau }
 import random { Rng }
 import shadows { Light, Panel, Point, Scene, point }
 
-import ./generators { random_axes }
-import ./grounds { check_roof_shades, ground_around, on_the_map, roof_over }
-import ./shapes { sun }
+import ./helpers/generators { random_axes }
+import ./helpers/grounds { check_roof_shades, ground_around, on_the_map, roof_over }
+import ./helpers/shapes { sun }
 
 test "a last corner that nearly repeats the first doesn't erase a shadow" {
   corners: List<Point> = [

@@ -4,8 +4,8 @@ import math { tau }
 import random { Rng }
 import shadows { Panel, Point, Scene, point }
 
-import ./generators { random_axes }
-import ./shapes { sun }
+import ./helpers/generators { random_axes }
+import ./helpers/shapes { sun }
 
 type Coordinate = Int where 0 <= it <= 3
 type Spot = (Coordinate, Coordinate)

@@ -2,7 +2,7 @@
 
 import shadows { Piece, Scene }
 
-import ./shapes { floor, lamp, level, sun, tile, turned_over }
+import ./helpers/shapes { floor, lamp, level, sun, tile, turned_over }
 
 test "a lone panel that faces the light is one lit piece" {
   light = each(sun(0, 0, 1), sun(1e-40, 0, 1e-40), sun(1, 0, 1e-6), lamp(50, 5, 0.001))

@@ -4,9 +4,9 @@ import math { tau }
 import random
 import shadows { Light, Panel, Point, Scene, point }
 
-import ./generators { blend }
-import ./grounds { ground_around }
-import ./rays { exposure_at }
+import ./helpers/geometry { blend }
+import ./helpers/grounds { ground_around }
+import ./models/rays { exposure_at }
 
 test "a finely divided tower is shaded as rays say, and the first blocker is named" (seed: u64) {
   var rng = random.new(seed)

@@ -6,8 +6,8 @@ import math { tau }
 import random { Rng }
 import shadows { Light, Panel, Point, Scene }
 
-import ./generators { random_axes }
-import ./rays { depth_inside, distance_to_segment }
+import ./helpers/generators { random_axes }
+import ./helpers/geometry { depth_inside, distance_to_segment }
 
 const tolerance = 0.003
 

@@ -5,8 +5,8 @@ import math { pi, tau }
 import random
 import shadows { Light, Panel, Point, Scene, Shading, point }
 
-import ./generators { random_axes }
-import ./shapes { tile, turned_over }
+import ./helpers/generators { random_axes }
+import ./helpers/shapes { tile, turned_over }
 
 // Returns a closed, convex surface with a radius of 1, whose panels face outward.
 fn globe(center: Point) -> List<Panel> {

@@ -3,9 +3,9 @@
 import random
 import shadows { Exposure, Light, Panel, Point, Problem, Sample, Scene, point }
 
-import ./generators { blend, random_axes, random_panel }
-import ./mounts { front_of, height_above }
-import ./shapes { lamp, level, tile, turned_over, wall }
+import ./helpers/generators { random_axes, random_panel }
+import ./helpers/geometry { blend, front_of, height_above }
+import ./helpers/shapes { lamp, level, tile, turned_over, wall }
 
 fn storey(label: Str, z: F64) -> Panel { tile(label, (0, 4), (0, 4), z) }
 

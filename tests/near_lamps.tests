@@ -4,10 +4,11 @@ import math { tau }
 import random { Rng }
 import shadows { Light, Panel, Point, point }
 
-import ./generators { blend, random_axes }
-import ./grounds { check_roof_shades, on_the_map, roof_over }
-import ./mounts { placed }
-import ./shapes { lamp }
+import ./helpers/generators { random_axes }
+import ./helpers/geometry { blend }
+import ./helpers/grounds { check_roof_shades, on_the_map, roof_over }
+import ./helpers/shapes { lamp }
+import ./models/mounts { placed }
 
 test "a lamp that's just behind a warped roof doesn't shine through it" {
   corners: List<Point> = [

@@ -2,8 +2,8 @@
 
 import shadows { Panel, Point, Problem, Scene, point }
 
-import ./grounds { check_roof_shades, roof_over }
-import ./shapes { level, sun, tile, turned_over }
+import ./helpers/grounds { check_roof_shades, roof_over }
+import ./helpers/shapes { level, sun, tile, turned_over }
 
 fn scene_of(corners: [(F64, F64)]) -> Scene { Scene.new([level("a", 0, corners)]) }
 

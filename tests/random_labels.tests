@@ -4,7 +4,7 @@
 import random { Rng }
 import shadows { Light, Panel, Part, Sample, Scene, Totals }
 
-import ./generators { random_light, random_panel }
+import ./helpers/generators { random_light, random_panel }
 
 const names: List<Text> = ["a", "b", "c", "d", "e"]
 

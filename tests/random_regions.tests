@@ -3,10 +3,10 @@
 import random { Rng }
 import shadows { Exposure, Light, Panel, Part, Point, Scene, point }
 
-import ./generators { random_axes, random_light, random_panel }
-import ./mounts { placed }
-import ./ring_checks { Cover, check_form }
-import ./shapes { tile }
+import ./helpers/generators { random_axes, random_light, random_panel }
+import ./helpers/shapes { tile }
+import ./models/mounts { placed }
+import ./models/ring_checks { Cover, check_form }
 
 // How many default tolerances a border may move by.
 const few = 6.0

@@ -7,9 +7,10 @@
 import random { Rng }
 import shadows { Exposure, Light, Panel, Piece, Point, Scene, Shading, point }
 
-import ./generators { blend, grid_point, random_axes, random_light, random_panel }
-import ./mounts { placed }
-import ./rays { depth_inside, exposure_at, normal_of }
+import ./helpers/generators { grid_point, random_axes, random_light, random_panel }
+import ./helpers/geometry { blend, depth_inside }
+import ./models/mounts { placed }
+import ./models/rays { exposure_at, normal_of }
 
 // Takes the grid to the coordinates that the package is given.
 data Placement { axes: [Point; 3], scale: F64, origin: Point }

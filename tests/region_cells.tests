@@ -7,9 +7,9 @@ import graph
 import random { Rng }
 import shadows { Panel, Part, Point, Region, Scene, point }
 
-import ./generators { blend, random_axes }
-import ./rays { depth_inside }
-import ./shapes { level, tile }
+import ./helpers/generators { random_axes }
+import ./helpers/geometry { blend, depth_inside }
+import ./helpers/shapes { level, tile }
 
 const side = 6
 

@@ -2,7 +2,7 @@
 
 import shadows { Panel, Part, Point, Region, Scene, point }
 
-import ./shapes { floor, lamp, level, sun, tile, turned_over, wall }
+import ./helpers/shapes { floor, lamp, level, sun, tile, turned_over, wall }
 
 // How a scene is given to the package. Its corners are brought back before they're compared.
 type Pose = upright | turned | on_a_map

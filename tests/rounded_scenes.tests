@@ -7,9 +7,9 @@
 import random { Rng }
 import shadows { Light, Panel, Point, Scene, Shading, point }
 
-import ./generators { blend, grid_point, random_light, random_panel }
-import ./mounts { placed }
-import ./rays { depth_inside }
+import ./helpers/generators { random_light, random_panel }
+import ./helpers/geometry { blend, depth_inside }
+import ./models/mounts { placed }
 
 // What the package and the model may differ by, where they should agree.
 const margin = 1e-7

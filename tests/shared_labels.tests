@@ -2,7 +2,7 @@
 
 import shadows { Exposure, Panel, Part, Problem, Region, Sample, Scene, Shading, point }
 
-import ./shapes { floor, lamp, level, sun, tile, turned_over, wall }
+import ./helpers/shapes { floor, lamp, level, sun, tile, turned_over, wall }
 
 fn ground() -> Panel { tile("ground", (0, 10), (0, 10), 0) }
 

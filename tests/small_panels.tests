@@ -4,9 +4,9 @@ import math { tau }
 import random { Rng }
 import shadows { Light, Panel, Point, Scene }
 
-import ./generators { blend, random_axes }
-import ./mounts { front_of }
-import ./shapes { sun, tile, wall }
+import ./helpers/generators { random_axes }
+import ./helpers/geometry { blend, front_of }
+import ./helpers/shapes { sun, tile, wall }
 
 fn sensor() -> Panel { tile("sensor", (0, 0.01), (0, 0.01), 0) }
 

@@ -3,8 +3,8 @@
 import math { tau }
 import shadows { Light, Panel, Point, Scene, Shading, point }
 
-import ./rays { depth_inside }
-import ./shapes { lamp, sun, tile, turned_over, wall }
+import ./helpers/geometry { depth_inside }
+import ./helpers/shapes { lamp, sun, tile, turned_over, wall }
 
 // The README suggests this for meters that were rounded to millimeters.
 const millimeters = 0.003

@@ -2,7 +2,7 @@
 
 import shadows { Light, Sample, Scene, Totals }
 
-import ./shapes { floor, lamp, sun, tile, wall }
+import ./helpers/shapes { floor, lamp, sun, tile, wall }
 
 fn yard() -> Scene {
   Scene.new([floor(), tile("roof", (1, 3), (1, 3), 2), wall("fence", 10, (0, 10), (0, 1))])

@@ -4,10 +4,9 @@ import math { tau }
 import random { Rng }
 import shadows { Light, Panel, Point, Scene, point }
 
-import ./generators { blend, random_axes }
-import ./mounts { front_of }
-import ./rays { depth_inside, distance_to_segment }
-import ./shapes { lamp, sun, tile, wall }
+import ./helpers/generators { random_axes }
+import ./helpers/geometry { blend, depth_inside, distance_to_segment, front_of }
+import ./helpers/shapes { lamp, sun, tile, wall }
 
 test "a warped shelf that's level with a lamp shades the wall behind it" {
   scene = Scene.new(

@@ -3,9 +3,7 @@
 import random { Rng }
 import shadows { Light, Panel, Point, Region, point }
 
-import ./generators { blend }
-import ./mounts { front_of, height_above }
-import ./rays { depth_inside, distance_to_segment }
+import ../helpers/geometry { blend, depth_inside, distance_to_segment, front_of, height_above }
 
 type Ring = List<Point>
 type Side = (Point, Point)

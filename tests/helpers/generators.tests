@@ -1,4 +1,4 @@
-// Random panels and lights on a small grid, and random places on a panel.
+// Random directions, and random panels and lights on a small grid.
 
 import random { Rng }
 import shadows { Light, Panel, Point, point }
@@ -34,16 +34,4 @@ pub fn random_panel(edit rng: Rng, label: Str) -> Panel {
 pub fn random_light(edit rng: Rng) -> Light {
   place = grid_point(edit rng, 3)
   if place == Point.zero() or rng.chance(0.5) { :lamp_at(place) } else { :toward_sun(place) }
-}
-
-// Returns a mean of the corners, with a weight for each.
-pub fn blend(corners: [Point], weight: fn() -> F64) -> Point {
-  var sum = Point.zero(), total = 0.0
-  for corner in corners {
-    share = weight()
-    sum += corner * share
-    total += share
-  }
-
-  sum / total
 }

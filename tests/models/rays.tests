@@ -1,28 +1,17 @@
 // A plain model of the spec, which follows one ray from a place to the light. It shares no code
-// with the package, and is only meant for panels whose corners are small whole numbers.
+// with the package.
+//
+// It takes any flat panels whose first three corners aren't in a line. But it has no tolerance, so
+// it only finds that panels are coplanar, or edge-on to the light, if the arithmetic is exact. For
+// scenes with such ties, give it small whole numbers.
 
 import shadows { Exposure, Light, Panel, Point }
+
+import ../helpers/geometry { depth_inside }
 
 pub fn normal_of(panel: Panel) -> Point {
   [a, b, c, ..] = panel.corners else panic("a panel has three corners")
   (b - a).cross(c - a)
-}
-
-// Returns how far a place is inside a convex outline. That's negative if it's outside.
-pub fn depth_inside(corners: [Point], normal: Point, place: Point) -> F64 {
-  var depth = F64.infinity()
-  for at, corner in corners {
-    inward = normal.cross(corners[(at + 1) % corners.size] - corner)
-    depth = min(depth, inward.dot(place - corner) / inward.length())
-  }
-
-  depth
-}
-
-pub fn distance_to_segment(place: Point, from: Point, to: Point) -> F64 {
-  if from == to { return (place - from).length() }
-  share = (place - from).dot(to - from) / (to - from).length_squared()
-  (place - from.mix(to, share.clamp(0.0, 1.0))).length()
 }
 
 // Returns the exposure of a place on a panel, or none if it's within the margin of a shadow's edge.

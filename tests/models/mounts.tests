@@ -2,20 +2,7 @@
 
 import shadows { Light, Panel, Point }
 
-import ./generators { blend }
-import ./rays { depth_inside }
-
-// Returns the direction of a panel's front, with a length of 1. The panel may be warped.
-pub fn front_of(panel: Panel) -> Point {
-  spokes = panel.corners.map(corner => corner - panel.corners[0])
-  var sum = Point.zero()
-  for at in 2..spokes.size { sum += spokes[at - 1].cross(spokes[at]) }
-  sum / sum.length()
-}
-
-pub fn height_above(panel: Panel, place: Point) -> F64 {
-  front_of(panel).dot(place - blend(panel.corners, () => 1.0))
-}
+import ../helpers/geometry { depth_inside, front_of, height_above }
 
 fn is_on(lamp: Point, panel: Panel, tolerance: F64) -> Bool {
   var low = panel.corners[0], high = panel.corners[0]
