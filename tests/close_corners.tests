@@ -5,6 +5,7 @@ import random { Rng }
 import shadows { Light, Panel, Point, Scene, point }
 
 import ./helpers/generators { random_axes }
+import ./helpers/geometry { projected, toward }
 import ./helpers/grounds { check_roof_shades, ground_around, on_the_map, roof_over }
 import ./helpers/shapes { sun }
 
@@ -81,16 +82,9 @@ fn Site.random(edit rng: Rng) -> Site {
   }
 }
 
-fn Site.ray_from(self, place: Point) -> Point {
-  match @light {
-    :toward_sun(way) => way
-    :lamp_at(lamp) => lamp - place
-  }
-}
-
 // Returns the area inside the shadows of the roof's corners.
 fn Site.true_area(self) -> F64 {
-  places = @corners.map(corner => corner - @ray_from(corner) * corner.z / @ray_from(corner).z)
+  places = @corners.map(corner => projected(corner, @light, Point.zero(), point(0, 0, 1)))
   var doubled = 0.0
   for at, place in places { doubled += place.cross(places[(at + 1) % places.size]).z }
   doubled.abs() / 2.0
@@ -120,12 +114,12 @@ fn Site.check(self, given: [Point], stray: F64) {
   share = if @tolerance == 0.003 { 0.5 } else { 0.001 }
   front = (@corners[1] - @corners[0]).cross(@corners[2] - @corners[0]).normalize_or_zero()
   for at, tip in @corners {
-    if front.dot(@ray_from(tip).normalize_or_zero()) < 0.3 { continue }
+    if front.dot(toward(@light, tip).normalize_or_zero()) < 0.3 { continue }
     (before, after) =
       (@corners[(at - 1).floor_mod(@corners.size)], @corners[(at + 1) % @corners.size])
     patch = [tip, tip.mix(after, share), tip.mix(before, share)]
     area = (patch[1] - tip).cross(patch[2] - tip).length() / 2.0
-    kite = @panel("kite", patch.map(corner => corner + @ray_from(corner) / 10))
+    kite = @panel("kite", patch.map(corner => corner + toward(@light, corner) / 10))
 
     // The roof's own outline may leave out a tip that's within the tolerance of the corner before.
     expect @shaded_area("roof", [roof, kite]).is_near(area, share * (allowance + 10.0 * seam))
@@ -141,7 +135,7 @@ test "corners that nearly repeat, in any direction, leave a shadow as it was" (s
     for corner in site.corners + [site.corners[0]] {
       given.push(corner)
       while rng.chance(0.4) {
-        ways = [random_axes(edit rng)[0], site.ray_from(corner), point(0, 0, 5) - corner]
+        ways = [random_axes(edit rng)[0], toward(site.light, corner), point(0, 0, 5) - corner]
         way = rng.choice(ways) else panic("there are choices")
         given.push(corner + way.normalize_or_zero() * stray * (2.0 * rng.float() - 1.0))
       }

@@ -7,7 +7,7 @@ import random { Rng }
 import shadows { Light, Panel, Point, Scene }
 
 import ./helpers/generators { random_axes }
-import ./helpers/geometry { depth_inside, distance_to_segment }
+import ./helpers/geometry { depth_inside, distance_to_segment, projected }
 
 const tolerance = 0.003
 
@@ -63,12 +63,7 @@ fn Projector.shadow(self) -> List<Point> {
 
 // Returns where the shadow of one place falls on the screen.
 fn Projector.project(self, place: Point) -> Point {
-  ray = match @light {
-    :toward_sun(direction) => direction
-    :lamp_at(position) => position - place
-  }
-
-  place - ray * (place.dot(@way) + screen_distance) / ray.dot(@way)
+  projected(place, @light, @way * -screen_distance, @way)
 }
 
 // So panels that share an edge leave no light between their shadows.

@@ -8,7 +8,7 @@ import random { Rng }
 import shadows { Light, Panel, Point, Scene, Shading, point }
 
 import ./helpers/generators { random_light, random_panel }
-import ./helpers/geometry { blend, depth_inside }
+import ./helpers/geometry { blend, depth_inside, projected, toward }
 import ./models/mounts { placed }
 
 // What the package and the model may differ by, where they should agree.
@@ -40,13 +40,6 @@ fn Sheet.height(self, place: Point) -> F64 { @normal.dot(place - @middle) }
 
 fn Sheet.width(self) -> F64 {
   @corners.flat_map(a => @corners.map(b => (a - b).length())).max() else panic("corners")
-}
-
-fn toward(light: Light, place: Point) -> Point {
-  match light {
-    :toward_sun(direction) => direction
-    :lamp_at(position) => position - place
-  }
 }
 
 // Returns how far a place is inside the sheet's shadow, which is negative if it's outside. A lamp
@@ -89,8 +82,7 @@ fn Sheet.is_excused(self, receiver: Sheet, study: Study) -> Bool {
 // where it blocks the place's light.
 fn Sheet.lies_on(self, receiver: Sheet, place: Point, light: Light, tolerance: F64) -> Bool {
   most_tilt = 2.0 * tolerance * (@width() / @area + receiver.width() / receiver.area)
-  ray = toward(light, place)
-  blocked_at = place - ray * @height(place) / @normal.dot(ray)
+  blocked_at = projected(place, light, @middle, @normal)
   @normal.cross(receiver.normal).length() <= most_tilt
     and receiver.height(blocked_at) <= margin + tolerance + 2.0 * @warp
 }
@@ -142,8 +134,7 @@ fn Study.places_to_try(self, edit rng: Rng, receiver: Sheet, shading: Shading) -
   for sheet in @sheets {
     for _ in 0..3 {
       source = blend(sheet.corners, () => rng.float())
-      ray = toward(@light, source)
-      place = source - ray * receiver.height(source) / receiver.normal.dot(ray)
+      place = projected(source, @light, receiver.middle, receiver.normal)
       if depth_inside(receiver.corners, receiver.normal, place) > 0.0 { places.push(place) }
     }
   }

@@ -5,7 +5,7 @@ import random { Rng }
 import shadows { Light, Panel, Point, Scene, point }
 
 import ./helpers/generators { random_axes }
-import ./helpers/geometry { blend, depth_inside, distance_to_segment, front_of }
+import ./helpers/geometry { blend, depth_inside, distance_to_segment, front_of, projected }
 import ./helpers/shapes { lamp, sun, tile, wall }
 
 test "a warped shelf that's level with a lamp shades the wall behind it" {
@@ -93,14 +93,7 @@ fn Stage.outlines(self, is_lit: Bool) -> List<List<Point>> {
 fn Stage.height(self, place: Point) -> F64 { @normal.dot(place - @screen[0]) }
 
 // Returns where the line through a place and the light meets the screen.
-fn Stage.project(self, place: Point) -> Point {
-  ray = match @light {
-    :toward_sun(direction) => direction
-    :lamp_at(position) => position - place
-  }
-
-  place - ray * @height(place) / ray.dot(@normal)
-}
+fn Stage.project(self, place: Point) -> Point { projected(place, @light, @screen[0], @normal) }
 
 // Returns how deep the light gets into the shadows of the fan's triangles, at some random places.
 fn Stage.worst_leak(self, edit rng: Rng) -> F64 {

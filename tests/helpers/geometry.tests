@@ -1,6 +1,6 @@
 // Plain geometry for the tests and their models. It shares no code with the package.
 
-import shadows { Panel, Point }
+import shadows { Light, Panel, Point }
 
 // Returns a mean of the corners, with a weight for each.
 pub fn blend(corners: [Point], weight: fn() -> F64) -> Point {
@@ -41,4 +41,18 @@ pub fn distance_to_segment(place: Point, from: Point, to: Point) -> F64 {
   if from == to { return (place - from).length() }
   share = (place - from).dot(to - from) / (to - from).length_squared()
   (place - from.mix(to, share.clamp(0.0, 1.0))).length()
+}
+
+// Returns a vector that points from a place to the light.
+pub fn toward(light: Light, place: Point) -> Point {
+  match light {
+    :toward_sun(direction) => direction
+    :lamp_at(position) => position - place
+  }
+}
+
+// Returns where the line through a place and the light meets the plane through `anchor`.
+pub fn projected(place: Point, light: Light, anchor: Point, normal: Point) -> Point {
+  ray = toward(light, place)
+  place - ray * normal.dot(place - anchor) / normal.dot(ray)
 }

@@ -7,7 +7,7 @@
 
 import shadows { Exposure, Light, Panel, Point }
 
-import ../helpers/geometry { depth_inside }
+import ../helpers/geometry { depth_inside, toward }
 
 pub fn normal_of(panel: Panel) -> Point {
   [a, b, c, ..] = panel.corners else panic("a panel has three corners")
@@ -22,22 +22,15 @@ pub fn exposure_at(
   light: Light,
   margin: F64,
 ) -> Exposure? {
-  (ray, reach) = match light {
-    :toward_sun(direction) => (direction, F64.infinity())
-    :lamp_at(position) => (position - place, 1.0)
-  }
-
+  // The ray ends at a lamp.
+  (ray, reach) = (toward(light, place), if light is :lamp_at(_) { 1.0 } else { F64.infinity() })
   front = normal_of(receiver)
   if front.dot(ray) <= margin { return :facing_away }
 
   for panel in panels {
     normal = normal_of(panel)
     is_in_front = panel.corners.any(corner => front.dot(corner - receiver.corners[0]) > 0.0)
-    is_edge_on = match light {
-      :toward_sun(direction) => normal.dot(direction) == 0.0
-      :lamp_at(position) => normal.dot(position - panel.corners[0]) == 0.0
-    }
-
+    is_edge_on = normal.dot(toward(light, panel.corners[0])) == 0.0
     if not is_in_front or is_edge_on or normal.dot(ray) == 0.0 { continue }
 
     along = normal.dot(panel.corners[0] - place) / normal.dot(ray)

@@ -3,7 +3,7 @@
 import random { Rng }
 import shadows { Light, Panel, Point, Region, point }
 
-import ../helpers/geometry { blend, depth_inside, distance_to_segment, front_of, height_above }
+import ../helpers/geometry { blend, depth_inside, distance_to_segment, front_of, projected }
 
 type Ring = List<Point>
 type Side = (Point, Point)
@@ -112,15 +112,9 @@ fn View.new(panel: Panel, light: Light?, chosen: [Ring], others: [Ring]) -> View
 }
 
 fn View.see(self, places: [Point]) -> Ring {
-  seen_on(@panel, places.map(place => {
-    ray = match @light {
-      none => return place
-      some(:toward_sun(way)) => way
-      some(:lamp_at(lamp)) => lamp - place
-    }
-
-    place - ray * height_above(@panel, place) / front_of(@panel).dot(ray)
-  }))
+  some(light) = @light else return seen_on(@panel, places)
+  (middle, front) = (blend(@panel.corners, () => 1.0), front_of(@panel))
+  seen_on(@panel, places.map(place => projected(place, light, middle, front)))
 }
 
 // Moving a piece's sides out by the reach takes a sharp tip much further. A shadow whose tiles were
