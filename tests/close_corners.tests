@@ -6,7 +6,8 @@ import shadows { Light, Panel, Point, Scene, point }
 
 import ./helpers/generators { random_axes }
 import ./helpers/geometry { projected, toward }
-import ./helpers/grounds { check_roof_shades, ground_around, on_the_map, roof_over }
+import ./helpers/grounds { check_roof_shades, ground_around, roof_over }
+import ./helpers/poses { Pose, on_the_map }
 import ./helpers/shapes { sun }
 
 test "a last corner that nearly repeats the first doesn't erase a shadow" {
@@ -17,7 +18,7 @@ test "a last corner that nearly repeats the first doesn't erase a shadow" {
     point(499999.99999999953, 4999999.999999999, 3),
   ]
 
-  check_roof_shades(roof_over(on_the_map(), corners, each(none, 0.003)), sun(1, 1, 1), 0.19125, 5)
+  check_roof_shades(roof_over(on_the_map, corners, each(none, 0.003)), sun(1, 1, 1), 0.19125, 5)
 }
 
 test "a last corner that's one float from the first doesn't cut off part of a shadow" {
@@ -28,7 +29,7 @@ test "a last corner that's one float from the first doesn't cut off part of a sh
     point(500000, 5000000.000000001, 3),
   ]
 
-  check_roof_shades(roof_over(on_the_map(), corners, each(none, 0.003)), sun(1, 2, 2), 0.26865, 5)
+  check_roof_shades(roof_over(on_the_map, corners, each(none, 0.003)), sun(1, 2, 2), 0.26865, 5)
 }
 
 test "a short edge on a finely rounded roof doesn't cut off part of its shadow" {
@@ -40,7 +41,7 @@ test "a short edge on a finely rounded roof doesn't cut off part of its shadow" 
     point(500000.845249, 4999996.090326, 6),
   ]
 
-  scene = roof_over(on_the_map(), corners, each(none, 0.000003, 0.003))
+  scene = roof_over(on_the_map, corners, each(none, 0.000003, 0.003))
   check_roof_shades(scene, sun(0, -2, 1), 18.6451, 4)
 }
 
@@ -75,7 +76,7 @@ fn Site.random(edit rng: Rng) -> Site {
 
   way = point(F64(rng.between(-2, 2)), F64(rng.between(-2, 2)), 1)
   Site {
-    middle: if rng.chance(0.3) { Point.zero() } else { on_the_map() },
+    middle: if rng.chance(0.3) { Point.zero() } else { on_the_map },
     corners,
     light: if rng.chance(0.5) { :toward_sun(way) } else { :lamp_at(way * point(9, 9, 30)) },
     tolerance: if rng.chance(0.5) { none } else { 0.003 },
@@ -90,20 +91,17 @@ fn Site.true_area(self) -> F64 {
   doubled.abs() / 2.0
 }
 
-fn Site.panel(self, label: Str, corners: [Point]) -> Panel {
-  Panel { label, corners: corners.map(corner => @middle + corner) }
-}
-
 // Returns the area that's shaded on one of the panels, or on the ground under them.
 fn Site.shaded_area(self, label: Str, panels: List<Panel>) -> F64 {
-  light: Light = if @light is :lamp_at(lamp) { :lamp_at(@middle + lamp) } else { @light }
-  Scene.new([ground_around(@middle)] + panels, @tolerance).shade_panel(label, light).shaded_area()
+  pose = Pose { origin: @middle }
+  scene = Scene.new(pose.place_panels([ground_around(Point.zero())] + panels), @tolerance)
+  scene.shade_panel(label, pose.place_light(@light)).shaded_area()
 }
 
 // The package gets other corners for the same roof, which stray from it by no more than `stray`.
 // The roof has to cast its whole shadow, and to receive that of a kite over any of its tips.
 fn Site.check(self, given: [Point], stray: F64) {
-  roof = @panel("roof", given)
+  roof = Panel { label: "roof", corners: copy given }
   (allowance, seam) = (200.0 * (stray + 1e-7), @tolerance else 0.0)
 
   // A shadow may take in a strip as wide as the tolerance, along a border of up to 70.
@@ -119,7 +117,10 @@ fn Site.check(self, given: [Point], stray: F64) {
       (@corners[(at - 1).floor_mod(@corners.size)], @corners[(at + 1) % @corners.size])
     patch = [tip, tip.mix(after, share), tip.mix(before, share)]
     area = (patch[1] - tip).cross(patch[2] - tip).length() / 2.0
-    kite = @panel("kite", patch.map(corner => corner + toward(@light, corner) / 10))
+    kite = Panel {
+      label: "kite",
+      corners: patch.map(corner => corner + toward(@light, corner) / 10),
+    }
 
     // The roof's own outline may leave out a tip that's within the tolerance of the corner before.
     expect @shaded_area("roof", [roof, kite]).is_near(area, share * (allowance + 10.0 * seam))

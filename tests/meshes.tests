@@ -6,6 +6,7 @@ import random
 import shadows { Light, Panel, Point, Scene, Shading, point }
 
 import ./helpers/generators { random_axes }
+import ./helpers/poses { Pose, moved, surveyed_place }
 import ./helpers/shapes { tile, turned_over }
 
 // Returns a closed, convex surface with a radius of 1, whose panels face outward.
@@ -28,12 +29,13 @@ fn globe(center: Point) -> List<Panel> {
   panels
 }
 
-fn scaled(panels: [Panel], scale: F64, origin: Point) -> List<Panel> {
-  panels.map(panel => Panel { ..panel, corners: panel.corners.map(c => origin + c * scale) })
+fn to_millimeters(panels: [Panel]) -> List<Panel> {
+  moved(panels, corner => corner.map(x => x.round_to(3)))
 }
 
-fn to_millimeters(panels: [Panel]) -> List<Panel> {
-  panels.map(panel => Panel { ..panel, corners: panel.corners.map(c => c.map(x => x.round_to(3))) })
+// Returns a globe of any size, with its coordinates rounded.
+fn lampshade(center: Point, radius: F64) -> List<Panel> {
+  to_millimeters(Pose { scale: radius, origin: center }.place_panels(globe(Point.zero())))
 }
 
 // Returns the lit area as it's seen from a direction.
@@ -50,13 +52,10 @@ fn lit_cross_section(shading: Shading, direction: Point) -> F64 {
   doubled.dot(direction) / direction.length() / 2.0
 }
 
-// A place in a national map grid, where a coordinate's last bit is about a nanometer.
-const far_away = point(512_345.678, 5_432_109.876, 321.0)
-
 type Small = Int where -5 <= it <= 5
 
 test "a convex surface never shades itself" (x: Small, y: Small, z: Small, is_far: Bool) {
-  center = if is_far { far_away } else { Point.zero() }
+  center = if is_far { surveyed_place } else { Point.zero() }
   way = point(F64(x), F64(y), F64(z) + 0.5)
   scene = Scene.new(globe(center))
   for shading in scene.shade(:toward_sun(way)) + scene.shade(:lamp_at(center + way * 3)) {
@@ -65,7 +64,7 @@ test "a convex surface never shades itself" (x: Small, y: Small, z: Small, is_fa
 }
 
 test "no light gets out of a closed surface" (x: Small, y: Small, z: Small, is_far: Bool) {
-  center = if is_far { far_away } else { Point.zero() }
+  center = if is_far { surveyed_place } else { Point.zero() }
   (low, high) = (center - 9, center + 9)
   floor = tile("floor", (low.x, high.x), (low.y, high.y), center.z - 2.0)
   scene = Scene.new([floor] + globe(center).map(turned_over))
@@ -112,7 +111,7 @@ test "no light gets out of a closed surface whose coordinates were rounded" {
 
 test "no light gets out of a small lampshade whose panels were warped by rounding" {
   center = point(0.1234, 0.4567, 2.5)
-  shade = to_millimeters(scaled(globe(Point.zero()), 0.1, center))
+  shade = lampshade(center, 0.1)
   scene = Scene.new([tile("floor", (-5, 5), (-5, 5), 0)] + shade, 0.003)
   expect scene.shade_panel("floor", :lamp_at(center)).lit_area() == 0.0
 }
@@ -120,7 +119,7 @@ test "no light gets out of a small lampshade whose panels were warped by roundin
 test "no light gets out of a rounded lampshade, wherever the lamp is in it" (seed: u64) {
   var rng = random.new(seed)
   (center, radius) = (point(rng.float(), rng.float(), 2.0 + rng.float()), 0.1 + rng.float().powi(4))
-  shade = to_millimeters(scaled(globe(Point.zero()), radius, center))
+  shade = lampshade(center, radius)
   scene = Scene.new([tile("floor", (-5, 5), (-5, 5), 0)] + shade, 0.003)
   lamp = center + random_axes(edit rng)[0] * radius * 0.9 * rng.float()
   expect scene.shade_panel("floor", :lamp_at(lamp)).lit_area() == 0.0
@@ -161,7 +160,7 @@ test "no sun gets into a closed room whose coordinates were rounded" (seed: u64)
 }
 
 test "the tiles of a sloping roof don't shade one another in a grazing light" {
-  origin = each(Point.zero(), far_away)
+  origin = each(Point.zero(), surveyed_place)
   (u, v) = (point(0.3, 0.1, 0.17), point(-0.1, 0.3, 0))
   tiles = List.filled_by(100, at => {
     corner = origin + u * F64(at / 10) + v * F64(at % 10)

@@ -5,6 +5,7 @@ import shadows { Exposure, Light, Panel, Point, Problem, Sample, Scene, point }
 
 import ./helpers/generators { random_axes, random_panel }
 import ./helpers/geometry { blend, front_of, height_above }
+import ./helpers/poses { Pose, surveyed_place }
 import ./helpers/shapes { lamp, level, tile, turned_over, wall }
 
 fn storey(label: Str, z: F64) -> Panel { tile(label, (0, 4), (0, 4), z) }
@@ -114,7 +115,7 @@ test "a refusal names the panel, and says to move the lamp clear" {
 
 test "a lamp on a panel lights what's in front of it, and nothing behind it" (seed: u64) {
   var rng = random.new(seed)
-  origin = if rng.chance(0.5) { Point.zero() } else { point(512_345.678, 5_432_109.876, 321.0) }
+  origin = if rng.chance(0.5) { Point.zero() } else { surveyed_place }
   tolerance: F64? = if rng.chance(0.5) { none } else { 0.003 }
   var mount = random_panel(edit rng, "mount")
   if tolerance is not none and rng.chance(0.5) {
@@ -133,9 +134,9 @@ test "a lamp on a panel lights what's in front of it, and nothing behind it" (se
     mount,
     Panel { label: "ahead", corners: [ahead + u, ahead - v, ahead - u, ahead + v] },
     Panel { label: "behind", corners: [behind + u, behind + v, behind - u, behind - v] },
-  ].map(panel => Panel { ..panel, corners: panel.corners.map(corner => origin + corner) })
+  ]
 
-  scene = Scene.new(panels, tolerance)
+  scene = Scene.new(Pose { origin }.place_panels(panels), tolerance)
   light = Light.lamp_at(origin + spot + front * scene.tolerance() * 1.9 * (rng.float() - 0.5))
   (shadings, totals) = (scene.shade(light), scene.totals([Sample { light }]))
   expect shadings.map(shading => shading.pieces.map(piece => piece.exposure))

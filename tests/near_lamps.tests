@@ -6,7 +6,8 @@ import shadows { Light, Panel, Point, point }
 
 import ./helpers/generators { random_axes }
 import ./helpers/geometry { blend }
-import ./helpers/grounds { check_roof_shades, on_the_map, roof_over }
+import ./helpers/grounds { check_roof_shades, roof_over }
+import ./helpers/poses { on_the_map }
 import ./helpers/shapes { lamp }
 import ./models/mounts { placed }
 
@@ -33,7 +34,7 @@ test "a lamp that's just behind a warped roof at map coordinates doesn't shine t
   ]
 
   light = lamp(499998.792016, 5000001.047905, 4.571558)
-  check_roof_shades(roof_over(on_the_map(), corners), light, 3898.11, 2)
+  check_roof_shades(roof_over(on_the_map, corners), light, 3898.11, 2)
 }
 
 test "a lamp that's just beside a flat wall, and nearly in its plane, doesn't shine through it" {
@@ -56,7 +57,7 @@ test "a lamp that's a last digit from a roof's plane keeps the shadows of all it
 
   // The area was worked out in exact fractions.
   light = lamp(499999.4726731896, 4999999.61391138, 6.878642773449213)
-  check_roof_shades(roof_over(on_the_map(), corners), light, 0.1488, 4)
+  check_roof_shades(roof_over(on_the_map, corners), light, 0.1488, 4)
 }
 
 // Whether a ray from the origin meets the fan of triangles from the first corner.
@@ -102,7 +103,7 @@ fn roof_and_spot(edit rng: Rng, tolerance: F64) -> (List<Point>, Point) {
 
 fn check_lamp_near_roof(seed: u64) {
   var rng = random.new(seed)
-  middle = if rng.chance(0.5) { Point.zero() } else { on_the_map() }
+  middle = if rng.chance(0.5) { Point.zero() } else { on_the_map }
   given: F64? = if rng.chance(0.7) { none } else { 0.003 }
   precision = max(1e-9 * 100.0 * 2.0.sqrt(), 1e-13 * middle.y)
   tolerance = given else precision

@@ -4,6 +4,7 @@ import random { Rng }
 import shadows { Exposure, Light, Panel, Part, Point, Scene, point }
 
 import ./helpers/generators { random_axes, random_light, random_panel }
+import ./helpers/poses { Pose, moved, surveyed_place }
 import ./helpers/shapes { tile }
 import ./models/mounts { placed }
 import ./models/ring_checks { Cover, check_form }
@@ -67,33 +68,28 @@ fn random_panels(edit rng: Rng, count: Size) -> List<Panel> {
   List.filled_by(count, at => random_panel(edit rng, "panel {at}"))
 }
 
-fn moved(panels: [Panel], move: fn(Point) -> Point) -> List<Panel> {
-  panels.map(panel => Panel { ..panel, corners: panel.corners.map(corner => move(corner)) })
-}
-
 fn jitter(edit rng: Rng, reach: F64) -> Point {
   point(rng.float() - 0.5, rng.float() - 0.5, rng.float() - 0.5) * 2.0 * reach
 }
 
-fn check_turned_scene(seed: u64) {
+// Half the scenes are at `far_place`, which is scaled with them.
+fn check_turned_scene(seed: u64, far_place: Point = surveyed_place) {
   var rng = random.new(seed)
-  [x, y, z] = random_axes(edit rng)
+  axes = random_axes(edit rng)
   scale = rng.choice([1e-35, 1.0, 1e40]) else panic("there are choices")
-  origin = point(500_000, 5_400_000, 100) * if rng.chance(0.5) { scale } else { 0.0 }
-  panels = moved(random_panels(edit rng, 10), c => origin + (x * c.x + y * c.y + z * c.z) * scale)
-  light: Light = match random_light(edit rng) {
-    :toward_sun(way) => :toward_sun(x * way.x + y * way.y + z * way.z)
-    :lamp_at(lamp) => :lamp_at(origin + (x * lamp.x + y * lamp.y + z * lamp.z) * scale)
-  }
-
-  check_regions(edit rng, panels, light, none)
+  pose = Pose { axes, scale, origin: far_place * if rng.chance(0.5) { scale } else { 0.0 } }
+  panels = pose.place_panels(random_panels(edit rng, 10))
+  check_regions(edit rng, panels, pose.place_light(random_light(edit rng)), none)
 }
 
 test "regions follow the pieces, at any angle, scale and distance from the origin" (seed: u64) {
   check_turned_scene(seed)
 }
 
-test "a needle's tip may be further along than its piece's" { check_turned_scene(5939) }
+test "a needle's tip may be further along than its piece's" {
+  // The place is part of the scene that this seed found.
+  check_turned_scene(5939, point(500_000, 5_400_000, 100))
+}
 
 fn check_near_misses(seed: u64) {
   var rng = random.new(seed)

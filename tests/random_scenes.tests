@@ -5,49 +5,25 @@
 // all of those coincidences slightly.
 
 import random { Rng }
-import shadows { Exposure, Light, Panel, Piece, Point, Scene, Shading, point }
+import shadows { Exposure, Light, Panel, Piece, Point, Scene, Shading }
 
 import ./helpers/generators { grid_point, random_axes, random_light, random_panel }
 import ./helpers/geometry { blend, depth_inside }
+import ./helpers/poses { Pose }
 import ./models/mounts { placed }
 import ./models/rays { exposure_at, normal_of }
 
-// Takes the grid to the coordinates that the package is given.
-data Placement { axes: [Point; 3], scale: F64, origin: Point }
-
-fn random_placement(edit rng: Rng) -> Placement {
-  if rng.chance(0.2) {
-    axes = [point(1, 0, 0), point(0, 1, 0), point(0, 0, 1)]
-    return Placement { axes, scale: 1.0, origin: Point.zero() }
-  }
+fn random_pose(edit rng: Rng) -> Pose {
+  if rng.chance(0.2) { return Pose {} }
 
   axes = random_axes(edit rng)
   scale = rng.choice([1e-35, 0.001, 1.0, 1000.0, 1e40]) else panic("there are choices")
-  Placement { axes, scale, origin: grid_point(edit rng, 100) * scale }
+  Pose { axes, scale, origin: grid_point(edit rng, 100) * scale }
 }
 
-fn Placement.turn(self, way: Point) -> Point {
-  @axes[0] * way.x + @axes[1] * way.y + @axes[2] * way.z
-}
-
-fn Placement.place(self, on_grid: Point) -> Point { @origin + @turn(on_grid) * @scale }
-
-fn Placement.undo(self, placed: Point) -> Point {
-  offset = (placed - @origin) / @scale
-  point(offset.dot(@axes[0]), offset.dot(@axes[1]), offset.dot(@axes[2]))
-}
-
-fn Placement.scene(self, panels: [Panel]) -> Scene {
-  Scene.new(panels.map(panel => Panel { ..panel, corners: panel.corners.map(c => @place(c)) }))
-}
-
-// Shades a scene that this placement made, and brings the results back to the grid.
-fn Placement.shade(self, scene: Scene, light: Light) -> List<Shading> {
-  var shadings = scene.shade(match light {
-    :toward_sun(direction) => :toward_sun(@turn(direction))
-    :lamp_at(position) => :lamp_at(@place(position))
-  })
-
+// Shades a scene that's in this pose, and brings the results back to the grid.
+fn Pose.shade(self, scene: Scene, light: Light) -> List<Shading> {
+  var shadings = scene.shade(@place_light(light))
   for edit shading in shadings {
     shading.area /= @scale * @scale
     for edit piece in shading.pieces {
@@ -138,21 +114,21 @@ fn check_random_scene(seed: u64, count: Size) {
   var rng = random.new(seed)
   panels = List.filled_by(count, at => random_panel(edit rng, "panel {at}"))
   var given = random_light(edit rng)
-  placement = random_placement(edit rng)
-  scene = placement.scene(panels)
-  tolerance = scene.tolerance() / placement.scale
+  pose = random_pose(edit rng)
+  scene = Scene.new(pose.place_panels(panels))
+  tolerance = scene.tolerance() / pose.scale
 
   // On a fold of 60 degrees, a lamp ends up at just the tolerance, so rounding decides.
   while placed(given, panels, tolerance, 1.001) is none {
     if placed(given, panels, tolerance, 0.999) is none {
-      expect placement.shade(scene, given) fails :lamp_on_panel(_)
+      expect pose.shade(scene, given) fails :lamp_on_panel(_)
     }
 
     given = random_light(edit rng)
   }
 
   model = Model { panels, given, light: placed(given, panels, tolerance) else panic("it's clear") }
-  shadings = placement.shade(scene, given)
+  shadings = pose.shade(scene, given)
   expect shadings.size == count
   for at, panel in panels {
     model.check_pieces(edit rng, shadings[at], panel)

@@ -9,7 +9,8 @@ import shadows { Panel, Part, Point, Region, Scene, point }
 
 import ./helpers/generators { random_axes }
 import ./helpers/geometry { blend, depth_inside }
-import ./helpers/shapes { level, tile }
+import ./helpers/poses { Pose, surveyed_place }
+import ./helpers/shapes { level, sun, tile }
 
 const side = 6
 
@@ -105,8 +106,12 @@ fn whole(number: F64) -> Int {
   number.round().to_int() else panic("it's small")
 }
 
-fn summary_of(region: Region, node_at: fn(Point) -> Node) -> Summary {
-  (outer, holes) = (region.outer.map(node_at), region.holes.map(hole => hole.map(node_at)))
+fn nodes_of(ring: [Point], pose: Pose) -> List<Node> {
+  ring.map(corner => pose.undo(corner)).map(place => (whole(2.0 * place.x), whole(2.0 * place.y)))
+}
+
+fn summary_of(region: Region, pose: Pose) -> Summary {
+  (outer, holes) = (nodes_of(region.outer, pose), region.holes.map(hole => nodes_of(hole, pose)))
   expect doubled_area(outer) > 0 and holes.all(hole => doubled_area(hole) < 0)
   expect holes.is_sorted_by(hole => doubled_area(hole))
 
@@ -128,17 +133,13 @@ test "the regions are just the connected cells of the chosen part" (seed: u64) {
   var rng = random.new(seed)
   blockers = List.filled_by(rng.between(1, 16), at => random_blocker(edit rng, "panel {at}"))
   labels = blockers.filter(_ => rng.chance(0.6)).map(panel => panel.label)
-  [x, y, z] = random_axes(edit rng)
-  origin = if rng.chance(0.5) { Point.zero() } else { point(500_000, 5_400_000, 100) }
-  scene = Scene.new(([tile("floor", (0, F64(side)), (0, F64(side)), 0)] + blockers).map(panel => {
-    Panel { ..panel, corners: panel.corners.map(c => origin + x * c.x + y * c.y + z * c.z) }
-  }))
-
+  axes = random_axes(edit rng)
+  pose = Pose { axes, origin: if rng.chance(0.5) { Point.zero() } else { surveyed_place } }
+  floor = tile("floor", (0, F64(side)), (0, F64(side)), 0)
+  scene = Scene.new(pose.place_panels([floor] + blockers))
   for part in [Part.lit, :shaded, :cast_by(labels), :added_by(labels)] {
-    found = scene.panel_regions("floor", :toward_sun(z), part).map(region => {
-      summary_of(region, c => (whole(2.0 * x.dot(c - origin)), whole(2.0 * y.dot(c - origin))))
-    })
-
+    regions = scene.panel_regions("floor", pose.place_light(sun(0, 0, 1)), part)
+    found = regions.map(region => summary_of(region, pose))
     expect found.is_sorted_by(summary => -summary.0)
     expect found.sorted() == expected_regions(all_cells().filter(c => is_chosen(c, blockers, part)))
   }

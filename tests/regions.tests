@@ -2,35 +2,25 @@
 
 import shadows { Panel, Part, Point, Region, Scene, point }
 
+import ./helpers/poses { Pose, surveyed_place }
 import ./helpers/shapes { floor, lamp, level, sun, tile, turned_over, wall }
 
+// The axes, turned by 30 degrees about x and then by 40 about z.
+fn turned_axes() -> [Point; 3] {
+  (tilt, heading) = (F64(30).to_radians(), F64(40).to_radians())
+  x = point(heading.cos(), heading.sin(), 0)
+  y = point(-heading.sin() * tilt.cos(), heading.cos() * tilt.cos(), tilt.sin())
+  [x, y, x.cross(y)]
+}
+
 // How a scene is given to the package. Its corners are brought back before they're compared.
-type Pose = upright | turned | on_a_map
+const upright = Pose {}
 
-const map_origin = point(500_000, 5_400_000, 100)
-
-fn about_x(way: Point, degrees: F64) -> Point {
-  (cos, sin) = (degrees.to_radians().cos(), degrees.to_radians().sin())
-  point(way.x, way.y * cos - way.z * sin, way.y * sin + way.z * cos)
-}
-
-fn about_z(way: Point, degrees: F64) -> Point {
-  (cos, sin) = (degrees.to_radians().cos(), degrees.to_radians().sin())
-  point(way.x * cos - way.y * sin, way.x * sin + way.y * cos, way.z)
-}
-
-fn Pose.turn(self, way: Point) -> Point {
-  if self is :upright { way } else { about_z(about_x(way, 30), 40) }
-}
-
-fn Pose.place(self, place: Point) -> Point {
-  if self is :on_a_map { @turn(place) + map_origin } else { @turn(place) }
-}
-
-fn Pose.undo(self, placed: Point) -> Point {
-  way = if self is :on_a_map { placed - map_origin } else { placed }
-  if self is :upright { way } else { about_x(about_z(way, -40), -30) }
-}
+const every_pose = [
+  upright,
+  Pose { axes: turned_axes() },
+  Pose { axes: turned_axes(), origin: surveyed_place },
+]
 
 // A region of the floor, rounded to six places. Each ring starts at its least corner.
 data Plan { area: F64, outer: List<(F64, F64)>, holes: List<List<(F64, F64)>> = [] }
@@ -52,11 +42,8 @@ fn Pose.plan(self, region: Region) -> Plan {
 }
 
 fn Pose.plans(self, blockers: [Panel], part: Part, way: Point = point(0, 0, 1)) -> List<Plan> {
-  scene = Scene.new(([floor()] + blockers).map(panel => {
-    Panel { ..panel, corners: panel.corners.map(corner => @place(corner)) }
-  }))
-
-  scene.panel_regions("floor", :toward_sun(@turn(way)), part).map(region => @plan(region))
+  scene = Scene.new(@place_panels([floor()] + blockers))
+  scene.panel_regions("floor", @place_light(:toward_sun(way)), part).map(region => @plan(region))
 }
 
 fn square(from: F64, to: F64) -> List<(F64, F64)> {
@@ -77,7 +64,7 @@ fn house() -> List<Panel> {
 }
 
 test "a house casts one outline of six corners" {
-  (pose, way) = (each(Pose.all), point(-1, -1, 1))
+  (pose, way) = (each(every_pose), point(-1, -1, 1))
   outer: List<(F64, F64)> = [(4, 4), (6, 4), (8, 6), (8, 8), (6, 8), (4, 6)]
   expect pose.plans(house(), :shaded, way) == [Plan { area: 12, outer }]
   expect pose.plans(house(), :lit, way)
@@ -86,11 +73,11 @@ test "a house casts one outline of six corners" {
 
 test "a panel that faces away has no regions" {
   part = each(Part.lit, :shaded, :cast_by(["roof"]), :added_by(["roof"]))
-  expect each(Pose.all).plans(house(), part, point(0, 0, -1)) == []
+  expect each(every_pose).plans(house(), part, point(0, 0, -1)) == []
 }
 
 test "an island in a hole is a region of its own" {
-  pose = each(Pose.all)
+  pose = each(every_pose)
   blockers = [
     tile("south", (1, 9), (1, 3), 2),
     tile("north", (1, 9), (7, 9), 2),
@@ -111,7 +98,7 @@ test "an island in a hole is a region of its own" {
 }
 
 test "shadows that meet at a point are separate regions, and separate holes" {
-  pose = each(Pose.all)
+  pose = each(every_pose)
   blockers = [level("small", 1, square(2, 4)), level("large", 1, square(4, 7))]
   expect pose.plans(blockers, :shaded)
     == [Plan { area: 9, outer: square(4, 7) }, Plan { area: 4, outer: square(2, 4) }]
@@ -120,7 +107,7 @@ test "shadows that meet at a point are separate regions, and separate holes" {
 }
 
 test "a hole may touch the outer ring, which has no corner there" {
-  pose = each(Pose.all)
+  pose = each(every_pose)
   outer: List<(F64, F64)> = [(3, 2), (5, 0), (7, 2), (5, 4)]
   kite = level("kite", 1, [(5, 0), (7, 2), (5, 4), (3, 2)])
   expect pose.plans([kite], :shaded) == [Plan { area: 8, outer }]
@@ -135,20 +122,19 @@ test "a shadow that's thinner than the caller's tolerance still divides the ligh
     point(-1, 5.001, 2),
   ]
   scene = Scene.new([floor(), Panel { label: "fin", corners }], 0.003)
-  expect scene.panel_regions("floor", sun(0, 0, 1), :shaded).map(found => Pose.upright.plan(found))
+  expect scene.panel_regions("floor", sun(0, 0, 1), :shaded).map(found => upright.plan(found))
     == [Plan { area: 0.01, outer: [(0, 5), (10, 5), (10, 5.001), (0, 5.001)] }]
-  expect scene.panel_regions("floor", sun(0, 0, 1), :lit).map(found => Pose.upright.plan(found))
-    == [
-      Plan { area: 50, outer: [(0, 0), (10, 0), (10, 5), (0, 5)] },
-      Plan { area: 49.99, outer: [(0, 5.001), (10, 5.001), (10, 10), (0, 10)] },
-    ]
+  expect scene.panel_regions("floor", sun(0, 0, 1), :lit).map(found => upright.plan(found)) == [
+    Plan { area: 50, outer: [(0, 0), (10, 0), (10, 5), (0, 5)] },
+    Plan { area: 49.99, outer: [(0, 5.001), (10, 5.001), (10, 10), (0, 10)] },
+  ]
 }
 
 test "a shadow or a gap counts if it's three times the default tolerance across" {
   edge = 5.0 + 3.0 * Scene.new([floor(), level("sheet", 1, square(0, 10))]).tolerance()
   halves = [tile("south", (0, 10), (0, 5), 1), tile("north", (0, 10), (edge, 10), 1)]
-  expect Pose.upright.plans([tile("strip", (0, 10), (5, edge), 1)], :lit).size == 2
-  expect Pose.upright.plans(halves, :shaded).size == 2
+  expect upright.plans([tile("strip", (0, 10), (5, edge), 1)], :lit).size == 2
+  expect upright.plans(halves, :shaded).size == 2
 }
 
 test "a panel that's hardly wider than the tolerance has a region" {
@@ -168,7 +154,7 @@ test "every panel gets its regions, in order and with its label" {
 }
 
 test "a new building's whole shadow and its added shade don't depend on any order" {
-  (pose, older) = (each(Pose.all), [level("old", 2, square(1, 5))][..])
+  (pose, older) = (each(every_pose), [level("old", 2, square(1, 5))][..])
   newer = [tile("new 1", (3, 7), (3, 5), 4), tile("new 2", (3, 7), (5, 7), 4)]
   blockers = if each(true, false) { older + newer } else { newer + older }
   labels =
@@ -214,10 +200,10 @@ test "a bad light is refused, whichever panels are listed" {
 test "a panel doesn't shade itself or a coplanar neighbor, even if they're listed" {
   labels: List<Text> = ["floor", "rug"]
   part = each(Part.cast_by(labels), :added_by(labels))
-  expect each(Pose.all).plans([level("rug", 0, square(2, 4))], part, point(5, 0, 1)) == []
+  expect each(every_pose).plans([level("rug", 0, square(2, 4))], part, point(5, 0, 1)) == []
 }
 
 test "a building that stands in the shade, right up to its edge, adds none" {
   blockers = [tile("new", (3, 5), (1, 4), 1), level("old", 2, square(1, 5))]
-  expect each(Pose.all).plans(blockers, :added_by(["new"])) == []
+  expect each(every_pose).plans(blockers, :added_by(["new"])) == []
 }

@@ -1,10 +1,8 @@
 // A square of ground, and the area that one panel shades on it.
 
-import shadows { Light, Panel, Point, Sample, Scene, point }
+import shadows { Light, Panel, Point, Sample, Scene }
 
 import ./shapes { tile }
-
-pub fn on_the_map() -> Point { point(500_000, 5_000_000, 0) }
 
 pub fn ground_around(middle: Point) -> Panel {
   tile("ground", (middle.x - 50.0, middle.x + 50.0), (middle.y - 50.0, middle.y + 50.0), 0)
