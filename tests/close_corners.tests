@@ -1,6 +1,5 @@
 // However close a panel's corners are to one another, no shadow is lost.
 
-import math { tau }
 import random { Rng }
 import shadows { Light, Panel, Point, Scene, point }
 
@@ -8,7 +7,7 @@ import ./helpers/generators { random_axes }
 import ./helpers/geometry { projected, toward }
 import ./helpers/grounds { check_roof_shades, ground_around, roof_over }
 import ./helpers/poses { Pose, on_the_map }
-import ./helpers/shapes { sun }
+import ./helpers/shapes { oval, sun }
 
 test "a last corner that nearly repeats the first doesn't erase a shadow" {
   corners: List<Point> = [
@@ -69,10 +68,7 @@ data Site { middle: Point, corners: List<Point>, light: Light, tolerance: F64? }
 fn Site.random(edit rng: Rng) -> Site {
   [u, v, _] = random_axes(edit rng)
   (count, size, start) = (rng.between(3, 6), 0.3 + 4.0 * rng.float(), rng.float())
-  corners = List.filled_by(count, at => {
-    angle = tau * (start + F64(at) / F64(count))
-    point(0, 0, 5) + (u * angle.cos() + v * angle.sin() / 2) * size
-  })
+  corners = oval(u, v / 2, count, start).map(corner => point(0, 0, 5) + corner * size)
 
   way = point(F64(rng.between(-2, 2)), F64(rng.between(-2, 2)), 1)
   Site {

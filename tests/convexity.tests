@@ -5,7 +5,8 @@ import random { Rng }
 import shadows { Panel, Point, Scene, point }
 
 import ./helpers/generators { random_axes }
-import ./helpers/shapes { sun }
+import ./helpers/geometry { to_millimeter }
+import ./helpers/shapes { oval, sun }
 
 type Coordinate = Int where 0 <= it <= 3
 type Spot = (Coordinate, Coordinate)
@@ -61,10 +62,7 @@ test "any outline on a small grid is accepted just if it's convex" (spots: List<
 test "a round panel that's been rounded is accepted, however many corners it has" (seed: u64) {
   var rng = random.new(seed)
   (count, width, start) = (rng.between(3, 400), 0.05 + rng.float(), rng.float())
-  corners = List.filled_by(count, at => {
-    angle = start + tau * F64(at) / F64(count)
-    point(0.6 * angle.cos(), width * angle.sin(), 0.8 * angle.cos()).map(x => x.round_to(3))
-  })
+  corners = oval(point(0.6, 0, 0.8), point(0, width, 0), count, start).map(to_millimeter)
 
   area = Scene.new([Panel { label: "a", corners }], 0.003).shade(sun(0, 0, 1))[0].area
   expect area.is_near(width * F64(count) * (tau / F64(count)).sin() / 2.0, 0.01)
@@ -76,10 +74,7 @@ test "a flat panel that's thicker than the tolerance is accepted, however it's t
   tolerance = F64(10).powi(-rng.between(6, 12))
   (count, width, start) =
     (rng.between(3, 6), tolerance * F64(3).powi(rng.between(2, 12)), rng.float())
-  corners = List.filled_by(count, at => {
-    angle = tau * (start + F64(at) / F64(count))
-    axes[0] * angle.cos() + axes[1] * width * angle.sin()
-  })
+  corners = oval(axes[0], axes[1] * width, count, start)
 
   area = Scene.new([Panel { label: "a", corners }], tolerance).shade(sun(0, 0, 1))[0].area
   expect area.is_near(width * F64(count) * (tau / F64(count)).sin() / 2.0, 1e-14)
@@ -108,9 +103,8 @@ fn pointed_outline(edit rng: Rng) -> List<Point> {
 // Returns the outline turned at random and rounded, from any corner and either way round.
 fn rounded(edit rng: Rng, corners: [Point]) -> Panel {
   ([u, v, _], first) = (random_axes(edit rng), rng.below(corners.size))
-  given = (corners[first..] + corners[..first]).map(
-    corner => (u * corner.x + v * corner.y).map(x => x.round_to(3))
-  )
+  given =
+    (corners[first..] + corners[..first]).map(corner => to_millimeter(u * corner.x + v * corner.y))
 
   Panel { label: "a", corners: if rng.chance(0.5) { given } else { given.reversed() } }
 }

@@ -1,20 +1,17 @@
 // Panels that are tiny beside the one that they shade, and so are cut out of it in another order.
 
-import math { tau }
 import random
 import shadows { Light, Panel, Point, Scene, point }
 
 import ./helpers/geometry { blend }
 import ./helpers/grounds { ground_around }
+import ./helpers/shapes { oval }
 import ./models/rays { exposure_at }
 
 test "a finely divided tower is shaded as rays say, and the first blocker is named" (seed: u64) {
   var rng = random.new(seed)
   (count, start, height) = (rng.between(20, 60), rng.float(), 0.1 + 4.0 * rng.float())
-  feet = List.filled_by(count, at => {
-    angle = tau * (start + F64(at) / F64(count))
-    point(angle.cos(), 0.7 * angle.sin(), 0)
-  })
+  feet = oval(point(1, 0, 0), point(0, 0.7, 0), count, start)
 
   up = point(0, 0, height)
   var panels = List.filled_by(count, at => {

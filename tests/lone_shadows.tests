@@ -7,7 +7,8 @@ import random { Rng }
 import shadows { Light, Panel, Point, Scene }
 
 import ./helpers/generators { random_axes }
-import ./helpers/geometry { depth_inside, distance_to_segment, projected }
+import ./helpers/geometry { depth_inside, distance_to_segment, projected, to_millimeter }
+import ./helpers/shapes { oval }
 
 const tolerance = 0.003
 
@@ -21,10 +22,7 @@ fn Projector.random(edit rng: Rng) -> Projector {
   axes = random_axes(edit rng)
   (count, length, width) = (rng.between(3, 12), 0.1 + 0.4 * rng.float(), 0.02 + 0.08 * rng.float())
   start = rng.float()
-  outline = List.filled_by(count, at => {
-    angle = tau * (start + F64(at) / F64(count))
-    (axes[0] * length * angle.cos() + axes[1] * width * angle.sin()).map(x => x.round_to(3))
-  })
+  outline = oval(axes[0] * length, axes[1] * width, count, start).map(to_millimeter)
 
   // A corner that's this close to the last is taken for a repeat, but a neighbor may still share
   // it.

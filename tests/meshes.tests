@@ -6,8 +6,9 @@ import random
 import shadows { Light, Panel, Point, Scene, Shading, point }
 
 import ./helpers/generators { random_axes }
+import ./helpers/geometry { to_millimeter }
 import ./helpers/poses { Pose, moved, surveyed_place }
-import ./helpers/shapes { tile, turned_over }
+import ./helpers/shapes { oval, tile, turned_over }
 
 // Returns a closed, convex surface with a radius of 1, whose panels face outward.
 fn globe(center: Point) -> List<Panel> {
@@ -29,13 +30,11 @@ fn globe(center: Point) -> List<Panel> {
   panels
 }
 
-fn to_millimeters(panels: [Panel]) -> List<Panel> {
-  moved(panels, corner => corner.map(x => x.round_to(3)))
-}
+fn rounded(panels: [Panel]) -> List<Panel> { moved(panels, corner => to_millimeter(corner)) }
 
 // Returns a globe of any size, with its coordinates rounded.
 fn lampshade(center: Point, radius: F64) -> List<Panel> {
-  to_millimeters(Pose { scale: radius, origin: center }.place_panels(globe(Point.zero())))
+  rounded(Pose { scale: radius, origin: center }.place_panels(globe(Point.zero())))
 }
 
 // Returns the lit area as it's seen from a direction.
@@ -90,7 +89,7 @@ test "rounded coordinates give nearly the same shadow, with no light in its seam
   panels = [tile("ground", (-9, 9), (-9, 9), 0)] + globe(point(0, 0, 2))
   way = point(F64(x), F64(y), 4)
   exact = Scene.new(panels).shade_panel("ground", :toward_sun(way))
-  shadings = Scene.new(to_millimeters(panels), 0.003).shade(:toward_sun(way))
+  shadings = Scene.new(rounded(panels), 0.003).shade(:toward_sun(way))
   expect shadings[0].shaded_area().is_near(exact.shaded_area(), 0.05)
   expect (shadings[0].shaded_area() + shadings[0].lit_area()).is_near(18.0 * 18.0, 1e-9)
 
@@ -105,7 +104,7 @@ test "rounded coordinates give nearly the same shadow, with no light in its seam
 test "no light gets out of a closed surface whose coordinates were rounded" {
   offset = point(each(-0.31, 0.2), each(-0.13, 0.27), each(-0.4, 0.1, 0.3))
   center = point(0.123, each(0.456, 0.7891), 1.2)
-  scene = Scene.new([tile("floor", (-4, 4), (-4, 4), 0)] + to_millimeters(globe(center)), 0.003)
+  scene = Scene.new([tile("floor", (-4, 4), (-4, 4), 0)] + rounded(globe(center)), 0.003)
   expect scene.shade_panel("floor", :lamp_at(center + offset)).lit_area() == 0.0
 }
 
@@ -128,7 +127,7 @@ test "no light gets out of a rounded lampshade, wherever the lamp is in it" (see
 test "no light gets out of a crumpled surface, though some of its panels are edge-on" (seed: u64) {
   var rng = random.new(seed), panels: List<Panel> = [tile("floor", (-9, 9), (-9, 9), -2)]
   ripple = random_axes(edit rng)[0] * 20
-  for panel in to_millimeters(globe(Point.zero())) {
+  for panel in rounded(globe(Point.zero())) {
     corners = panel.corners.map(corner => corner * (1.0 + 0.4 * corner.dot(ripple).sin()))
     for at in 2..4 {
       (a, b, c) = (corners[0], corners[at - 1], corners[at])
@@ -154,7 +153,7 @@ test "no sun gets into a closed room whose coordinates were rounded" (seed: u64)
   // Half the time, the sun is nearly edge-on to two of the walls.
   var way = random_axes(edit rng)[0]
   if rng.chance(0.5) { way += axes[0] * (0.001 * rng.normal() - axes[0].dot(way)) }
-  for shading in Scene.new(to_millimeters(walls), 0.003).shade(:toward_sun(way)) {
+  for shading in Scene.new(rounded(walls), 0.003).shade(:toward_sun(way)) {
     expect shading.lit_area() == 0.0
   }
 }
@@ -179,18 +178,14 @@ test "panels that were in one plane don't shade one another once they're rounded
     (heading, width, count) = (tau * rng.float(), 0.05 + rng.float().powi(4), rng.between(3, 6))
     middle = axes[0] * rng.normal() + axes[1] * rng.normal()
     u = axes[0] * heading.cos() + axes[1] * heading.sin()
-    corners = List.filled_by(count, corner => {
-      angle = tau * (F64(corner) + 0.5) / F64(count)
-      middle + u * 2.0 * angle.cos() + axes[2].cross(u) * width * angle.sin()
-    })
-
-    Panel { label: "{at}", corners }
+    corners = oval(u * 2.0, axes[2].cross(u) * width, count, 0.5 / F64(count))
+    Panel { label: "{at}", corners: corners.map(corner => middle + corner) }
   })
 
   // In a light that's as low as their tilts, they really are in one another's way.
   way = axes[0] + axes[2] * (0.2 + 3.0 * rng.float())
   light: Light = if rng.chance(0.5) { :toward_sun(way) } else { :lamp_at(way * 30) }
-  for shading in Scene.new(to_millimeters(panels), 0.003).shade(light) {
+  for shading in Scene.new(rounded(panels), 0.003).shade(light) {
     expect shading.pieces.map(piece => piece.exposure) == [:lit]
   }
 }

@@ -1,6 +1,5 @@
 // However near a lamp is to a panel, it doesn't shine through.
 
-import math { tau }
 import random { Rng }
 import shadows { Light, Panel, Point, point }
 
@@ -8,7 +7,7 @@ import ./helpers/generators { random_axes }
 import ./helpers/geometry { blend }
 import ./helpers/grounds { check_roof_shades, roof_over }
 import ./helpers/poses { on_the_map }
-import ./helpers/shapes { lamp }
+import ./helpers/shapes { lamp, oval }
 import ./models/mounts { placed }
 
 test "a lamp that's just behind a warped roof doesn't shine through it" {
@@ -83,10 +82,8 @@ fn roof_and_spot(edit rng: Rng, tolerance: F64) -> (List<Point>, Point) {
   [u, v, front] = random_axes(edit rng)
   (count, start) = (rng.between(3, 6), rng.float())
   warp = rng.choice([0.0, 0.01, 0.7, 0.7]) else panic("there are choices")
-  corners = List.filled_by(count, at => {
-    angle = tau * (start + F64(at) / F64(count))
-    u * 4 * angle.cos() + v * 3 * angle.sin() + front * tolerance * warp * F64(rng.between(-1, 1))
-  })
+  corners = oval(u * 4, v * 3, count, start)
+    .map(corner => corner + front * tolerance * warp * F64(rng.between(-1, 1)))
 
   beside = random_axes(edit rng)[0].cross(front) * tolerance * 4.0 * rng.float()
   spots = [

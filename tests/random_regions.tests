@@ -3,7 +3,7 @@
 import random { Rng }
 import shadows { Exposure, Light, Panel, Part, Point, Scene, point }
 
-import ./helpers/generators { random_axes, random_light, random_panel }
+import ./helpers/generators { jitter, random_axes, random_light, random_panel }
 import ./helpers/poses { Pose, moved, surveyed_place }
 import ./helpers/shapes { tile }
 import ./models/mounts { placed }
@@ -66,10 +66,6 @@ fn check_regions(edit rng: Rng, panels: [Panel], given: Light, tolerance: F64?) 
 
 fn random_panels(edit rng: Rng, count: Size) -> List<Panel> {
   List.filled_by(count, at => random_panel(edit rng, "panel {at}"))
-}
-
-fn jitter(edit rng: Rng, reach: F64) -> Point {
-  point(rng.float() - 0.5, rng.float() - 0.5, rng.float() - 0.5) * 2.0 * reach
 }
 
 // Half the scenes are at `far_place`, which is scaled with them.

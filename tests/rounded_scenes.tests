@@ -5,9 +5,9 @@
 // shares no code with the package.
 
 import random { Rng }
-import shadows { Light, Panel, Point, Scene, Shading, point }
+import shadows { Light, Panel, Point, Scene, Shading }
 
-import ./helpers/generators { random_light, random_panel }
+import ./helpers/generators { jitter, random_light, random_panel }
 import ./helpers/geometry { blend, depth_inside, projected, toward }
 import ./models/mounts { placed }
 
@@ -142,17 +142,13 @@ fn Study.places_to_try(self, edit rng: Rng, receiver: Sheet, shading: Shading) -
   places
 }
 
-fn disturb(edit rng: Rng, place: Point, reach: F64) -> Point {
-  place + point(rng.float() - 0.5, rng.float() - 0.5, rng.float() - 0.5) * 2.0 * reach
-}
-
 // Triangles stay flat, so they can be disturbed by more than the tolerance. Other panels are moved
 // as a whole, and their corners are then warped by up to a third of it.
 fn disturbed_panel(edit rng: Rng, label: Str, tolerance: F64) -> Panel {
   panel = random_panel(edit rng, label)
-  shift = disturb(edit rng, Point.zero(), tolerance)
+  shift = jitter(edit rng, tolerance)
   reach = if panel.corners.size == 3 { 2.0 * tolerance } else { tolerance / 6.0 }
-  Panel { label, corners: panel.corners.map(corner => disturb(edit rng, corner + shift, reach)) }
+  Panel { label, corners: panel.corners.map(corner => corner + shift + jitter(edit rng, reach)) }
 }
 
 fn check_rounded_scene(seed: u64, count: Size) {
@@ -160,8 +156,8 @@ fn check_rounded_scene(seed: u64, count: Size) {
   tolerance = rng.choice([1e-5, 0.003, 0.02]) else panic("there are choices")
   panels = List.filled_by(count, at => disturbed_panel(edit rng, "panel {at}", tolerance))
   given: Light = match random_light(edit rng) {
-    :toward_sun(direction) => :toward_sun(disturb(edit rng, direction, tolerance))
-    :lamp_at(position) => :lamp_at(disturb(edit rng, position, 3.0 * tolerance))
+    :toward_sun(direction) => :toward_sun(direction + jitter(edit rng, tolerance))
+    :lamp_at(position) => :lamp_at(position + jitter(edit rng, 3.0 * tolerance))
   }
 
   scene = Scene.new(panels, tolerance)

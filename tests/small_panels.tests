@@ -1,12 +1,11 @@
 // Panels that are only a few tolerances wide, in a low light.
 
-import math { tau }
 import random { Rng }
 import shadows { Light, Panel, Point, Scene }
 
 import ./helpers/generators { random_axes }
-import ./helpers/geometry { blend, front_of }
-import ./helpers/shapes { sun, tile, wall }
+import ./helpers/geometry { blend, front_of, to_millimeter }
+import ./helpers/shapes { oval, sun, tile, wall }
 
 fn sensor() -> Panel { tile("sensor", (0, 0.01), (0, 0.01), 0) }
 
@@ -31,10 +30,7 @@ test "a fence shades half of a small sensor in a low sun" {
 fn random_sensor(edit rng: Rng) -> Panel {
   (axes, count) = (random_axes(edit rng), rng.between(3, 6))
   radius = 0.005 + 0.045 * rng.float().powi(4)
-  corners = List.filled_by(count, at => {
-    angle = tau * F64(at) / F64(count)
-    ((axes[0] * angle.cos() + axes[1] * angle.sin()) * radius).map(x => x.round_to(3))
-  })
+  corners = oval(axes[0], axes[1], count).map(corner => to_millimeter(corner * radius))
 
   Panel { label: "sensor", corners }
 }

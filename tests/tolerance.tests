@@ -1,10 +1,9 @@
 // How far a tolerance from the caller may move the answer.
 
-import math { tau }
 import shadows { Light, Panel, Point, Scene, Shading, point }
 
 import ./helpers/geometry { depth_inside }
-import ./helpers/shapes { lamp, sun, tile, turned_over, wall }
+import ./helpers/shapes { lamp, oval, sun, tile, turned_over, wall }
 
 // The README suggests this for meters that were rounded to millimeters.
 const millimeters = 0.003
@@ -57,10 +56,7 @@ test "the shadow of a needle isn't drawn out by the tolerance" {
 }
 
 test "the shadow of a sign that's nearly edge-on is as long as the sign" {
-  corners = List.filled_by(8, at => {
-    angle = tau * F64(at) / 8.0
-    point(0.5 + 0.25 * angle.cos(), 0.5, 1.0 + 0.25 * angle.sin())
-  })
+  corners = oval(point(0.25, 0, 0), point(0, 0, 0.25), 8).map(corner => point(0.5, 0.5, 1) + corner)
 
   pieces = on_unit_floor([Panel { label: "sign", corners }], sun(0, 0.01, 1)).pieces
   [shadow] = pieces.filter(piece => piece.exposure is not :lit) else panic("one shadow")

@@ -6,7 +6,7 @@ import shadows { Light, Panel, Point, Scene, point }
 
 import ./helpers/generators { random_axes }
 import ./helpers/geometry { blend, depth_inside, distance_to_segment, front_of, projected }
-import ./helpers/shapes { lamp, sun, tile, wall }
+import ./helpers/shapes { lamp, oval, sun, tile, wall }
 
 test "a warped shelf that's level with a lamp shades the wall behind it" {
   scene = Scene.new(
@@ -50,10 +50,7 @@ fn Stage.random(edit rng: Rng) -> Stage {
   [x, y, z] = random_axes(edit rng)
   (count, length, width) = (rng.between(3, 8), 0.1 + 0.4 * rng.float(), 0.02 + 0.08 * rng.float())
   start = rng.float()
-  outline = List.filled_by(count, at => {
-    angle = tau * (start + F64(at) / F64(count))
-    x * length * angle.cos() + y * width * angle.sin()
-  })
+  outline = oval(x * length, y * width, count, start)
 
   // Some corners nearly repeat the last, and some are in the middle of an edge.
   var corners = List<Point>()

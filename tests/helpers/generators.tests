@@ -15,6 +15,11 @@ pub fn random_axes(edit rng: Rng) -> [Point; 3] {
   [x, y, x.cross(y)]
 }
 
+// Returns a step of up to `reach` along each axis.
+pub fn jitter(edit rng: Rng, reach: F64) -> Point {
+  point(rng.float() - 0.5, rng.float() - 0.5, rng.float() - 0.5) * 2.0 * reach
+}
+
 pub fn random_panel(edit rng: Rng, label: Str) -> Panel {
   steps: List<(F64, F64)> = match rng.below(3) {
     0 => [(0, 0), (2, 0), (0, 2)]

@@ -56,3 +56,5 @@ pub fn projected(place: Point, light: Light, anchor: Point, normal: Point) -> Po
   ray = toward(light, place)
   place - ray * normal.dot(place - anchor) / normal.dot(ray)
 }
+
+pub fn to_millimeter(place: Point) -> Point { place.map(x => x.round_to(3)) }

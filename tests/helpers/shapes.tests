@@ -1,6 +1,7 @@
 // Panels and lights that several tests use.
 
-import shadows { Light, Panel, point }
+import math { tau }
+import shadows { Light, Panel, Point, point }
 
 // Returns a level panel at the height z.
 pub fn level(label: Str, z: F64, corners: [(F64, F64)]) -> Panel {
@@ -26,4 +27,13 @@ pub fn wall(label: Str, x: F64, y: (F64, F64), z: (F64, F64)) -> Panel {
     label,
     corners: [point(x, y.0, z.0), point(x, y.1, z.0), point(x, y.1, z.1), point(x, y.0, z.1)],
   }
+}
+
+// Returns the corners of an oval around the origin, whose half axes are u and v. The first corner
+// is `start` of a lap from u.
+pub fn oval(u: Point, v: Point, count: Int, start: F64 = 0.0) -> List<Point> {
+  List.filled_by(count, at => {
+    angle = tau * (start + F64(at) / F64(count))
+    u * angle.cos() + v * angle.sin()
+  })
 }
