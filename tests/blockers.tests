@@ -1,13 +1,10 @@
 // Shadows whose areas can be worked out by hand.
 
-import shadows { Light, Panel, Scene, Shading, point }
+import shadows { Panel, Scene, Shading, point }
 
 import ./helpers/geometry { depth_inside }
+import ./helpers/grounds { on_floor }
 import ./helpers/shapes { floor, lamp, sun, tile, turned_over, wall }
-
-fn on_floor(blockers: List<Panel>, light: Light) -> Shading {
-  Scene.new([floor()] + blockers).shade(light)[0]
-}
 
 fn area_by(shading: Shading, blocker: Str) -> F64 {
   shading.pieces.filter(piece => piece.exposure == :shaded_by(blocker)).sum(piece => piece.area)
@@ -55,11 +52,6 @@ test "a panel that's edge-on to the light casts no shadow" {
   expect on_floor([wall("wall", 5, (4, 6), (0, 2))], light).pieces.size == 1
 }
 
-test "a lamp that's a hair from a wall lights only its own side" {
-  shading = on_floor([wall("wall", 4, (4, 6), (0, 2))], lamp(4.0000001, 5, 1))
-  expect shading.shaded_area().is_near(40.0, 1e-5)
-}
-
 test "an overlap is counted once, and goes to the blocker that's listed first" {
   (low, high) = (tile("low", (1, 5), (1, 5), 1), tile("high", (3, 7), (3, 7), 2))
   shading = on_floor([low, high], sun(0, 0, 1))
@@ -93,13 +85,6 @@ test "a low sun doesn't leak in at the foot of a wall" {
   step = tile("step", (4.95, 5), (0, 10), 0)
   scene = Scene.new([step, wall("wall", 5, (-1, 11), (0, 2))], 0.001)
   expect scene.shade(sun(1, 0, 0.01))[0].lit_area() == 0.0
-}
-
-test "a short edge that's warped within the tolerance doesn't cut the shadow" {
-  var roof = tile("roof", (4, 6), (4, 6), 1)
-  roof.corners.insert(1, point(4.0011, 3.9999999, 1.0009))
-  scene = Scene.new([floor(), roof], 0.001)
-  expect scene.shade(sun(0, each(-1.0, 1.0), 1))[0].shaded_area().is_near(4.0, 0.01)
 }
 
 test "a small panel that lies in a large one isn't shaded by it, though it's slightly tilted" {

@@ -7,7 +7,7 @@ import ./helpers/generators { random_axes }
 import ./helpers/geometry { projected, toward }
 import ./helpers/grounds { check_roof_shades, ground_around, roof_over }
 import ./helpers/poses { Pose, on_the_map }
-import ./helpers/shapes { oval, sun }
+import ./helpers/shapes { floor, oval, sun, tile }
 
 test "a last corner that nearly repeats the first doesn't erase a shadow" {
   corners: List<Point> = [
@@ -59,6 +59,13 @@ test "a short edge on a finely rounded roof doesn't lose a shadow that falls on 
   scene =
     Scene.new([Panel { label: "roof", corners: roof }, Panel { label: "kite", corners: kite }])
   expect scene.shade_panel("roof", :toward_sun(way)).shaded_area().round_to(4) == 0.25
+}
+
+test "a short edge that's warped within the tolerance doesn't cut the shadow" {
+  var roof = tile("roof", (4, 6), (4, 6), 1)
+  roof.corners.insert(1, point(4.0011, 3.9999999, 1.0009))
+  scene = Scene.new([floor(), roof], 0.001)
+  expect scene.shade(sun(0, each(-1.0, 1.0), 1))[0].shaded_area().is_near(4.0, 0.01)
 }
 
 // A roof over the origin or the map, and a light above it. Both are measured from the middle of the

@@ -2,7 +2,8 @@
 
 import shadows { Piece, Scene }
 
-import ./helpers/shapes { floor, lamp, level, sun, tile, turned_over }
+import ./helpers/grounds { on_unit_floor }
+import ./helpers/shapes { floor, lamp, sun, tile, turned_over }
 
 test "a lone panel that faces the light is one lit piece" {
   light = each(sun(0, 0, 1), sun(1e-40, 0, 1e-40), sun(1, 0, 1e-6), lamp(50, 5, 0.001))
@@ -18,14 +19,16 @@ test "a light that's behind a panel or in its plane leaves it wholly unlit" {
   expect shading.pieces == [Piece { exposure: :facing_away, corners: floor().corners, area: 100.0 }]
 }
 
+test "a panel is edge-on only if tilting or moving it by the tolerance could make it so" {
+  // The floor's diagonal is 1.41, so the tolerance can tilt it by 0.0021.
+  expect on_unit_floor([], each(sun(1, 0, 0.002), lamp(1.1, 0.5, 0.0029))).lit_area() == 0.0
+  expect on_unit_floor([], each(sun(1, 0, 0.0022), lamp(each(0.5, 1.1), 0.5, 0.0031))).lit_area()
+    == 1.0
+}
+
 test "the order of the corners decides which side is the front" {
   expect Scene.new([turned_over(floor())]).shade(sun(0, 0, 1))[0].lit_area() == 0.0
   expect Scene.new([turned_over(floor())]).shade(sun(0, 0, -1))[0].lit_area() == 100.0
-}
-
-test "corners where the outline doesn't turn are left out" {
-  panel = level("a", 0, [(0, 0), (0, 0), (5, 0), (10, 0), (10, 10), (0, 10), (0, 0)])
-  expect Scene.new([panel]).shade(sun(0, 0, 1))[0].pieces[0].corners == floor().corners
 }
 
 test "a light needs numbers in range, and the sun needs a direction" {

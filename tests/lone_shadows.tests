@@ -6,8 +6,10 @@ import math { tau }
 import random { Rng }
 import shadows { Panel, Point }
 
-import ./helpers/geometry { depth_inside, distance_to_segment, front_of, to_millimeter }
-import ./helpers/stages { Blocker, Screen, Stage, tolerance }
+import ./helpers/geometry {
+  advised_tolerance, depth_inside, distance_to_segment, front_of, to_millimeter,
+}
+import ./helpers/stages { Blocker, Screen, Stage }
 
 // The screen is behind the blocker, and faces the light.
 fn random_stage(edit rng: Rng) -> Stage {
@@ -46,7 +48,7 @@ test "a shadow reaches no more than twice the tolerance beyond those of its corn
   places = stage.corners.map(corner => stage.project(corner))
   for corner in shadow_on(stage) {
     expect places.any(
-      from => places.any(to => distance_to_segment(corner, from, to) <= 2.0 * tolerance)
+      from => places.any(to => distance_to_segment(corner, from, to) <= 2.0 * advised_tolerance)
     )
   }
 }

@@ -5,6 +5,7 @@ import shadows { Exposure, Light, Panel, Point, Problem, Sample, Scene, point }
 
 import ./helpers/generators { random_axes, random_panel }
 import ./helpers/geometry { blend, front_of, height_above }
+import ./helpers/grounds { on_unit_floor }
 import ./helpers/poses { Pose, surveyed_place }
 import ./helpers/shapes { lamp, level, tile, turned_over, wall }
 
@@ -25,6 +26,20 @@ test "a lamp on either side of a ceiling gives the answer for one twice the tole
   shadings = scene.shade(lamp(2, 2, each(2.998, 3.002)))
   expect shadings == scene.shade(lamp(2, 2, 2.994))
   expect shadings[0].shaded_area().round_to(6) == 2.254516 and shadings[2].lit_area() == 0.0
+}
+
+test "a lamp that's within the tolerance of a wall shines only to its front" {
+  screen = wall("screen", 0.5, (0, 1), (0, 2))
+  expect on_unit_floor([screen], lamp(each(0.498, 0.502), 0.5, 1))
+    == on_unit_floor([screen], lamp(0.506, 0.5, 1))
+  expect on_unit_floor([screen], lamp(each(0.496, 0.504, 0.506), 0.5, 1))
+    .lit_area()
+    .is_near(0.5, 1e-12)
+}
+
+test "a lamp that's on one part of a wall doesn't shine through the rest" {
+  parts: List<Panel> = [wall("near", 0.5, (0, 0.51), (0, 2)), wall("far", 0.5, (0.51, 1), (0, 2))]
+  expect on_unit_floor(parts, lamp(each(0.498, 0.502), 0.5, 1)).lit_area().is_near(0.5, 1e-12)
 }
 
 test "a lamp may be on the seam between two parts of a ceiling" {

@@ -5,9 +5,9 @@ import shadows { Light, Panel, Point, point }
 
 import ./helpers/generators { random_axes }
 import ./helpers/geometry { blend }
-import ./helpers/grounds { check_roof_shades, roof_over }
+import ./helpers/grounds { check_roof_shades, on_floor, on_unit_floor, roof_over }
 import ./helpers/poses { on_the_map }
-import ./helpers/shapes { lamp, oval }
+import ./helpers/shapes { lamp, oval, tile, turned_over, wall }
 import ./models/mounts { placed }
 
 test "a lamp that's just behind a warped roof doesn't shine through it" {
@@ -36,11 +36,25 @@ test "a lamp that's just behind a warped roof at map coordinates doesn't shine t
   check_roof_shades(roof_over(on_the_map, corners), light, 3898.11, 2)
 }
 
+test "a lamp that's a hair from a wall lights only its own side" {
+  shading = on_floor([wall("wall", 4, (4, 6), (0, 2))], lamp(4.0000001, 5, 1))
+  expect shading.shaded_area().is_near(40.0, 1e-5)
+}
+
+test "a lamp that's nearly level with a wall, but isn't on it, doesn't shine through it" {
+  // The wall runs from 0.1 to 1 away from the lamp, and the floor from 1 to 2.
+  screen = wall("screen", 0.5, (-0.9, 0), (0, 2))
+  height = each(1.0, 3.0)  // The lamp is on the lower ceiling.
+  ceiling = turned_over(tile("ceiling", (0, 1), (-2, -0.95), height))
+  shading = on_unit_floor([screen, ceiling], lamp(each(0.498, 0.502), -1, 1))
+  expect shading.shaded_area().is_near(1.5 * (0.002 / 0.1 - 0.002 / 1.0), 1e-12)
+}
+
 test "a lamp that's just beside a flat wall, and nearly in its plane, doesn't shine through it" {
   // The default tolerance is 1.4e-7. The shadow runs from the wall to a line with a slope of 1
   // in 2.
-  wall = [point(0, 0, 0), point(9, 0, 0), point(9, 0, 9), point(0, 0, 9)]
-  check_roof_shades(roof_over(Point.zero(), wall), lamp(-2e-7, -1e-7, 5), 50.0 * 25.0 / 2.0, 3)
+  corners = [point(0, 0, 0), point(9, 0, 0), point(9, 0, 9), point(0, 0, 9)]
+  check_roof_shades(roof_over(Point.zero(), corners), lamp(-2e-7, -1e-7, 5), 50.0 * 25.0 / 2.0, 3)
 }
 
 test "a lamp that's a last digit from a roof's plane keeps the shadows of all its triangles" {

@@ -3,7 +3,7 @@
 import shadows { Panel, Point, Problem, Scene, point }
 
 import ./helpers/grounds { check_roof_shades, roof_over }
-import ./helpers/shapes { level, sun, tile, turned_over }
+import ./helpers/shapes { floor, level, sun, tile, turned_over }
 
 fn scene_of(corners: [(F64, F64)]) -> Scene { Scene.new([level("a", 0, corners)]) }
 
@@ -16,6 +16,11 @@ test "a scene may be empty" { _ = Scene.new([]) }
 test "repeated corners and corners along an edge are accepted" {
   _ = scene_of([(0, 0), (0, 0), (2, 0), (4, 0), (4, 4), (0, 4), (0, 0)])
   _ = scene_of([(2, 0), (4, 0), (4, 4), (0, 4), (0, 0)])
+}
+
+test "corners where the outline doesn't turn are left out" {
+  panel = level("a", 0, [(0, 0), (0, 0), (5, 0), (10, 0), (10, 10), (0, 10), (0, 0)])
+  expect Scene.new([panel]).shade(sun(0, 0, 1))[0].pieces[0].corners == floor().corners
 }
 
 test "two panels may share a label, even if they're the same panel" {

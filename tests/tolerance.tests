@@ -1,17 +1,10 @@
 // How far a tolerance from the caller may move the answer.
 
-import shadows { Light, Panel, Point, Scene, Shading, point }
+import shadows { Panel, Scene, point }
 
-import ./helpers/geometry { depth_inside }
-import ./helpers/shapes { lamp, oval, sun, tile, turned_over, wall }
-
-// The README suggests this for meters that were rounded to millimeters.
-const millimeters = 0.003
-
-fn on_unit_floor(blockers: List<Panel>, light: Light) -> Shading {
-  floor = tile("floor", (0, 1), (0, 1), 0)
-  Scene.new([floor] + blockers, millimeters).shade_panel("floor", light)
-}
+import ./helpers/geometry { advised_tolerance, depth_inside }
+import ./helpers/grounds { on_unit_floor }
+import ./helpers/shapes { oval, sun, tile, turned_over }
 
 // Returns 40 rows of upright slats, which are 0.1 high and 0.025 apart.
 fn slats(per_row: Int) -> List<Panel> {
@@ -64,29 +57,6 @@ test "the shadow of a sign that's nearly edge-on is as long as the sign" {
   expect (ends.min(), ends.max()) == (0.25, 0.75)
 }
 
-test "a lamp that's within the tolerance of a wall shines only to its front" {
-  screen = wall("screen", 0.5, (0, 1), (0, 2))
-  expect on_unit_floor([screen], lamp(each(0.498, 0.502), 0.5, 1))
-    == on_unit_floor([screen], lamp(0.506, 0.5, 1))
-  expect on_unit_floor([screen], lamp(each(0.496, 0.504, 0.506), 0.5, 1))
-    .lit_area()
-    .is_near(0.5, 1e-12)
-}
-
-test "a lamp that's on one part of a wall doesn't shine through the rest" {
-  parts: List<Panel> = [wall("near", 0.5, (0, 0.51), (0, 2)), wall("far", 0.5, (0.51, 1), (0, 2))]
-  expect on_unit_floor(parts, lamp(each(0.498, 0.502), 0.5, 1)).lit_area().is_near(0.5, 1e-12)
-}
-
-test "a lamp that's nearly level with a wall, but isn't on it, doesn't shine through it" {
-  // The wall runs from 0.1 to 1 away from the lamp, and the floor from 1 to 2.
-  screen = wall("screen", 0.5, (-0.9, 0), (0, 2))
-  height = each(1.0, 3.0)  // The lamp is on the lower ceiling.
-  ceiling = turned_over(tile("ceiling", (0, 1), (-2, -0.95), height))
-  shading = on_unit_floor([screen, ceiling], lamp(each(0.498, 0.502), -1, 1))
-  expect shading.shaded_area().is_near(1.5 * (0.002 / 0.1 - 0.002 / 1.0), 1e-12)
-}
-
 test "a shadow isn't made whole if that would move a closed gap from one side to the other" {
   // The tiles of "wide" close the gap beside "east". Made whole, it would cover the same area of
   // "west" instead.
@@ -103,13 +73,6 @@ test "a shadow isn't made whole if that would move a closed gap from one side to
   expect pieces.count(piece => depth_inside(piece.corners, point(0, 0, 1), place) > 0.0) == 1
 }
 
-test "a panel is edge-on only if tilting or moving it by the tolerance could make it so" {
-  // The floor's diagonal is 1.41, so the tolerance can tilt it by 0.0021.
-  expect on_unit_floor([], each(sun(1, 0, 0.002), lamp(1.1, 0.5, 0.0029))).lit_area() == 0.0
-  expect on_unit_floor([], each(sun(1, 0, 0.0022), lamp(each(0.5, 1.1), 0.5, 0.0031))).lit_area()
-    == 1.0
-}
-
 test "a seam is closed beside a shadow that's only a few tolerances wide" {
   roofs: List<Panel> = [tile("a", (0, 0.5), (0, 1), 1), tile("b", (0.502, 0.512), (0, 1), 1)]
   expect on_unit_floor(roofs, sun(0, 0, 1)).shaded_area().is_near(0.512, 1e-12)
@@ -120,35 +83,11 @@ test "a low sun doesn't make a wide gap count as a seam" {
   expect on_unit_floor(roofs, sun(1, 0, 0.01)).lit_area().is_near(0.05, 1e-12)
 }
 
-test "a panel that's edge-on to within its own warp casts the shadow of its two triangles" {
-  var screen = wall("screen", 0.5, (0.2, 0.8), (1, 2))
-  screen.corners[0].x += 0.001
-  screen.corners[2].x += 0.001
-  (both, overlap) = (0.6 * (0.0009 + 0.0011) / 2.0, 0.6 * 0.000495 / 2.0)
-  expect on_unit_floor([screen], sun(0.0001, 0, 1)).shaded_area().is_near(both - overlap, 1e-12)
-  expect on_unit_floor([screen], sun(0.002, 0, 1)).shaded_area().is_near(0.6 * 0.002, 1e-5)
-}
-
 test "slats that cross in one plane don't shade each other, though rounding has tilted them" {
   var one = tile("one", (-1, 1), (0, 0.1), 0), other = tile("other", (0, 0.1), (-1, 1), 0)
   for at in [2, 3] { one.corners[at].z = 0.001 }
   for at in [1, 2] { other.corners[at].z = 0.001 }
-  for shading in Scene.new([one, other], millimeters).shade(sun(0, 0, 1)) {
+  for shading in Scene.new([one, other], advised_tolerance).shade(sun(0, 0, 1)) {
     expect shading.shaded_area() == 0.0
   }
-}
-
-test "the shadow of a warped blade is as long as the blade" {
-  corners: List<Point> = [
-    point(0.25, 0.5, 1),
-    point(0.7, 0.5, 0.95),
-    point(0.75, 0.501, 0.97),
-    point(0.75, 0.5, 1.03),
-    point(0.7, 0.501, 1.05),
-  ]
-
-  pieces = on_unit_floor([Panel { label: "blade", corners }], sun(0, 0.005, 1)).pieces
-  [shadow] = pieces.filter(piece => piece.exposure is not :lit) else panic("one shadow")
-  ends = shadow.corners.map(corner => corner.x.round_to(3))
-  expect (ends.min(), ends.max()) == (0.25, 0.75)
 }

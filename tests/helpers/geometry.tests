@@ -58,3 +58,6 @@ pub fn projected(place: Point, light: Light, anchor: Point, normal: Point) -> Po
 }
 
 pub fn to_millimeter(place: Point) -> Point { place.map(x => x.round_to(3)) }
+
+// The README suggests this for meters that were rounded to millimeters.
+pub const advised_tolerance = 0.003

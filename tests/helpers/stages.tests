@@ -4,11 +4,8 @@ import random { Rng }
 import shadows { Light, Panel, Point, Scene }
 
 import ./generators { random_axes }
-import ./geometry { projected, to_millimeter }
+import ./geometry { advised_tolerance, projected, to_millimeter }
 import ./shapes { oval }
-
-// The README suggests this for meters that were rounded to millimeters.
-pub const tolerance = 0.003
 
 // `outline` is an oval along the first two axes, and `corners` is what the package gets for it.
 pub data Blocker { axes: [Point; 3], length: F64, outline: List<Point>, corners: List<Point> }
@@ -51,7 +48,7 @@ pub fn Stage.outlines(self, is_lit: Bool) -> List<List<Point>> {
     Panel { label: "blocker", corners: @corners },
   ]
 
-  pieces = Scene.new(panels, tolerance).shade_panel("screen", @light).pieces
+  pieces = Scene.new(panels, advised_tolerance).shade_panel("screen", @light).pieces
   pieces.filter(piece => (piece.exposure is :lit) == is_lit).map(piece => piece.corners)
 }
 
