@@ -1,16 +1,9 @@
 // Times large scenes of several kinds, and checks that their pieces and regions still add up.
 
-import math { tau }
 import random
-import shadows { Light, Panel, Part, Point, Scene, point }
+import shadows { Light, Panel, Part, Scene, point }
 
-fn rectangle(label: Str, corner: Point, u: Point, v: Point) -> Panel {
-  Panel { label, corners: [corner, corner + u, corner + u + v, corner + v] }
-}
-
-fn ground(side: F64) -> Panel {
-  rectangle("ground", point(0, 0, 0), point(side, 0, 0), point(0, side, 0))
-}
+import ./measuring { check_area, ground, rectangle, ring, timed }
 
 // Houses in rows, with a roof and four walls each.
 fn town(count: Size) -> List<Panel> {
@@ -61,59 +54,42 @@ fn louvers(count: Size) -> List<Panel> {
 
 // One blocker with very many corners.
 fn disk(count: Size) -> List<Panel> {
-  corners = List.filled_by(count, at => {
-    angle = tau * F64(at) / F64(count)
-    point(50.0 + 30.0 * angle.cos(), 50.0 + 30.0 * angle.sin(), 5)
-  })
-
-  [ground(100), Panel { label: "disk", corners }]
+  [ground(100), Panel { label: "disk", corners: ring(count, 30, 5) }]
 }
 
-pub data Uncovered { label: Text }
-
 fn time(name: Str, panels: [Panel], light: Light) {
-  start = Clock.monotonic()
-  shadings = Scene.new(panels).shade(light)
-  taken = Clock.monotonic() - start
+  (shadings, taken) = timed(() => Scene.new(panels).shade(light))
   for shading in shadings {
     covered = shading.pieces.sum(piece => piece.area)
-    if not covered.is_near(shading.area, shading.area * 1e-9) {
-      fail Uncovered { label: shading.label }
-    }
+    check_area(shading.label, covered, shading.area, shading.area * 1e-9)
   }
 
   pieces = shadings.sum(shading => shading.pieces.size)
   Console.print("{name}: {panels.size} panels, {pieces} pieces, {taken.ms()} ms")
 }
 
-pub data WrongArea { name: Text }
-
 // Times each part of the ground. The list has the last five labels, which in a town are one house.
 fn time_regions(name: Str, panels: [Panel], light: Light) {
   (scene, labels) = (Scene.new(panels), panels[1..].last_items(5).map(panel => panel.label))
-  var start = Clock.monotonic()
-  ground = scene.shade_panel("ground", light)
-  var line = "{name}: {ground.pieces.size} pieces, {(Clock.monotonic() - start).ms()} ms"
+  (shading, for_pieces) = timed(() => scene.shade_panel("ground", light))
+  var line = "{name}: {shading.pieces.size} pieces, {for_pieces.ms()} ms"
 
   // Panels that are listed last are named for the shade that they add.
-  added = ground.pieces.sum(piece => {
+  added = shading.pieces.sum(piece => {
     if piece.exposure is :shaded_by(label) and labels.has(label) { piece.area } else { 0.0 }
   })
 
   parts: List<(Text, Part, F64)> = [
-    ("lit", :lit, ground.lit_area()),
-    ("shaded", :shaded, ground.shaded_area()),
-    ("cast by all", :cast_by(panels.map(panel => panel.label)), ground.shaded_area()),
+    ("lit", :lit, shading.lit_area()),
+    ("shaded", :shaded, shading.shaded_area()),
+    ("cast by all", :cast_by(panels.map(panel => panel.label)), shading.shaded_area()),
     ("added by five", :added_by(labels), added),
   ]
 
   for (title, part, expected) in parts {
-    start = Clock.monotonic()
-    regions = scene.panel_regions("ground", light, part)
-    line.add("; {title} {(Clock.monotonic() - start).ms()} ms")
-    if not regions.sum(region => region.area).is_near(expected, ground.area * 1e-8) {
-      fail WrongArea { name: "{name}, {title}" }
-    }
+    (regions, taken) = timed(() => scene.panel_regions("ground", light, part))
+    line.add("; {title} {taken.ms()} ms")
+    check_area("{name}, {title}", regions.sum(region => region.area), expected, shading.area * 1e-8)
   }
 
   Console.print(line)
