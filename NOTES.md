@@ -15,13 +15,9 @@ None.
 9. Sharing a label never changes where the light falls: those panels shade each other as any others do, and each keeps its own place in the order. In a panel's totals, and in a list for cast or added shade, a label stands for all the panels that have it. A call for one panel never picks among them.
 
 ## Other rules that a user would notice
-- The scene's tolerance decides what's coplanar.
-- Gaps narrower than the tolerance may close, even where many add up, or no other shadow is near. With a tolerance of 3 mm, a grille of 8 mm bars and 2 mm gaps lets no light through, and a shadow a few millimeters wide can gain a fifth.
-- A panel's front is the side from which its corners run counterclockwise. Both sides block light.
-- The totals weigh area, by the caller's weight for each light. The angle at which the light arrives isn't counted.
 - A lamp is on a panel if it's within the tolerance of its plane, and no further than that outside any edge. Beyond a sharp tip, it also has to be within twice the tolerance of the panel's bounding box.
 - A lamp that's refused is reported with the first listed panel that it's on. One that would be moved out of range is a bad light.
-- A light's angle is measured from the panel's middle, which is the mean of its corners, without repeats. At one degree or less, the panel is `:facing_away` if tilting it by the tolerance could make it edge-on. It still casts its thin shadow.
+- A panel's middle, from which a light's angle is measured, is the mean of its corners, without repeats. A panel that's `:facing_away` because the tolerance could make it edge-on casts its thin shadow all the same.
 - A panel that reaches no further than the tolerance in front of another doesn't shade it. If moving their corners by the tolerance could make them parallel, only the part that's in the way is measured, so slats that cross in one plane don't shade each other.
 - A warped panel in a light so low that part of it is turned away is shaded triangle by triangle, so it may come in more pieces.
 - A panel that's no thicker than the tolerance is refused, and so is the whole scene.
@@ -33,5 +29,3 @@ None.
 - An unknown label in a list is refused, even if the panel faces away. A bad light or sample is reported first, then a panel's label that's unknown or shared, and then the list's first unknown label.
 - Regions or holes of the same area come in the same order on every run.
 - A panel that's hardly wider than the distance that regions' borders may move is joined more finely, so that it still has regions.
-- Coordinates have to be within ±1e50, and the sun's direction needs one of at least 1e-50, so that products fit in a float. Weights run from 0 to 1e50.
-- The tolerance is never under 1e-13 of the largest coordinate, or under 1e-50. The default rises to meet that, and a smaller one from the caller is refused.
