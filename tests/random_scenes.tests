@@ -1,4 +1,4 @@
-// Compares random scenes with the model in rays.tests.
+// Compares random scenes with the model in models/rays.tests.
 //
 // The corners and lights are on a small grid, so panels often touch, cross, share a plane or line
 // up with the light. The package gets the scene turned, scaled and moved, so that rounding spoils

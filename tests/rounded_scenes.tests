@@ -1,8 +1,8 @@
 // Bounds the error in random scenes whose tolerance comes from the caller.
 //
 // The scenes start on a grid, and are then disturbed by about the tolerance. So they're full of
-// thin shadows, narrow gaps, and lights that are nearly edge-on. Like rays.tests, the model here
-// shares no code with the package.
+// thin shadows, narrow gaps, and lights that are nearly edge-on. Like those in models/, the model
+// here shares no code with the package.
 
 import random { Rng }
 import shadows { Light, Panel, Point, Scene, Shading }
