@@ -150,11 +150,7 @@ fn greatest_distance(corners: [Point], plane: Plane) -> F64 {
   claim every corner in corners { not (plane.height(corner).abs() > result) }
 
   var greatest = 0.0
-  for at, corner in corners {
-    invariant every done in 0..at { not (plane.height(corners[done]).abs() > greatest) }
-
-    greatest = max(greatest, plane.height(corner).abs())
-  }
+  for corner in corners { greatest = max(greatest, plane.height(corner).abs()) }
 
   greatest
 }

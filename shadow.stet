@@ -113,6 +113,7 @@ pub fn Beam.add_shadows(self, edit shadows: List<Shadow>, faces: [Face], blocker
 
   if not casting.uses_fan { return }
   for at in 2..face.corners.size {
+    // Each triangle's shadow counts as the whole face's.
     invariant if were_sound {
       are_shadows_on(shadows, @receiver, @light, faces, @tolerance)
     }
