@@ -87,6 +87,10 @@ test "a needle's tip may be further along than its piece's" {
   check_turned_scene(5939, point(500_000, 5_400_000, 100))
 }
 
+test "a needle may end in an edge that's only a few last digits long" {
+  check_turned_scene(17723898600646625329)
+}
+
 fn check_near_misses(seed: u64) {
   var rng = random.new(seed)
   triangles = random_panels(edit rng, 14).map(p => Panel { ..p, corners: p.corners[..3] })

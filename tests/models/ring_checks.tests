@@ -121,7 +121,10 @@ fn View.see(self, places: [Point]) -> Ring {
 // made one piece can stop short in that way of the room that the lit pieces leave for it.
 fn is_near_any(pieces: [Ring], place: Point, reach: F64) -> Bool {
   pieces.any(piece => {
-    is_near(piece, place, reach) or depth_inside(piece, point(0, 0, 1), place) > -reach
+    // An edge that's a few last digits long can point anywhere, and so spoil the depth.
+    encloses(piece, place)
+      or is_near(piece, place, reach)
+      or depth_inside(piece, point(0, 0, 1), place) > -reach
   })
 }
 
